@@ -1,0 +1,38 @@
+// The state of the interface, and what the conservator can do to it. Nothing here uses a port.
+import ./cam { Cam, Change }
+import ./units { Degree, Mm, Radius, wrap }
+
+pub data App {
+  cam: Cam = Cam.new(20),
+  cursor: Degree = 0,
+  // Why the last key did nothing. The next key clears it.
+  notice: Text = "",
+}
+
+pub fn App.turn(edit self, degrees: Int) { @cursor = wrap(@cursor + degrees) }
+
+pub fn App.radius(self) -> Radius {
+  match @cam.points[@cursor] {
+    :measured(radius) | :edge(radius) => radius
+    :free => @cam.base
+  }
+}
+
+fn App.change(edit self, change: Change) {
+  @cam.apply(change) catch refusal { @notice = refusal.message }
+}
+
+pub fn App.nudge(edit self, by: Mm) {
+  radius = Radius.of(@radius() + by) else return @notice.add("A radius is from 1 to 500 mm.")
+  @change(:place(@cursor, :edge(radius)))
+}
+
+pub fn App.erase(edit self) { @change(:place(@cursor, :free)) }
+
+pub fn App.toggle_measured(edit self) {
+  match @cam.points[@cursor] {
+    :measured(_) => @change(:unmark(@cursor))
+    :edge(radius) => @change(:place(@cursor, :measured(radius)))
+    :free => @notice = "Only a point on the edge can be marked as measured."
+  }
+}

@@ -1,0 +1,16 @@
+// Lengths and angles. Lengths are exact decimals, so a measurement stays as it was typed.
+
+pub type Mm = Decimal(3)
+
+// An outline has a corner at each whole degree. Above 500 mm, its straight sides would be more than
+// 0.02 mm inside a true circle.
+pub type Radius = Mm where 1 <= it <= 500
+
+pub const full_turn = 360
+
+pub type Degree = Int where 0 <= it < full_turn
+
+// Returns the place on the cam that an angle names, however many turns it's ahead or behind.
+pub fn wrap(angle: Int) -> Degree { angle.floor_mod(full_turn) }
+
+expect wrap(360) == 0 and wrap(-1) == 359 and wrap(725) == 5

@@ -1,0 +1,32 @@
+// What the screen shows, and what each key does.
+import extra/term_ui as ui
+import ./app { App }
+import ./cam { Point }
+
+// This runs again after every key, so the state changes only inside a handler.
+pub fn show(edit app: App) {
+  ui.intercept_keys(_ => {
+    app.notice.clear()
+    false
+  })
+
+  ui.label("{app.cursor}°  radius {app.radius()}  {point_name(app.cam.points[app.cursor])}")
+  ui.label(app.notice)
+  handle_keys(edit app)
+}
+
+table point_name(point: Point) -> Str {
+  :free        => ""
+  :measured(_) => "measured"
+  :edge(_)     => "edge point"
+}
+
+fn handle_keys(edit app: App) {
+  if ui.is_pressed(:left) { app.turn(-1) }
+  if ui.is_pressed(:right) { app.turn(1) }
+  if ui.is_pressed(:up) { app.nudge(0.1) }
+  if ui.is_pressed(:down) { app.nudge(-0.1) }
+  if ui.is_pressed(:char('x')) { app.erase() }
+  if ui.is_pressed(:char('M')) { app.toggle_measured() }
+  if ui.is_pressed(:char('q')) { ui.quit() }
+}
