@@ -1,5 +1,6 @@
 // The state of the interface, and what the conservator can do to it. Nothing here uses a port.
 import ./cam { Cam, Change }
+import ./outline { Outline }
 import ./units { Degree, Mm, Radius, wrap }
 
 pub data App {
@@ -11,12 +12,7 @@ pub data App {
 
 pub fn App.turn(edit self, degrees: Int) { @cursor = wrap(@cursor + degrees) }
 
-pub fn App.radius(self) -> Radius {
-  match @cam.points[@cursor] {
-    :measured(radius) | :edge(radius) => radius
-    :free => @cam.base
-  }
-}
+pub fn App.radius(self) -> Mm { Outline.of(@cam).radius(@cursor) }
 
 fn App.change(edit self, change: Change) {
   @cam.apply(change) catch refusal { @notice = refusal.message }

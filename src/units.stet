@@ -14,3 +14,7 @@ pub type Degree = Int where 0 <= it < full_turn
 pub fn wrap(angle: Int) -> Degree { angle.floor_mod(full_turn) }
 
 expect wrap(360) == 0 and wrap(-1) == 359 and wrap(725) == 5
+
+pub fn to_mm(length: F64) -> Mm {
+  Mm.from_float(length, :half_even) else panic("a length that's worked out from a cam is finite")
+}
