@@ -1,5 +1,5 @@
 // The points that the conservator has put on one cam, and the only ways to change them.
-import ./units { Degree, Radius, full_turn }
+import ./units { Degree, Diameter, Radius, full_turn }
 
 // What has been said about one whole degree of the cam.
 pub type Point =
@@ -10,6 +10,7 @@ pub type Point =
 pub type Change =
   | place(Degree, Point)
   | unmark(Degree)  // turns a measured point into a drawn one
+  | resize(base: Radius, roller: Diameter)
 
 pub table Refusal | message: Str {
   measured        | "That point is measured, so it stays where it is."
@@ -20,9 +21,14 @@ pub type Cam {
   pub readonly points: [Point; full_turn],
   // The radius at which the lever's lift is zero.
   pub readonly base: Radius,
+  pub readonly roller: Diameter,
 }
 
-pub fn Cam.new(base: Radius) -> Cam { Cam { points: [Point.free; full_turn], base } }
+pub fn Cam.new(base: Radius, roller: Diameter) -> Cam {
+  Cam { points: [Point.free; full_turn], base, roller }
+}
+
+pub fn Cam.roller_radius(self) -> F64 { F64(@roller) / 2.0 }
 
 // Only taking a point's mark off can change a measured point, and even that leaves it where it is.
 pub spec fn keeps_measured(was: Cam, now: Cam, change: Change) -> Bool {
@@ -49,5 +55,6 @@ pub fn Cam.apply(edit self, change: Change) {
       :measured(radius) = @points[at] else fail Refusal.not_measured
       @points[at] = :edge(radius)
     }
+    :resize(base, roller) => (@base, @roller) = (base, roller)
   }
 }

@@ -1,5 +1,5 @@
 fn measured_at_90() -> Cam {
-  var cam = Cam.new(20)
+  var cam = Cam.new(20, 8)
   cam.apply(:place(90, :measured(24.125)))
   cam
 }

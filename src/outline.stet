@@ -1,6 +1,7 @@
 // Works out a cam's whole edge from its points.
 import ./cam { Cam }
 import ./curve { Knot }
+import ./roller { Spot }
 import ./units { Degree, Mm, Radius, full_turn, to_mm, wrap }
 
 // The edge has a corner at each whole degree, and runs straight from one to the next. There's only
@@ -9,6 +10,11 @@ pub data Outline { radii: [Radius; full_turn] }
 
 // The angle may be any number of turns ahead or behind.
 pub fn Outline.radius(self, angle: Int) -> Mm { @radii[wrap(angle)] }
+
+// Returns the corners from 0° to 360°, so the last is the first again.
+pub fn Outline.corners(self) -> List<Spot> {
+  List.filled_by(full_turn + 1, at => Spot { angle: F64(at), distance: F64(@radius(at)) })
+}
 
 pub fn Outline.of(cam: Cam) -> Outline {
   claim every at in 0..full_turn {

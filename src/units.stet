@@ -6,6 +6,8 @@ pub type Mm = Decimal(3)
 // 0.02 mm inside a true circle.
 pub type Radius = Mm where 1 <= it <= 500
 
+pub type Diameter = Mm where 0.1 <= it <= 500
+
 pub const full_turn = 360
 
 pub type Degree = Int where 0 <= it < full_turn

@@ -10,7 +10,8 @@ pub fn show(edit app: App) {
     false
   })
 
-  ui.label("{app.cursor}°  radius {app.radius()}  {point_name(app.cam.points[app.cursor])}")
+  point = point_name(app.profile.cam.points[app.cursor])
+  ui.label("{app.cursor}°  radius {app.radius()}  lift {app.profile.lift(app.cursor)}  {point}")
   ui.label(app.notice)
   handle_keys(edit app)
 }
