@@ -1,11 +1,12 @@
 // The points that the conservator has put on one cam, and the only ways to change them.
-import ./units { Degree, Diameter, Radius, full_turn }
+import ./units { Degree, Diameter, Lift, Radius, full_turn }
 
 // What has been said about one whole degree of the cam.
 pub type Point =
   | free              // nothing, so it follows from its neighbors
   | measured(Radius)  // taken from the surviving edge
   | edge(Radius)      // drawn on the cam
+  | lift(Lift)        // drawn on the chart
 
 pub type Change =
   | place(Degree, Point)
@@ -15,6 +16,7 @@ pub type Change =
 pub table Refusal | message: Str {
   measured        | "That point is measured, so it stays where it is."
   not_measured    | "That point isn't marked as measured."
+  out_of_range    | "That would need a radius outside 1 to 500 mm."
 }
 
 pub type Cam {
@@ -22,6 +24,12 @@ pub type Cam {
   // The radius at which the lever's lift is zero.
   pub readonly base: Radius,
   pub readonly roller: Diameter,
+}
+  claim @points.all(point => fits(point, @base))
+
+fn fits(point: Point, base: Radius) -> Bool {
+  :lift(lift) = point else return true
+  Radius.of(base + lift) is not none
 }
 
 pub fn Cam.new(base: Radius, roller: Diameter) -> Cam {
@@ -49,12 +57,16 @@ pub fn Cam.apply(edit self, change: Change) {
   match change {
     :place(at, point) => {
       if @points[at] is :measured(_) { fail Refusal.measured }
+      if not fits(point, @base) { fail Refusal.out_of_range }
       @points[at] = point
     }
     :unmark(at) => {
       :measured(radius) = @points[at] else fail Refusal.not_measured
       @points[at] = :edge(radius)
     }
-    :resize(base, roller) => (@base, @roller) = (base, roller)
+    :resize(base, roller) => {
+      if not @points.all(point => fits(point, base)) { fail Refusal.out_of_range }
+      (@base, @roller) = (base, roller)
+    }
   }
 }

@@ -19,3 +19,10 @@ test "taking the mark off leaves the point in place, and lets it be redrawn" {
   cam.apply(:place(90, :edge(30)))
   expect cam.points[90] == :edge(30)
 }
+
+test "a lift can't ask for an edge that's past the shaft's center" {
+  var cam = Cam.new(20, 8)
+  expect cam.apply(:place(0, :lift(-19.001))) fails :out_of_range
+  cam.apply(:place(0, :lift(-19)))
+  expect cam.apply(:resize(19, 8)) fails :out_of_range
+}

@@ -1,5 +1,6 @@
 // A smooth curve through given points that never overshoots them, so that two points of the same
-// height have a true dwell between them. It's Fritsch and Butland's monotone cubic.
+// height have a true dwell between them. It's Gregory and Delbourgo's rational quadratic, with
+// Fritsch and Butland's slopes.
 
 // The angle is in degrees, the height in millimeters, and the slope in millimeters per degree.
 pub data Knot { angle: F64, height: F64, slope: F64 = 0.0 }
@@ -15,9 +16,13 @@ pub fn slope_through(before: Knot, here: Knot, after: Knot) -> F64 {
   3.0 * (behind + ahead) / ((2.0 * ahead + behind) / entering + (ahead + 2.0 * behind) / leaving)
 }
 
+// Neither knot may slope away from the other.
 pub fn height_between(from: Knot, to: Knot, angle: F64) -> F64 {
-  span = to.angle - from.angle
-  t = (angle - from.angle) / span
-  eased = (to.height - from.height) * t * t * (3.0 - 2.0 * t)
-  from.height + eased + span * t * (1.0 - t) * (from.slope * (1.0 - t) - to.slope * t)
+  mean = secant(from, to)
+  if mean == 0.0 { return from.height }
+
+  t = (angle - from.angle) / (to.angle - from.angle)
+  done = mean * t * t + from.slope * t * (1.0 - t)
+  left = mean * (1.0 - t) * (1.0 - t) + to.slope * t * (1.0 - t)
+  from.height + (to.height - from.height) * done / (done + left)
 }

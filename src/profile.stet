@@ -2,6 +2,7 @@
 import ./cam { Cam }
 import ./outline { Outline }
 import ./roller
+import ./sketch { Sketch }
 import ./units { Mm, full_turn, to_mm, wrap }
 
 pub type Profile {
@@ -18,7 +19,7 @@ pub type Profile {
 pub fn Profile.of(cam: Cam) -> Profile {
   claim result.cam == cam
 
-  outline = Outline.of(cam)
+  outline = Outline.of(cam, Sketch.of(cam))
   path = roller.ride(outline.corners(), cam.roller_radius())
   var lifts = [Mm(0); full_turn]
   for at in 0..full_turn {

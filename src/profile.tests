@@ -1,7 +1,7 @@
 import math { pi }
 import ./cam { Point }
 import ./helpers { cam_with }
-import ./units { Degree, Diameter, Radius }
+import ./units { Degree, Diameter, Lift, Radius }
 
 // A disk of radius 25 whose center is 5 mm off the shaft's, measured at every degree.
 fn eccentric() -> Cam {
@@ -62,4 +62,50 @@ test "the roller touches the outline, and never sinks into it" (
     expect center > F64(profile.outline.radius(at))
     expect distance_to_edge(profile, at, center).is_near(F64(diameter) / 2.0, 0.001)
   }
+}
+
+test "a drawn motion is the motion that its cam gives" {
+  profile = Profile.of(cam_with([(0, :lift(0)), (60, :lift(6)), (120, :lift(6)), (180, :lift(0))]))
+  for at in 0..=60 {
+    t = F64(at) / 60.0
+    expect F64(profile.lift(at)).is_near(6.0 * t * t / (t * t + (1.0 - t) * (1.0 - t)), 0.005)
+  }
+
+  // In a dwell the edge is just the lift above the base circle, but on a slope the roller touches
+  // it off to one side, so it has to be lower.
+  expect profile.lift(90) == 6 and profile.outline.radius(90) == 26
+  expect profile.lift(270) == 0 and profile.outline.radius(270) == 20
+  expect profile.outline.radius(30) < 22.7
+}
+
+test "drawing a cam's own motion gives that cam back" {
+  original = Profile.of(eccentric())
+  redrawn = Profile.of(cam_with(List.filled_by(72, index => {
+    (wrap(index * 5), Point.lift(Lift.of(original.lift(index * 5)) else panic("it's up to 10")))
+  })))
+
+  for at in 0..full_turn {
+    expect (redrawn.outline.radius(at) - original.outline.radius(at)).abs() <= 0.005
+  }
+}
+
+test "motion that's drawn across a break carries on from the surviving edge" {
+  whole = Profile.of(eccentric())
+  var points: List<(Degree, Point)> = [(0, :lift(10))]
+  for at in 70..=290 by 5 { points.push((at, whole.cam.points[at])) }
+  mended = Profile.of(cam_with(points))
+
+  // The lever's speed doesn't jump at either join.
+  for at in 0..full_turn {
+    expect (mended.lift(at + 1) - mended.lift(at) * 2 + mended.lift(at - 1)).abs() <= 0.01
+    expect (mended.outline.radius(at) - whole.outline.radius(at)).abs() <= 0.05
+  }
+}
+
+test "adjusting the motion doesn't bend the surviving edge" (lift: Lift) {
+  edge: List<(Degree, Point)> = [(0, :measured(20)), (30, :measured(21)), (60, :measured(25))]
+  before = Profile.of(cam_with(edge + [(100, :lift(6)), (300, :lift(0))]))
+  after =
+    Profile.of(cam_with(edge + [(100, :lift(6)), (300, :lift(0)), (each(100, 300), :lift(lift))]))
+  expect after.outline.radii[0..=60] == before.outline.radii[0..=60]
 }

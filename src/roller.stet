@@ -1,6 +1,6 @@
 // The geometry of a roller against an edge. The roller moves along a ray from the shaft's center.
 import vectors { Vec2, vec2 }
-import ./units { full_turn }
+import ./units { full_turn, whole_below }
 
 // A place on the cam: degrees from its mark, and millimeters from its center.
 pub data Spot { angle: F64, distance: F64 }
@@ -15,6 +15,8 @@ pub const steps_per_turn = steps_per_degree * full_turn
 
 pub fn angle_of_step(step: Int) -> F64 { F64(step) / F64(steps_per_degree) }
 
+pub fn step_before(angle: F64) -> Int { whole_below(angle * F64(steps_per_degree)) }
+
 const rays: List<Vec2<F64>> = List.filled_by(steps_per_turn, step => direction(angle_of_step(step)))
 
 // Returns the path of the roller's center as it rides once round a closed edge, with a spot for
@@ -22,15 +24,29 @@ const rays: List<Vec2<F64>> = List.filled_by(steps_per_turn, step => direction(a
 // isn't the point straight below it.
 pub fn ride(edge: [Spot], roller_radius: F64) -> List<Spot> {
   var farthest = [0.0; steps_per_turn]
-  sweep(edge, roller_radius, (step, distance) => farthest[step] = max(farthest[step], distance))
+  sweep(edge, roller_radius, 1, (step, distance) => farthest[step] = max(farthest[step], distance))
   List.filled_by(steps_per_turn + 1, step => {
     Spot { angle: angle_of_step(step), distance: farthest[step % steps_per_turn] }
   })
 }
 
-// Calls `visit` wherever a step's ray is exactly one roller's radius from a side of the line. The
-// line's angles have to increase.
-fn sweep(line: [Spot], roller_radius: F64, visit: fn(Int, F64)) {
+// Returns the radius that's left at each degree, once a cutter the size of the roller has followed
+// these paths. It's infinite where the cutter doesn't pass.
+pub fn cut(paths: [List<Spot>], roller_radius: F64) -> [F64; full_turn] {
+  var nearest = [F64.infinity(); full_turn]
+  for path in paths {
+    sweep(path, roller_radius, steps_per_degree, (step, distance) => {
+      edit radius = nearest[step / steps_per_degree]
+      radius = min(radius, distance)
+    })
+  }
+
+  nearest
+}
+
+// Calls `visit` wherever a ray is exactly one roller's radius from a side of the line. There's a
+// ray at every `stride` steps. The line's angles have to increase.
+fn sweep(line: [Spot], roller_radius: F64, stride: Int, visit: fn(Int, F64)) {
   for index in 1..line.size {
     (from, to) = (line[index - 1], line[index])
     (start, end) = (from.position(), to.position())
@@ -40,8 +56,9 @@ fn sweep(line: [Spot], roller_radius: F64, visit: fn(Int, F64)) {
     // Only the rays within this many degrees of the side can come close enough to it.
     nearest = min(from.distance, to.distance) * ((to.angle - from.angle) / 2.0).to_radians().cos()
     reach = min(roller_radius / nearest, 1.0).asin().to_degrees()
-    for turned in step_before(from.angle - reach) + 1..=step_before(to.angle + reach) {
-      step = turned.floor_mod(steps_per_turn)
+    first = step_before(from.angle - reach).floor_div(stride) + 1
+    for ray in first..=step_before(to.angle + reach).floor_div(stride) {
+      step = (ray * stride).floor_mod(steps_per_turn)
       for corner in [start, end] {
         cross_circle(rays[step], corner, roller_radius, distance => visit(step, distance))
       }
@@ -51,10 +68,6 @@ fn sweep(line: [Spot], roller_radius: F64, visit: fn(Int, F64)) {
       }
     }
   }
-}
-
-fn step_before(angle: F64) -> Int {
-  (angle * F64(steps_per_degree)).floor().to_int() else panic("an angle is within a few turns")
 }
 
 fn cross_circle(ray: Vec2<F64>, center: Vec2<F64>, radius: F64, visit: fn(F64)) {

@@ -8,6 +8,9 @@ pub type Radius = Mm where 1 <= it <= 500
 
 pub type Diameter = Mm where 0.1 <= it <= 500
 
+// How far the lever is above its rest. It's negative where the edge dips inside the base circle.
+pub type Lift = Mm where -500 <= it <= 500
+
 pub const full_turn = 360
 
 pub type Degree = Int where 0 <= it < full_turn
@@ -19,4 +22,8 @@ expect wrap(360) == 0 and wrap(-1) == 359 and wrap(725) == 5
 
 pub fn to_mm(length: F64) -> Mm {
   Mm.from_float(length, :half_even) else panic("a length that's worked out from a cam is finite")
+}
+
+pub fn whole_below(angle: F64) -> Int {
+  angle.floor().to_int() else panic("an angle is within a few turns")
 }

@@ -20,11 +20,13 @@ table point_name(point: Point) -> Str {
   :free        => ""
   :measured(_) => "measured"
   :edge(_)     => "edge point"
+  :lift(_)     => "lift point"
 }
 
 fn handle_keys(edit app: App) {
   if ui.is_pressed(:left) { app.turn(-1) }
   if ui.is_pressed(:right) { app.turn(1) }
+  if ui.is_pressed(:tab) { app.switch_side() }
   if ui.is_pressed(:up) { app.nudge(0.1) }
   if ui.is_pressed(:down) { app.nudge(-0.1) }
   if ui.is_pressed(:char('x')) { app.erase() }

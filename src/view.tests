@@ -17,3 +17,7 @@ test "a point that's marked as measured stays put" {
   screen = screen_after("{up}M{up}")
   expect screen.contains("radius 20.100") and screen.contains("That point is measured")
 }
+
+test "raising the lift raises the edge" {
+  expect screen_after("\t{up}{up}").contains("radius 20.200  lift 0.200  lift point")
+}

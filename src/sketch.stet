@@ -1,0 +1,134 @@
+// Joins up a cam's points. A gap between two points on the edge is filled with more edge. A gap
+// with a lift point at either end is filled with motion, which the edge is then cut to give.
+import ./cam { Cam }
+import ./curve { Knot }
+import ./roller { Spot }
+import ./units { full_turn, whole_below, wrap }
+
+pub data Sketch {
+  // The radius at each degree that's in a gap between two points on the edge.
+  edge: [F64?; full_turn],
+  // Where the roller's center should go, for each of the other gaps.
+  paths: List<List<Spot>>,
+}
+
+pub fn Sketch.of(cam: Cam) -> Sketch {
+  ring = Ring.of(cam)
+  var sketch = Sketch {
+    edge: [if ring.marks.is_empty() { F64(cam.base) } else { none }; full_turn],
+    paths: [],
+  }
+
+  for index in 0..ring.marks.size {
+    if ring.is_on_edge(index) and ring.is_on_edge(index + 1) {
+      sketch.add_edge(ring.edge_knot(index), ring.edge_knot(index + 1))
+    } else {
+      sketch.add_path(ring.path_knot(index, index + 1), ring.path_knot(index + 1, index))
+    }
+  }
+
+  sketch
+}
+
+fn Sketch.add_edge(edit self, from: Knot, to: Knot) {
+  for at in whole_below(from.angle) + 1..whole_below(to.angle) {
+    @edge[wrap(at)] = curve.height_between(from, to, F64(at))
+  }
+}
+
+fn Sketch.add_path(edit self, from: Knot, to: Knot) {
+  var path: List<Spot> = [Spot { angle: from.angle, distance: from.height }]
+  for step in roller.step_before(from.angle) + 1..=roller.step_before(to.angle) {
+    angle = roller.angle_of_step(step)
+    if angle < to.angle {
+      path.push(Spot { angle, distance: curve.height_between(from, to, angle) })
+    }
+  }
+
+  path.push(Spot { angle: to.angle, distance: to.height })
+  @paths.push(path)
+}
+
+// A cam's points in order of angle, repeated for every turn, so that the gap across 0° is like any
+// other.
+type Ring { marks: List<Mark>, roller_radius: F64 }
+
+// A lift point's radius is the one that a dwell at that lift would have.
+type Mark { at: Int, radius: F64, is_on_edge: Bool }
+
+fn Ring.of(cam: Cam) -> Ring {
+  var marks = List<Mark>()
+  for at, point in cam.points {
+    match point {
+      :measured(radius) | :edge(radius) =>
+        marks.push(Mark { at, radius: F64(radius), is_on_edge: true })
+      :lift(lift) => marks.push(Mark { at, radius: F64(cam.base + lift), is_on_edge: false })
+      :free => {}
+    }
+  }
+
+  Ring { marks, roller_radius: cam.roller_radius() }
+}
+
+fn Ring.is_on_edge(self, index: Int) -> Bool { @marks[index.floor_mod(@marks.size)].is_on_edge }
+
+fn Ring.knot(self, index: Int) -> Knot {
+  mark = @marks[index.floor_mod(@marks.size)]
+  Knot { angle: F64(mark.at + index.floor_div(@marks.size) * full_turn), height: mark.radius }
+}
+
+// At the end of a stretch of edge, only that stretch sets the slope, so adjusting the motion next
+// to it doesn't bend it.
+fn Ring.edge_knot(self, index: Int) -> Knot {
+  (before, here, after) = (@knot(index - 1), @knot(index), @knot(index + 1))
+  slope = match (@is_on_edge(index - 1), @is_on_edge(index + 1)) {
+    (true, false) => curve.secant(before, here)
+    (false, true) => curve.secant(here, after)
+    else => curve.slope_through(before, here, after)
+  }
+
+  Knot { ..here, slope }
+}
+
+// Returns the roller's center at a point, for the gap between that point and its neighbor.
+fn Ring.path_knot(self, index: Int, neighbor: Int) -> Knot {
+  if @is_on_edge(index) { return @handover(index, @above(neighbor)) }
+
+  here = @above(index)
+  before = if @is_on_edge(index - 1) { @handover(index - 1, here) } else { @above(index - 1) }
+  after = if @is_on_edge(index + 1) { @handover(index + 1, here) } else { @above(index + 1) }
+  Knot { ..here, slope: curve.slope_through(before, here, after) }
+}
+
+// Returns the center of a roller that sits squarely on top of a point.
+fn Ring.above(self, index: Int) -> Knot {
+  knot = @knot(index)
+  Knot { ..knot, height: knot.height + @roller_radius }
+}
+
+// An edge that's steeper than this, in degrees, is a step and not a slope to carry on from.
+const steepest_handover = 60.0
+
+// Returns where the roller passes from a stretch of edge to the motion that leads to `target`. If
+// it can, it carries on at the same speed from where it touches the last point, so that the join
+// has no bump. Otherwise that point is a corner.
+fn Ring.handover(self, index: Int, target: Knot) -> Knot {
+  end = @edge_knot(index)
+  tilt = (end.slope.to_degrees() / end.height).atan()
+  (outward, forward) = (end.height + @roller_radius * tilt.cos(), -@roller_radius * tilt.sin())
+  (shift, height) = (forward.atan2(outward), outward.hypot(forward))
+  touching = Knot {
+    angle: end.angle + shift.to_degrees(),
+    height,
+    slope: (height * (tilt + shift).tan()).to_radians(),
+  }
+
+  toward = (target.angle - end.angle).sign()
+  has_room = (target.angle - touching.angle) * toward >= 0.5
+  if not has_room or tilt.abs().to_degrees() > steepest_handover { return @above(index) }
+  if touching.slope * curve.secant(touching, target) > 0.0 { return touching }
+
+  // The motion turns back. The roller can leave a falling edge at once, but it has to climb over
+  // the end of a rising one.
+  if shift * toward > 0.0 { Knot { ..touching, slope: 0.0 } } else { @above(index) }
+}
