@@ -1,15 +1,22 @@
 // A cam together with both views of it. They're only ever made together, so they stay in step.
 import ./cam { Cam }
 import ./outline { Outline }
-import ./roller
+import ./roller { Spot, Track }
 import ./sketch { Sketch }
-import ./units { Mm, full_turn, to_mm, wrap }
+import ./units { Mm, full_turn, to_mm, whole_below, wrap }
+
+// The roller counts as following if it comes within this many millimeters. That's measured square
+// to the edge, since along a radius the outline's flat sides would set it off on any steep slope.
+const tolerance = 0.02
 
 pub type Profile {
   pub readonly cam: Cam,
   pub readonly outline: Outline,
   // What the lever does when its roller rides on `outline`.
   lifts: [Mm; full_turn],
+  missed_lifts: [Mm?; full_turn],
+  // Whether the roller passes over this corner of the outline without touching it.
+  is_bridged: [Bool; full_turn],
 }
   // The outline goes exactly through every measured point.
   claim every at in 0..full_turn {
@@ -19,14 +26,41 @@ pub type Profile {
 pub fn Profile.of(cam: Cam) -> Profile {
   claim result.cam == cam
 
-  outline = Outline.of(cam, Sketch.of(cam))
-  path = roller.ride(outline.corners(), cam.roller_radius())
-  var lifts = [Mm(0); full_turn]
+  sketch = Sketch.of(cam)
+  outline = Outline.of(cam, sketch)
+  corners = outline.corners()
+  path = roller.ride(corners, cam.roller_radius())
+  track = Track.of(path)
+  var lifts = [Mm(0); full_turn], is_bridged = [false; full_turn]
   for at in 0..full_turn {
-    lifts[at] = to_mm(path[at * roller.steps_per_degree].distance - cam.roller_radius()) - cam.base
+    lifts[at] = lift_at(cam, path[at * roller.steps_per_degree])
+    is_bridged[at] = not track.passes_within(cam.roller_radius() + tolerance, corners[at])
   }
 
-  Profile { cam, outline, lifts }
+  Profile { cam, outline, lifts, missed_lifts: missed_lifts(cam, sketch, track), is_bridged }
+}
+
+fn lift_at(cam: Cam, center: Spot) -> Mm { to_mm(center.distance - cam.roller_radius()) - cam.base }
+
+fn missed_lifts(cam: Cam, sketch: Sketch, track: Track) -> [Mm?; full_turn] {
+  var missed: [Mm?; full_turn] = [none; full_turn]
+  for path in sketch.paths {
+    for center in path {
+      if center.angle == center.angle.floor() and not track.passes_within(tolerance, center) {
+        missed[wrap(whole_below(center.angle))] = lift_at(cam, center)
+      }
+    }
+  }
+
+  missed
 }
 
 pub fn Profile.lift(self, angle: Int) -> Mm { @lifts[wrap(angle)] }
+
+// Returns the lift that was drawn here, if the lever doesn't make it. Either the motion turns too
+// sharply for the roller, or the roller is held up by edge that has to stay.
+pub fn Profile.missed_lift(self, angle: Int) -> Mm? { @missed_lifts[wrap(angle)] }
+
+pub fn Profile.is_too_tight(self, angle: Int) -> Bool {
+  @is_bridged[wrap(angle)] or @missed_lift(angle) is not none
+}

@@ -1,6 +1,7 @@
 import math { pi }
 import ./cam { Point }
 import ./helpers { cam_with }
+import ./stretches
 import ./units { Degree, Diameter, Lift, Radius }
 
 // A disk of radius 25 whose center is 5 mm off the shaft's, measured at every degree.
@@ -20,7 +21,7 @@ test "an eccentric disk gives the textbook motion, which depends on the roller" 
   for at in 0..full_turn {
     angle = F64(at) * pi / 180.0
     expected = 5.0 * angle.cos() + (apart * apart - 25.0 * angle.sin().powi(2)).sqrt() - apart + 5.0
-    expect F64(profile.lift(at)).is_near(expected, 0.003)
+    expect F64(profile.lift(at)).is_near(expected, 0.003) and not profile.is_too_tight(at)
   }
 }
 
@@ -31,7 +32,7 @@ test "the roller meets a tooth before the tooth is under it" {
 
 // Returns how far the roller's center is from the nearest part of the edge. This is the slow and
 // obvious way, and shares no geometry with the program.
-fn distance_to_edge(profile: Profile, at: Int, center: F64) -> F64 {
+fn distance_to_edge(profile: Profile, at: F64, center: F64) -> F64 {
   var nearest = F64.infinity()
   for corner in 0..full_turn {
     (ax, ay) = from_roller(profile, corner, at, center)
@@ -44,8 +45,8 @@ fn distance_to_edge(profile: Profile, at: Int, center: F64) -> F64 {
   nearest
 }
 
-fn from_roller(profile: Profile, corner: Int, at: Int, center: F64) -> (F64, F64) {
-  (radius, angle) = (F64(profile.outline.radius(corner)), F64(corner - at) * pi / 180.0)
+fn from_roller(profile: Profile, corner: Int, at: F64, center: F64) -> (F64, F64) {
+  (radius, angle) = (F64(profile.outline.radius(corner)), (F64(corner) - at) * pi / 180.0)
   (radius * angle.cos() - center, radius * angle.sin())
 }
 
@@ -60,7 +61,7 @@ test "the roller touches the outline, and never sinks into it" (
   for at in first..first + full_turn by 15 {
     center = F64(cam.base + profile.lift(at)) + F64(diameter) / 2.0
     expect center > F64(profile.outline.radius(at))
-    expect distance_to_edge(profile, at, center).is_near(F64(diameter) / 2.0, 0.001)
+    expect distance_to_edge(profile, F64(at), center).is_near(F64(diameter) / 2.0, 0.001)
   }
 }
 
@@ -76,6 +77,7 @@ test "a drawn motion is the motion that its cam gives" {
   expect profile.lift(90) == 6 and profile.outline.radius(90) == 26
   expect profile.lift(270) == 0 and profile.outline.radius(270) == 20
   expect profile.outline.radius(30) < 22.7
+  expect tight_stretches(profile) is none
 }
 
 test "drawing a cam's own motion gives that cam back" {
@@ -100,6 +102,8 @@ test "motion that's drawn across a break carries on from the surviving edge" {
     expect (mended.lift(at + 1) - mended.lift(at) * 2 + mended.lift(at - 1)).abs() <= 0.01
     expect (mended.outline.radius(at) - whole.outline.radius(at)).abs() <= 0.05
   }
+
+  expect tight_stretches(mended) is none
 }
 
 test "adjusting the motion doesn't bend the surviving edge" (lift: Lift) {
@@ -108,4 +112,94 @@ test "adjusting the motion doesn't bend the surviving edge" (lift: Lift) {
   after =
     Profile.of(cam_with(edge + [(100, :lift(6)), (300, :lift(0)), (each(100, 300), :lift(lift))]))
   expect after.outline.radii[0..=60] == before.outline.radii[0..=60]
+}
+
+fn tight_stretches(profile: Profile) -> Text? { stretches.describe(at => profile.is_too_tight(at)) }
+
+fn with_roller(take cam: Cam, diameter: Diameter) -> Profile {
+  cam.apply(:resize(cam.base, diameter))
+  Profile.of(cam)
+}
+
+test "a hollow is highlighted just when the roller is too large for it, even across 0°" {
+  // A round bite of radius 5, whose center is 22 mm from the shaft's.
+  cam = cam_with(List.filled_by(full_turn, at => {
+    angle = F64(at) * pi / 180.0
+    aside = 22.0 * angle.sin()
+    bite = 22.0 * angle.cos() - (25.0 - aside * aside).sqrt()
+    radius = if aside.abs() < 5.0 and 0.0 < bite < 20.0 { to_mm(bite) } else { Mm(20) }
+    (wrap(at), Point.measured(Radius.of(radius) else panic("it's from 17 to 20")))
+  }))
+
+  expect tight_stretches(with_roller(cam, 9.9)) is none
+
+  // This one rests on the corners at the rim, which are 12° to either side.
+  expect tight_stretches(with_roller(cam, 12)) == "349–11°"
+}
+
+test "a peak in the motion that's sharper than the roller is highlighted" {
+  cam = cam_with([(80, :lift(0)), (90, :lift(3)), (100, :lift(0))])
+  profile = with_roller(cam, 8)
+  expect profile.is_too_tight(90) and profile.missed_lift(90) == 3 and profile.lift(90) < 2.5
+  expect not profile.is_too_tight(70) and not profile.is_too_tight(110)
+
+  // A small roller gets to the top. It only misses where the flat sides cut across the sharpest
+  // bend.
+  small = with_roller(cam, 1)
+  expect small.lift(90) == 3 and tight_stretches(small) == "88°, 92°"
+}
+
+test "a measured point stays, and is highlighted, when it's in the way of the motion" {
+  profile =
+    Profile.of(cam_with([(0, :lift(0)), (87, :lift(0)), (90, :measured(25)), (93, :lift(0))]))
+  expect profile.outline.radius(90) == 25 and profile.lift(87) > 4
+  expect profile.is_too_tight(87) and profile.is_too_tight(93)
+}
+
+// Tries the roller against one corner from every direction, and returns how far it sinks into the
+// edge at best.
+fn least_overlap(profile: Profile, corner: Int) -> F64 {
+  (radius, roller_radius) = (F64(profile.outline.radius(corner)), profile.cam.roller_radius())
+  var least = F64.infinity()
+  for tilt in -85..=85 {
+    x = radius + roller_radius * F64(tilt).to_radians().cos()
+    y = roller_radius * F64(tilt).to_radians().sin()
+    at = F64(corner) + y.atan2(x).to_degrees()
+    least = min(least, roller_radius - distance_to_edge(profile, at, x.hypot(y)))
+  }
+
+  least
+}
+
+// Crowds points into the first 60° of an ordinary cam, to make peaks and hollows of all shapes.
+fn rough_profile(heights: [(Bool, u8)], size: u8) -> Profile {
+  var points: List<(Degree, Point)> = [(0, :edge(20)), (60, :edge(20))]
+  for index, (is_lift, height) in heights {
+    lift = Mm.units(Int(height) * 20)
+    point: Point = if is_lift { :lift(lift) } else { :measured(Mm(20) + lift) }
+    points.push((wrap(index * 7 % 60), point))
+  }
+
+  with_roller(cam_with(points), Mm(1) + Mm.units(Int(size) * 100))
+}
+
+test "a corner that no roller can touch is highlighted" (heights: List<(Bool, u8)>, size: u8) {
+  profile = rough_profile(heights, size)
+  for corner in 0..=60 by 6 {
+    if not profile.is_too_tight(corner) { expect least_overlap(profile, corner) <= 0.025 }
+  }
+}
+
+test "a lift point that the roller can't get to is highlighted" (
+  heights: List<(Bool, u8)>,
+  size: u8,
+) {
+  profile = rough_profile(heights, size)
+  roller_radius = profile.cam.roller_radius()
+  for at, point in profile.cam.points {
+    if point is :lift(lift) and not profile.is_too_tight(at) {
+      center = F64(profile.cam.base + lift) + roller_radius
+      expect distance_to_edge(profile, F64(at), center).is_near(roller_radius, 0.025)
+    }
+  }
 }

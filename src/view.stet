@@ -2,6 +2,7 @@
 import extra/term_ui as ui
 import ./app { App }
 import ./cam { Point }
+import ./stretches
 
 // This runs again after every key, so the state changes only inside a handler.
 pub fn show(edit app: App) {
@@ -12,6 +13,10 @@ pub fn show(edit app: App) {
 
   point = point_name(app.profile.cam.points[app.cursor])
   ui.label("{app.cursor}°  radius {app.radius()}  lift {app.profile.lift(app.cursor)}  {point}")
+  if stretches.describe(at => app.profile.is_too_tight(at)) is some(places) {
+    ui.label("The roller can't follow {places}.")
+  }
+
   ui.label(app.notice)
   handle_keys(edit app)
 }
