@@ -14,6 +14,8 @@ pub data Outline { radii: [OutlineRadius; full_turn] }
 // The angle may be any number of turns ahead or behind.
 pub fn Outline.radius(self, angle: Int) -> Mm { @radii[wrap(angle)] }
 
+pub fn Outline.largest_radius(self) -> Mm { @radii.max() else panic("there are 360") }
+
 // Returns the corners from 0° to 360°, so the last is the first again.
 pub fn Outline.corners(self) -> List<Spot> {
   List.filled_by(full_turn + 1, at => Spot { angle: F64(at), distance: F64(@radius(at)) })

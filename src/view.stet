@@ -1,7 +1,11 @@
 // What the screen shows, and what each key does.
 import extra/term_ui as ui
-import ./app { App }
+import extra/tui { Style }
+import ./app { App, Side }
 import ./cam { Point }
+import ./cam_picture
+import ./chart
+import ./looks
 import ./stretches
 
 // This runs again after every key, so the state changes only inside a handler.
@@ -11,14 +15,49 @@ pub fn show(edit app: App) {
     false
   })
 
-  point = point_name(app.profile.cam.points[app.cursor])
-  ui.label("{app.cursor}°  radius {app.radius()}  lift {app.profile.lift(app.cursor)}  {point}")
-  if stretches.describe(at => app.profile.is_too_tight(at)) is some(places) {
-    ui.label("The roller can't follow {places}.")
+  ui.with_size((columns, rows) => ui.row(height: :fill, () => both_views(app, columns, rows)))
+  reading(app)
+  warnings(app)
+  ui.label(app.notice, style: Style { bold: true })
+  handle_keys(edit app)
+}
+
+fn both_views(app: App, columns: Size, rows: Size) {
+  side_panel(app, :edge, "Cam", :fixed(min(rows * 2, columns * 2 / 5)), () => {
+    ui.canvas((edit frame) => cam_picture.draw(edit frame, app.profile, app.cursor))
+  })
+
+  side_panel(app, :motion, "Lift in mm", :fill, () => {
+    ui.canvas((edit frame) => chart.draw(edit frame, app.profile, app.cursor))
+  })
+}
+
+fn side_panel(app: App, side: Side, title: Str, width: ui.Length, children: fn()) {
+  (heading, border_style) = if app.side == side {
+    ("{title} (drawing)", looks.cursor)
+  } else {
+    ("{title}", looks.faint)
   }
 
-  ui.label(app.notice)
-  handle_keys(edit app)
+  ui.panel(heading, width: width, height: :fill, border_style: border_style, children)
+}
+
+fn reading(app: App) {
+  point = app.profile.cam.points[app.cursor]
+  var line = "{app.cursor}°  radius {app.radius()}  lift {app.profile.lift(app.cursor)}"
+  if app.profile.missed_lift(app.cursor) is some(drawn) { line.add(", drawn as {drawn}") }
+  ui.label("{line}  {looks.symbol(point)} {point_name(point)}", style: Style { bold: true })
+}
+
+fn warnings(app: App) {
+  if stretches.describe(at => app.profile.is_too_tight(at)) is some(places) {
+    ui.label(
+      "The {app.profile.cam.roller.text().without_trailing_zeros()} mm roller can't follow {places}",
+      style: looks.trouble,
+    )
+  } else {
+    ui.label("The roller follows the whole edge.", style: looks.faint)
+  }
 }
 
 table point_name(point: Point) -> Str {

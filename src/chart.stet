@@ -1,0 +1,108 @@
+// The chart of lift against angle.
+import vectors { Vec2, vec2 }
+import extra/tui { Frame }
+import ./dots { Dots }
+import ./looks
+import ./profile { Profile }
+import ./units { Degree, Mm, full_turn, wrap }
+
+// The columns at the left, which hold labels.
+pub const margin = 9
+
+// Shares one turn among the columns to the right of the margin.
+pub type Axis { pub readonly columns: Size }
+
+pub fn Axis.across(frame: Frame) -> Axis {
+  Axis { columns: (frame.columns - margin).clamp(0, full_turn) }
+}
+
+pub fn Axis.column(self, at: Degree) -> Int { margin + at * @columns / full_turn }
+
+// The chart's rows span the lifts from `low` to `high`.
+type Plot { axis: Axis, rows: Size, low: Mm, high: Mm }
+
+fn Plot.fit(profile: Profile, axis: Axis, rows: Size) -> Plot {
+  var low = Mm(0), high = Mm(1)
+  for at in 0..full_turn {
+    for lift in [profile.lift(at), profile.missed_lift(at) else 0] {
+      (low, high) = (min(low, lift), max(high, lift))
+    }
+  }
+
+  Plot { axis, rows, low, high }
+}
+
+fn Plot.place(self, at: Degree, lift: Mm) -> Vec2<F64> {
+  vec2(
+    F64(at * @axis.columns * 2 / full_turn),
+    F64(@high - lift) / F64(@high - @low) * F64(@rows * 4 - 1),
+  )
+}
+
+fn Plot.row(self, lift: Mm) -> Int { dots.cell_of(@place(0, lift)).1 }
+
+// The last two rows hold the points on the edge, and the angles.
+pub fn draw(edit frame: Frame, profile: Profile, cursor: Degree) {
+  if frame.rows < 3 { return }
+
+  plot = Plot.fit(profile, Axis.across(frame), frame.rows - 2)
+  draw_scales(edit frame, plot)
+  for row in 0..plot.rows { frame.put(plot.axis.column(cursor), row, "│", looks.cursor) }
+  draw_curve(edit frame, plot, profile)
+  draw_points(edit frame, plot, profile)
+  frame.put(plot.axis.column(cursor), plot.rows + 1, "▲", looks.cursor)
+}
+
+fn draw_scales(edit frame: Frame, plot: Plot) {
+  for lift in [plot.low, plot.high, 0] {
+    frame.put(0, plot.row(lift), "{lift}".pad_start(margin - 1), looks.faint)
+  }
+
+  frame.put(margin, plot.rows, "─".repeat(plot.axis.columns), looks.faint)
+  labels = if plot.axis.columns >= 72 { 12 } else { 4 }
+  for label in 0..labels {
+    at = wrap(label * full_turn / labels)
+    frame.put(plot.axis.column(at), plot.rows, "┬", looks.faint)
+    frame.put(plot.axis.column(at), plot.rows + 1, "{at}°", looks.faint)
+  }
+}
+
+fn draw_curve(edit frame: Frame, plot: Plot, profile: Profile) {
+  var lines = Dots.new(plot.axis.columns, plot.rows)
+  for at in 1..full_turn {
+    lines.line(
+      plot.place(at - 1, profile.lift(at - 1)),
+      plot.place(at, profile.lift(at)),
+      looks.curve,
+    )
+  }
+
+  for at in 0..full_turn {
+    if profile.missed_lift(at) is some(drawn) { lines.dot(plot.place(at, drawn), looks.trouble) }
+  }
+
+  for at in 0..full_turn {
+    if profile.is_too_tight(at) { lines.dot(plot.place(at, profile.lift(at)), looks.highlight) }
+  }
+
+  lines.paint(edit frame, margin)
+}
+
+fn draw_points(edit frame: Frame, plot: Plot, profile: Profile) {
+  for at, point in profile.cam.points {
+    row = if point is :lift(lift) { plot.row(lift) } else { plot.rows }
+    frame.put(
+      plot.axis.column(at),
+      row,
+      looks.symbol(point),
+      looks.point_style(point, profile.is_too_tight(at)),
+    )
+  }
+
+  // A column holds several degrees, and one that's too tight is enough to mark it.
+  for at in 0..full_turn {
+    if profile.is_too_tight(at) {
+      frame.put(plot.axis.column(at), plot.rows, "!", looks.highlight)
+    }
+  }
+}
