@@ -10,12 +10,15 @@ pub type Point =
 
 pub type Change =
   | place(Degree, Point)
+  | slide(from: Degree, to: Degree)
   | unmark(Degree)  // turns a measured point into a drawn one
   | resize(base: Radius, roller: Diameter)
 
 pub table Refusal | message: Str {
   measured        | "That point is measured, so it stays where it is."
   not_measured    | "That point isn't marked as measured."
+  no_point        | "There's no point here."
+  taken           | "Another point is in the way."
   out_of_range    | "That would need a radius outside 1 to 500 mm."
 }
 
@@ -59,6 +62,12 @@ pub fn Cam.apply(edit self, change: Change) {
       if @points[at] is :measured(_) { fail Refusal.measured }
       if not fits(point, @base) { fail Refusal.out_of_range }
       @points[at] = point
+    }
+    :slide(from, to) => {
+      if @points[from] is :measured(_) { fail Refusal.measured }
+      if @points[from] is :free { fail Refusal.no_point }
+      if @points[to] is not :free { fail Refusal.taken }
+      (@points[from], @points[to]) = (:free, @points[from])
     }
     :unmark(at) => {
       :measured(radius) = @points[at] else fail Refusal.not_measured

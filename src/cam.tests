@@ -26,3 +26,13 @@ test "a lift can't ask for an edge that's past the shaft's center" {
   cam.apply(:place(0, :lift(-19)))
   expect cam.apply(:resize(19, 8)) fails :out_of_range
 }
+
+test "a point slides to a free degree, but a measured one stays and isn't run over" {
+  var cam = measured_at_90()
+  cam.apply(:place(88, :lift(2)))
+  cam.apply(:slide(88, 89))
+  expect cam.points[88] == :free and cam.points[89] == :lift(2)
+  expect cam.apply(:slide(89, 90)) fails :taken
+  expect cam.apply(:slide(90, 91)) fails :measured
+  expect cam.apply(:slide(0, 1)) fails :no_point
+}

@@ -24,6 +24,8 @@ pub fn to_mm(length: F64) -> Mm {
   Mm.from_float(length, :half_even) else panic("a length that's worked out from a cam is finite")
 }
 
+pub fn brief(length: Mm) -> Text { length.text().without_trailing_zeros() }
+
 pub fn whole_below(angle: F64) -> Int {
   angle.floor().to_int() else panic("an angle is within a few turns")
 }

@@ -1,12 +1,14 @@
 // What the screen shows, and what each key does.
 import extra/term_ui as ui
 import extra/tui { Style }
-import ./app { App, Side }
+import ./app { App, Question, Side }
 import ./cam { Point }
 import ./cam_picture
 import ./chart
+import ./keys
 import ./looks
 import ./stretches
+import ./units { brief }
 
 // This runs again after every key, so the state changes only inside a handler.
 pub fn show(edit app: App) {
@@ -19,7 +21,7 @@ pub fn show(edit app: App) {
   reading(app)
   warnings(app)
   ui.label(app.notice, style: Style { bold: true })
-  handle_keys(edit app)
+  footer(edit app)
 }
 
 fn both_views(app: App, columns: Size, rows: Size) {
@@ -46,13 +48,20 @@ fn reading(app: App) {
   point = app.profile.cam.points[app.cursor]
   var line = "{app.cursor}°  radius {app.radius()}  lift {app.profile.lift(app.cursor)}"
   if app.profile.missed_lift(app.cursor) is some(drawn) { line.add(", drawn as {drawn}") }
-  ui.label("{line}  {looks.symbol(point)} {point_name(point)}", style: Style { bold: true })
+  ui.row(() => {
+    ui.label(
+      "{line}  {looks.symbol(point)} {point_name(point)}",
+      style: Style { bold: true },
+      width: :fill,
+    )
+    ui.label("step {brief(app.step)} mm", style: looks.faint)
+  })
 }
 
 fn warnings(app: App) {
   if stretches.describe(at => app.profile.is_too_tight(at)) is some(places) {
     ui.label(
-      "The {app.profile.cam.roller.text().without_trailing_zeros()} mm roller can't follow {places}",
+      "The {brief(app.profile.cam.roller)} mm roller can't follow {places}",
       style: looks.trouble,
     )
   } else {
@@ -67,13 +76,29 @@ table point_name(point: Point) -> Str {
   :lift(_)     => "lift point"
 }
 
-fn handle_keys(edit app: App) {
-  if ui.is_pressed(:left) { app.turn(-1) }
-  if ui.is_pressed(:right) { app.turn(1) }
-  if ui.is_pressed(:tab) { app.switch_side() }
-  if ui.is_pressed(:up) { app.nudge(0.1) }
-  if ui.is_pressed(:down) { app.nudge(-0.1) }
-  if ui.is_pressed(:char('x')) { app.erase() }
-  if ui.is_pressed(:char('M')) { app.toggle_measured() }
-  if ui.is_pressed(:char('q')) { ui.quit() }
+fn footer(edit app: App) {
+  match edit app.mode {
+    :asking(question, text) => {
+      var is_entered = false
+      ui.row(gap: 1, () => {
+        ui.label(prompt(question, app.side), style: looks.cursor)
+        is_entered = ui.text_input("answer", edit text)
+      })
+
+      if is_entered { app.answer() }
+      if ui.is_pressed(:escape) { app.mode = :drawing }
+    }
+    :drawing => {
+      ui.label(keys.summary, style: looks.faint)
+      keys.handle(edit app)
+    }
+    :help => keys.help_dialog(edit app)
+  }
+}
+
+table prompt(question: Question, side: Side) -> Str {
+  :angle        | _       => "Go to angle:"
+  :value        | :edge   => "Radius in mm:"
+  :value        | :motion => "Lift in mm:"
+  :measurements | _       => "Measured angle and radius (Esc when done):"
 }

@@ -5,6 +5,7 @@ import ./profile { Profile }
 import ./units { Degree, wrap }
 
 const up = "\x1b[A"
+const esc = "\x1b"
 const left = "\x1b[D"
 
 fn frame_after(edit app: App, keys: Str, size: (Int, Int) = (80, 24)) -> Frame {
@@ -49,4 +50,39 @@ test "the views fit on a screen of any size" (
 ) {
   var app = app_with(points)
   _ = frame_after(edit app, "", (Int(columns), Int(rows)))
+}
+
+test "measurements are typed one after another, or pasted together" {
+  var app = App.new()
+  _ = frame_after(edit app, "m0 20\r10 20.5\r\x1b[200~20\t21.125\r\n30\t22\r\n\x1b[201~\r\r")
+  expect app.mode is :drawing and app.cursor == 30
+  expect app.profile.cam.points.filter(point => point is not :free)
+    == [:measured(20), :measured(20.5), :measured(21.125), :measured(22)]
+}
+
+test "a batch that would move a measured point is refused whole" {
+  var app = App.new()
+  screen = frame_after(edit app, "m10 21\r5 22 10 23\r").text()
+  expect screen.contains("10°: That point is measured") and screen.contains("5 22 10 23")
+  expect app.profile.cam.points[5] is :free and app.profile.cam.points[10] == :measured(21)
+}
+
+test "a mistyped answer is explained" {
+  expect screen_after("g12.5\r").contains("a whole number of degrees")
+  expect screen_after("\r501\r").contains("outside 1 to 500 mm")
+  expect screen_after("\t\r-20\r").contains("outside 1 to 500 mm")
+}
+
+test "a rise is drawn by pinning, typing, nudging and sliding" {
+  var app = App.new()
+  _ = frame_after(edit app, "\t.g90\r\r5\rs{up}>>[")
+  expect app.cursor == 0 and app.profile.cam.points[0] == :lift(0)
+  expect app.profile.cam.points[92] == :lift(6) and app.profile.outline.radius(92) == 26
+  _ = frame_after(edit app, "]x")
+  expect app.profile.outline.radius(92) == 20
+}
+
+test "the list of keys opens and closes" {
+  expect screen_after("?").contains("the roller can't follow")
+  expect screen_after("?{esc}{up}").contains("radius 20.100")
 }

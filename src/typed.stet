@@ -1,0 +1,40 @@
+// Reads what the conservator types. A number that would have to be rounded is refused.
+import ./units { Degree, Mm, Radius, full_turn, wrap }
+
+pub table Mistake | message: Str {
+  angle           | "An angle is a whole number of degrees, from 0 to 360."
+  length          | "A length is in mm, with up to three decimal places, such as 24.125."
+  radius          | "A radius is from 1 to 500 mm, with up to three decimal places."
+  pair            | "Type an angle, a space and a radius, such as 90 24.125."
+}
+
+pub fn angle(text: Str) -> Degree {
+  degrees = text.trim().trim_suffix("°").to_int() else fail Mistake.angle
+  if not (0 <= degrees <= full_turn) { fail Mistake.angle }
+  wrap(degrees)
+}
+
+pub fn length(text: Str) -> Mm { Mm.read(text.trim()) else fail Mistake.length }
+
+pub fn radius(text: Str) -> Radius {
+  number = Mm.read(text.trim()) else fail Mistake.radius
+  Radius.of(number) else fail Mistake.radius
+}
+
+// Reads one or more pairs, so that two columns can be pasted in.
+pub fn measurements(text: Str) -> List<(Degree, Radius)> {
+  words = text.words().list()
+  if words.is_empty() or words.size % 2 != 0 { fail Mistake.pair }
+
+  List.filled_by(words.size / 2, pair => (angle(words[pair * 2]), radius(words[pair * 2 + 1])))
+}
+
+expect measurements("90 24.125") == [(90, 24.125)]
+expect measurements(" 360° 20\t10 21.5 ") == [(0, 20), (10, 21.5)]
+expect measurements("90") fails :pair
+expect measurements("90.5 20") fails :angle
+expect measurements("361 20") fails :angle
+expect measurements("90 20.0005") fails :radius
+expect measurements("90 20,5") fails :radius
+expect measurements("90 0") fails :radius
+expect length("-1.5") == -1.5
