@@ -1,6 +1,7 @@
 // The state of the interface, and what the conservator can do to it. Nothing here uses a port.
-import ./cam { Cam, Change, Point, Refusal }
-import ./profile { Profile }
+import ./cam { Change, Point, Refusal }
+import ./lever { Lever, Settings }
+import ./shaft { Shaft }
 import ./typed
 import ./units { Degree, Lift, Mm, Radius, full_turn, wrap }
 
@@ -13,7 +14,9 @@ pub type Question = angle | value | measurements
 pub type Mode = drawing | asking(Question, typed: Text) | help
 
 pub data App {
-  profile: Profile,
+  shaft: Shaft,
+  selected: Size = 0,
+  // The angle of the shaft.
   cursor: Degree = 0,
   side: Side = :edge,
   // How far an arrow key moves a point.
@@ -23,15 +26,17 @@ pub data App {
   notice: Text = "",
 }
 
-pub fn App.new() -> App { App { profile: Profile.of(Cam.new(20, 8)) } }
+pub fn App.new() -> App { App { shaft: Shaft.new(Settings { name: "Cam 1" }) } }
+
+pub fn App.lever(self) -> read Lever { @shaft.levers[@selected] }
+
+fn App.cam_angle(self) -> Degree { @lever().cam_angle(@cursor) }
 
 pub fn App.turn(edit self, degrees: Int) { @cursor = wrap(@cursor + degrees) }
 
-pub fn App.radius(self) -> Mm { @profile.outline.radius(@cursor) }
-
 pub fn App.turn_to_point(edit self, direction: Int) {
   for distance in 1..=full_turn {
-    if @profile.cam.points[wrap(@cursor + distance * direction)] is not :free {
+    if @lever().point(@cursor + distance * direction) is not :free {
       return @turn(distance * direction)
     }
   }
@@ -39,17 +44,14 @@ pub fn App.turn_to_point(edit self, direction: Int) {
   @notice = "This cam has no points yet."
 }
 
-// Makes all of the changes, or else none of them and says why. Returns whether it made them.
+// Returns whether the changes were made, and says why if they weren't.
 fn App.change(edit self, changes: [Change]) -> Bool {
-  var changed = copy @profile.cam
-  for change in changes {
-    changed.apply(change) catch refusal {
-      @notice = if change is :place(at, _) { "{at}°: {refusal.message}" } else { refusal.message }
-      return false
-    }
+  @shaft.redraw(@selected, changes) catch refused {
+    @notice = if refused.change is :place(at, :measured(_)) { "{at}°: " } else { "" }
+    @notice.add(refused.reason.message)
+    return false
   }
 
-  @profile = Profile.of(changed)
   true
 }
 
@@ -63,10 +65,10 @@ pub fn App.switch_side(edit self) {
 
 // Returns the radius or the lift at the cursor, whichever is being drawn.
 pub fn App.value(self) -> Mm {
-  match (@side, @profile.cam.points[@cursor]) {
-    (:edge, _) => @radius()
+  match (@side, @lever().point(@cursor)) {
+    (:edge, _) => @lever().radius(@cursor)
     (:motion, :lift(lift)) => lift
-    (:motion, _) => @profile.lift(@cursor)
+    (:motion, _) => @lever().lift(@cursor)
   }
 }
 
@@ -76,7 +78,7 @@ fn App.draw(edit self, value: Mm) -> Bool {
     :motion => Lift.of(value).map(lift => Point.lift(lift))
   }
 
-  if point is some(drawn) { return @change([:place(@cursor, drawn)]) }
+  if point is some(drawn) { return @change([:place(@cam_angle(), drawn)]) }
   @notice = Refusal.out_of_range.message
   false
 }
@@ -84,15 +86,15 @@ fn App.draw(edit self, value: Mm) -> Bool {
 pub fn App.nudge(edit self, by: Mm) { _ = @draw(@value() + by) }
 
 pub fn App.slide(edit self, degrees: Int) {
-  if @change([:slide(@cursor, wrap(@cursor + degrees))]) { @turn(degrees) }
+  if @change([:slide(@cam_angle(), wrap(@cam_angle() + degrees))]) { @turn(degrees) }
 }
 
-pub fn App.erase(edit self) { _ = @change([:place(@cursor, :free)]) }
+pub fn App.erase(edit self) { _ = @change([:place(@cam_angle(), :free)]) }
 
 pub fn App.toggle_measured(edit self) {
-  match @profile.cam.points[@cursor] {
-    :measured(_) => _ = @change([:unmark(@cursor)])
-    :edge(radius) => _ = @change([:place(@cursor, :measured(radius))])
+  match @lever().point(@cursor) {
+    :measured(_) => _ = @change([:unmark(@cam_angle())])
+    :edge(radius) => _ = @change([:place(@cam_angle(), :measured(radius))])
     :free | :lift(_) => @notice = "Only a point on the edge can be marked as measured."
   }
 }
@@ -121,6 +123,6 @@ pub fn App.answer(edit self) {
 // Measurements come in batches, so this goes on to ask for the next.
 fn App.measure(edit self, measurements: [(Degree, Radius)]) {
   if not @change(measurements.map(((at, radius)) => Change.place(at, :measured(radius)))) { return }
-  if measurements.last() is some((at, _)) { @cursor = at }
+  if measurements.last() is some((at, _)) { @cursor = wrap(at + @lever().phase) }
   @ask(:measurements)
 }

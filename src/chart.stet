@@ -1,9 +1,9 @@
-// The chart of lift against angle.
+// The chart of lift against the shaft's angle.
 import vectors { Vec2, vec2 }
 import extra/tui { Frame }
 import ./dots { Dots }
+import ./lever { Lever }
 import ./looks
-import ./profile { Profile }
 import ./units { Degree, Mm, full_turn, wrap }
 
 // The columns at the left, which hold labels.
@@ -21,10 +21,10 @@ pub fn Axis.column(self, at: Degree) -> Int { margin + at * @columns / full_turn
 // The chart's rows span the lifts from `low` to `high`.
 type Plot { axis: Axis, rows: Size, low: Mm, high: Mm }
 
-fn Plot.fit(profile: Profile, axis: Axis, rows: Size) -> Plot {
+fn Plot.fit(lever: Lever, axis: Axis, rows: Size) -> Plot {
   var low = Mm(0), high = Mm(1)
   for at in 0..full_turn {
-    for lift in [profile.lift(at), profile.missed_lift(at) else 0] {
+    for lift in [lever.lift(at), lever.missed_lift(at) else 0] {
       (low, high) = (min(low, lift), max(high, lift))
     }
   }
@@ -42,14 +42,14 @@ fn Plot.place(self, at: Degree, lift: Mm) -> Vec2<F64> {
 fn Plot.row(self, lift: Mm) -> Int { dots.cell_of(@place(0, lift)).1 }
 
 // The last two rows hold the points on the edge, and the angles.
-pub fn draw(edit frame: Frame, profile: Profile, cursor: Degree) {
+pub fn draw(edit frame: Frame, lever: Lever, cursor: Degree) {
   if frame.rows < 3 { return }
 
-  plot = Plot.fit(profile, Axis.across(frame), frame.rows - 2)
+  plot = Plot.fit(lever, Axis.across(frame), frame.rows - 2)
   draw_scales(edit frame, plot)
   for row in 0..plot.rows { frame.put(plot.axis.column(cursor), row, "│", looks.cursor) }
-  draw_curve(edit frame, plot, profile)
-  draw_points(edit frame, plot, profile)
+  draw_curve(edit frame, plot, lever)
+  draw_points(edit frame, plot, lever)
   frame.put(plot.axis.column(cursor), plot.rows + 1, "▲", looks.cursor)
 }
 
@@ -67,41 +67,38 @@ fn draw_scales(edit frame: Frame, plot: Plot) {
   }
 }
 
-fn draw_curve(edit frame: Frame, plot: Plot, profile: Profile) {
+fn draw_curve(edit frame: Frame, plot: Plot, lever: Lever) {
   var lines = Dots.new(plot.axis.columns, plot.rows)
   for at in 1..full_turn {
-    lines.line(
-      plot.place(at - 1, profile.lift(at - 1)),
-      plot.place(at, profile.lift(at)),
-      looks.curve,
-    )
+    lines.line(plot.place(at - 1, lever.lift(at - 1)), plot.place(at, lever.lift(at)), looks.curve)
   }
 
   for at in 0..full_turn {
-    if profile.missed_lift(at) is some(drawn) { lines.dot(plot.place(at, drawn), looks.trouble) }
+    if lever.missed_lift(at) is some(drawn) { lines.dot(plot.place(at, drawn), looks.trouble) }
   }
 
   for at in 0..full_turn {
-    if profile.is_too_tight(at) { lines.dot(plot.place(at, profile.lift(at)), looks.highlight) }
+    if lever.is_too_tight(at) { lines.dot(plot.place(at, lever.lift(at)), looks.highlight) }
   }
 
   lines.paint(edit frame, margin)
 }
 
-fn draw_points(edit frame: Frame, plot: Plot, profile: Profile) {
-  for at, point in profile.cam.points {
+fn draw_points(edit frame: Frame, plot: Plot, lever: Lever) {
+  for at in 0..full_turn {
+    point = lever.point(at)
     row = if point is :lift(lift) { plot.row(lift) } else { plot.rows }
     frame.put(
       plot.axis.column(at),
       row,
       looks.symbol(point),
-      looks.point_style(point, profile.is_too_tight(at)),
+      looks.point_style(point, lever.is_too_tight(at)),
     )
   }
 
   // A column holds several degrees, and one that's too tight is enough to mark it.
   for at in 0..full_turn {
-    if profile.is_too_tight(at) {
+    if lever.is_too_tight(at) {
       frame.put(plot.axis.column(at), plot.rows, "!", looks.highlight)
     }
   }

@@ -25,12 +25,15 @@ pub fn show(edit app: App) {
 }
 
 fn both_views(app: App, columns: Size, rows: Size) {
+  lever = app.lever()
   side_panel(app, :edge, "Cam", :fixed(min(rows * 2, columns * 2 / 5)), () => {
-    ui.canvas((edit frame) => cam_picture.draw(edit frame, app.profile, app.cursor))
+    ui.canvas(
+      (edit frame) => cam_picture.draw(edit frame, lever.profile, lever.cam_angle(app.cursor))
+    )
   })
 
   side_panel(app, :motion, "Lift in mm", :fill, () => {
-    ui.canvas((edit frame) => chart.draw(edit frame, app.profile, app.cursor))
+    ui.canvas((edit frame) => chart.draw(edit frame, lever, app.cursor))
   })
 }
 
@@ -45,9 +48,12 @@ fn side_panel(app: App, side: Side, title: Str, width: ui.Length, children: fn()
 }
 
 fn reading(app: App) {
-  point = app.profile.cam.points[app.cursor]
-  var line = "{app.cursor}°  radius {app.radius()}  lift {app.profile.lift(app.cursor)}"
-  if app.profile.missed_lift(app.cursor) is some(drawn) { line.add(", drawn as {drawn}") }
+  lever = app.lever()
+  point = lever.point(app.cursor)
+  var line = "{app.cursor}°"
+  if lever.phase != 0 { line.add(" ({lever.cam_angle(app.cursor)}° on the cam)") }
+  line.add("  radius {lever.radius(app.cursor)}  lift {lever.lift(app.cursor)}")
+  if lever.missed_lift(app.cursor) is some(drawn) { line.add(", drawn as {drawn}") }
   ui.row(() => {
     ui.label(
       "{line}  {looks.symbol(point)} {point_name(point)}",
@@ -59,9 +65,9 @@ fn reading(app: App) {
 }
 
 fn warnings(app: App) {
-  if stretches.describe(at => app.profile.is_too_tight(at)) is some(places) {
+  if stretches.describe(at => app.lever().is_too_tight(at)) is some(places) {
     ui.label(
-      "The {brief(app.profile.cam.roller)} mm roller can't follow {places}",
+      "The {brief(app.lever().profile.cam.roller)} mm roller can't follow {places}",
       style: looks.trouble,
     )
   } else {
@@ -100,5 +106,5 @@ table prompt(question: Question, side: Side) -> Str {
   :angle        | _       => "Go to angle:"
   :value        | :edge   => "Radius in mm:"
   :value        | :motion => "Lift in mm:"
-  :measurements | _       => "Measured angle and radius (Esc when done):"
+  :measurements | _       => "Angle on the cam, and radius (Esc when done):"
 }

@@ -1,7 +1,5 @@
 // A Session runs the view with no terminal.
 import extra/tui { Frame }
-import ./helpers { cam_with }
-import ./profile { Profile }
 import ./units { Degree, wrap }
 
 const up = "\x1b[A"
@@ -20,7 +18,14 @@ fn screen_after(keys: Str) -> Text {
   frame_after(edit app, keys).text()
 }
 
-fn app_with(points: [(Degree, Point)]) -> App { App { profile: Profile.of(cam_with(points)) } }
+fn app_with(points: [(Degree, Point)]) -> App {
+  var app = App.new()
+  for (at, point) in points {
+    app.shaft.redraw(0, [:place(at, point)]) catch _ {}
+  }
+
+  app
+}
 
 test "the cursor goes round the cam" { expect screen_after(left).contains("359°") }
 
@@ -56,7 +61,7 @@ test "measurements are typed one after another, or pasted together" {
   var app = App.new()
   _ = frame_after(edit app, "m0 20\r10 20.5\r\x1b[200~20\t21.125\r\n30\t22\r\n\x1b[201~\r\r")
   expect app.mode is :drawing and app.cursor == 30
-  expect app.profile.cam.points.filter(point => point is not :free)
+  expect app.lever().profile.cam.points.filter(point => point is not :free)
     == [:measured(20), :measured(20.5), :measured(21.125), :measured(22)]
 }
 
@@ -64,7 +69,8 @@ test "a batch that would move a measured point is refused whole" {
   var app = App.new()
   screen = frame_after(edit app, "m10 21\r5 22 10 23\r").text()
   expect screen.contains("10°: That point is measured") and screen.contains("5 22 10 23")
-  expect app.profile.cam.points[5] is :free and app.profile.cam.points[10] == :measured(21)
+  expect app.lever().profile.cam.points[5] is :free
+    and app.lever().profile.cam.points[10] == :measured(21)
 }
 
 test "a mistyped answer is explained" {
@@ -76,10 +82,11 @@ test "a mistyped answer is explained" {
 test "a rise is drawn by pinning, typing, nudging and sliding" {
   var app = App.new()
   _ = frame_after(edit app, "\t.g90\r\r5\rs{up}>>[")
-  expect app.cursor == 0 and app.profile.cam.points[0] == :lift(0)
-  expect app.profile.cam.points[92] == :lift(6) and app.profile.outline.radius(92) == 26
+  expect app.cursor == 0 and app.lever().profile.cam.points[0] == :lift(0)
+  expect app.lever().profile.cam.points[92] == :lift(6)
+    and app.lever().profile.outline.radius(92) == 26
   _ = frame_after(edit app, "]x")
-  expect app.profile.outline.radius(92) == 20
+  expect app.lever().profile.outline.radius(92) == 20
 }
 
 test "the list of keys opens and closes" {

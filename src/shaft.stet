@@ -1,0 +1,92 @@
+// All the cams on the shaft. A change that's refused leaves everything as it was.
+import unicode
+import ./cam { Cam, Change, Refusal }
+import ./lever { Lever, Settings }
+import ./profile { Profile }
+import ./units { full_turn }
+
+pub type Shaft { pub readonly levers: List<Lever> }
+  claim not @levers.is_empty()
+  // Only drawing on a cam, or taking it off the shaft, does anything to its points.
+  claim every method except [redraw, remove] {
+    @levers.size >= (old @levers).size and every index, was in old @levers {
+      @levers[index].profile.cam.points == was.profile.cam.points
+    }
+  }
+
+// `change` is the one that the cam refused.
+pub data RefusedChange { change: Change, reason: Refusal }
+
+pub table Problem | message: Str {
+  name_taken      | "Another cam has that name."
+  last_cam        | "That's the only cam on the shaft."
+  base_too_far    | "With that base radius, a lift point would need a radius outside 1 to 500 mm."
+}
+
+pub fn Shaft.new(first: Settings) -> Shaft { Shaft { levers: [blank_lever(first)] } }
+
+fn blank_lever(settings: Settings) -> Lever {
+  mounted(Cam.new(settings.base, settings.roller), settings)
+}
+
+fn mounted(cam: Cam, settings: Settings) -> Lever {
+  Lever {
+    name: settings.name,
+    phase: settings.phase,
+    clearance: settings.clearance,
+    profile: Frozen.of(Profile.of(cam)),
+  }
+}
+
+// Case doesn't count, since on some disks the two cams' printed files would be one.
+pub fn Shaft.find(self, name: Str) -> Size? {
+  @levers.find_where(lever => unicode.name_key(lever.name) == unicode.name_key(name))
+}
+
+pub fn Shaft.add(edit self, settings: Settings) {
+  if @find(settings.name) is not none { fail Problem.name_taken }
+  @levers.push(blank_lever(settings))
+}
+
+pub fn Shaft.configure(edit self, index: Size, settings: Settings) {
+  require index < @levers.size
+
+  if @find(settings.name) is some(other) and other != index { fail Problem.name_taken }
+  var cam = copy @levers[index].profile.cam
+  cam.apply(:resize(settings.base, settings.roller)) catch _ { fail Problem.base_too_far }
+  @levers[index] = mounted(cam, settings)
+}
+
+pub fn Shaft.remove(edit self, index: Size) {
+  require index < @levers.size
+  claim @levers
+    == if succeeds { (old @levers)[..index] + (old @levers)[index + 1..] } else { old @levers }
+
+  if @levers.size == 1 { fail Problem.last_cam }
+  _ = @levers.remove(index)
+}
+
+// Makes all of the changes to one cam, or none of them.
+pub fn Shaft.redraw(edit self, index: Size, changes: [Change]) {
+  require index < @levers.size
+  claim @levers.size == (old @levers).size
+  claim every other, was in old @levers { other == index or @levers[other] == was }
+  claim stay_measured((old @levers)[index].profile.cam, @levers[index].profile.cam, changes)
+
+  var cam = copy @levers[index].profile.cam
+  for done, change in changes {
+    invariant stay_measured(@levers[index].profile.cam, cam, changes[..done])
+
+    cam.apply(change) catch reason { fail RefusedChange { change, reason } }
+  }
+
+  @levers[index].profile = Frozen.of(Profile.of(cam))
+}
+
+spec fn stay_measured(was: Cam, now: Cam, changes: [Change]) -> Bool {
+  every at in 0..full_turn {
+    if was.points[at] is :measured(_) and not changes.has(:unmark(at)) {
+      now.points[at] == was.points[at]
+    }
+  }
+}

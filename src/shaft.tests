@@ -1,0 +1,18 @@
+test "new settings turn the cam on the shaft, and leave its measurements alone" {
+  var shaft = Shaft.new(Settings { name: "Carry" })
+  shaft.redraw(0, [:place(0, :measured(25)), :place(180, :measured(20))])
+  shaft.configure(0, Settings { name: "carry", base: 18, roller: 4, phase: 30 })
+  lever = shaft.levers[0]
+  expect lever.profile.cam.points[0] == :measured(25) and lever.point(30) == :measured(25)
+  expect lever.lift(30) == 7 and lever.lift(210) == 2
+}
+
+test "two cams can't share a name, and the last can't be removed" {
+  var shaft = Shaft.new(Settings { name: "Carry" })
+  expect shaft.add(Settings { name: "CARRY" }) fails :name_taken
+  shaft.add(Settings { name: "Lock" })
+  expect shaft.configure(1, Settings { name: "Carry" }) fails :name_taken
+  shaft.remove(0)
+  expect shaft.remove(0) fails :last_cam
+  expect shaft.levers[0].name == "Lock"
+}
