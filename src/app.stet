@@ -1,5 +1,6 @@
 // The state of the interface, and what the conservator can do to it. Nothing here uses a port.
 import ./cam { Change, Point, Refusal }
+import ./form { Form }
 import ./lever { Lever, Settings }
 import ./shaft { Shaft }
 import ./typed
@@ -11,7 +12,7 @@ pub type Side = edge | motion
 pub type Question = angle | value | measurements
 
 // What the keys are going to.
-pub type Mode = drawing | asking(Question, typed: Text) | help
+pub type Mode = drawing | asking(Question, typed: Text) | settings(Form) | removal | help
 
 pub data App {
   shaft: Shaft,
@@ -125,4 +126,38 @@ fn App.measure(edit self, measurements: [(Degree, Radius)]) {
   if not @change(measurements.map(((at, radius)) => Change.place(at, :measured(radius)))) { return }
   if measurements.last() is some((at, _)) { @cursor = wrap(at + @lever().phase) }
   @ask(:measurements)
+}
+
+pub fn App.switch_cam(edit self, direction: Int) {
+  @selected = (@selected + direction).floor_mod(@shaft.levers.size)
+}
+
+// A new cam starts with the sizes of this one, since cams on one shaft tend to be alike.
+pub fn App.open_settings(edit self, is_new: Bool) {
+  settings = @lever().settings()
+  @mode =
+    :settings(Form.of(if is_new { Settings { ..settings, phase: 0 } } else { settings }, is_new))
+}
+
+pub fn App.submit_settings(edit self) {
+  :settings(form) = @mode else return
+  settings = form.settings() catch mistake { return @notice.add(mistake.message) }
+  {
+    if form.is_new {
+      @shaft.add(settings)
+      @selected = @shaft.levers.size - 1
+    } else {
+      @shaft.configure(@selected, settings)
+    }
+  } catch problem {
+    return @notice.add(problem.message)
+  }
+
+  @mode = :drawing
+}
+
+pub fn App.remove_cam(edit self) {
+  @mode = :drawing
+  @shaft.remove(@selected) catch problem { return @notice.add(problem.message) }
+  @selected = max(@selected - 1, 0)
 }

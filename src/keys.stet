@@ -6,12 +6,14 @@ pub const summary = "←→ turn  ↑↓ draw  Tab other view  m measure  ? all 
 
 const help = """
   ← →          Turn the shaft by 1°, or by 10° with Shift or PgUp and PgDn
-  [ ]  g       Go to the last or the next point, or to an angle
+  [ ]  g       Go to the previous or the next point, or to an angle
   Tab          Draw on the other view: the cam, or the chart of lift
   ↑ ↓  s       Raise or lower the point here, or change the size of the step
   Enter  .     Type a radius or a lift here, or pin the one that's here now
   < >  x       Slide the point by 1°, or erase it
   m  M         Type in measured points, or put on or take off the mark
+  c C          Go to the next or the previous cam on the shaft
+  n  e  D      Add a cam, edit its name, roller and angle, or remove it
   q            Quit
 
   ◆ measured   ○ drawn on the edge   + drawn on the chart
@@ -38,6 +40,12 @@ pub fn handle(edit app: App) {
   if ui.is_pressed(:char('x')) or ui.is_pressed(:delete) { app.erase() }
   if ui.is_pressed(:char('m')) { app.ask(:measurements) }
   if ui.is_pressed(:char('M')) { app.toggle_measured() }
+
+  if ui.is_pressed(:char('c')) { app.switch_cam(1) }
+  if ui.is_pressed(:char('C')) { app.switch_cam(-1) }
+  if ui.is_pressed(:char('n')) { app.open_settings(is_new: true) }
+  if ui.is_pressed(:char('e')) { app.open_settings(is_new: false) }
+  if ui.is_pressed(:char('D')) { app.mode = :removal }
 
   if ui.is_pressed(:char('?')) { app.mode = :help }
   if ui.is_pressed(:char('q')) { ui.quit() }

@@ -6,6 +6,9 @@ pub table Mistake | message: Str {
   length          | "A length is in mm, with up to three decimal places, such as 24.125."
   radius          | "A radius is from 1 to 500 mm, with up to three decimal places."
   pair            | "Type an angle, a space and a radius, such as 90 24.125."
+  name            | "A cam needs a short name, with no slashes."
+  roller          | "A roller's diameter is from 0.1 to 500 mm."
+  clearance       | "The lift above which a lever is up is from 0 to 500 mm."
 }
 
 pub fn angle(text: Str) -> Degree {

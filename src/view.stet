@@ -5,6 +5,7 @@ import ./app { App, Question, Side }
 import ./cam { Point }
 import ./cam_picture
 import ./chart
+import ./dialogs
 import ./keys
 import ./looks
 import ./stretches
@@ -26,7 +27,7 @@ pub fn show(edit app: App) {
 
 fn both_views(app: App, columns: Size, rows: Size) {
   lever = app.lever()
-  side_panel(app, :edge, "Cam", :fixed(min(rows * 2, columns * 2 / 5)), () => {
+  side_panel(app, :edge, lever.name, :fixed(min(rows * 2, columns * 2 / 5)), () => {
     ui.canvas(
       (edit frame) => cam_picture.draw(edit frame, lever.profile, lever.cam_angle(app.cursor))
     )
@@ -98,6 +99,8 @@ fn footer(edit app: App) {
       ui.label(keys.summary, style: looks.faint)
       keys.handle(edit app)
     }
+    :settings(_) => dialogs.settings(edit app)
+    :removal => dialogs.removal(edit app)
     :help => keys.help_dialog(edit app)
   }
 }

@@ -1,9 +1,11 @@
 // A Session runs the view with no terminal.
 import extra/tui { Frame }
+import ./lever { Settings }
 import ./units { Degree, wrap }
 
 const up = "\x1b[A"
 const esc = "\x1b"
+const clear = "\x15"  // Ctrl-U empties a field.
 const left = "\x1b[D"
 
 fn frame_after(edit app: App, keys: Str, size: (Int, Int) = (80, 24)) -> Frame {
@@ -92,4 +94,28 @@ test "a rise is drawn by pinning, typing, nudging and sliding" {
 test "the list of keys opens and closes" {
   expect screen_after("?").contains("the roller can't follow")
   expect screen_after("?{esc}{up}").contains("radius 20.100")
+}
+
+test "a cam is added, set up, chosen and removed" {
+  var app = App.new()
+  screen = frame_after(edit app, "nLock\t{clear}15\t{clear}6\t{clear}30\rm10 17\r\r").text()
+  expect app.lever().settings() == Settings { name: "Lock", base: 15, roller: 6, phase: 30 }
+  expect screen.contains("40° (10° on the cam)  radius 17.000  lift 2.000  ◆ measured")
+
+  _ = frame_after(edit app, "cD{esc}")
+  expect app.lever().name == "Cam 1" and app.shaft.levers.size == 2
+  _ = frame_after(edit app, "Dy")
+  expect app.lever().name == "Lock" and app.shaft.levers.size == 1
+}
+
+test "settings that can't be used are explained, and stay open" {
+  (keys, reason) = each(
+    ("n\r", "needs a short name"),
+    ("n../x\r", "no slashes"),
+    ("ncam 1\r", "Another cam has that name"),
+    ("e\t\t{clear}0\r", "from 0.1 to 500 mm"),
+    ("\t\r-5\re\t{clear}3\r", "With that base radius"),
+  )
+  screen = screen_after(keys)
+  expect screen.contains(reason) and screen.contains("Esc cancel")
 }

@@ -1,0 +1,37 @@
+// The dialogs for setting up the shaft.
+import extra/term_ui as ui
+import ./app { App }
+import ./looks
+
+pub fn settings(edit app: App) {
+  :settings(form) = edit app.mode else return
+  var is_entered = false, is_canceled = false
+  ui.dialog("settings", if form.is_new { "New cam" } else { "This cam" }, width: :fixed(66), () => {
+    field("Name", edit form.name, edit is_entered)
+    field("Radius at which the lift is zero, in mm", edit form.base, edit is_entered)
+    field("Roller's diameter, in mm", edit form.roller, edit is_entered)
+    field("Shaft's angle at the cam's 0° mark", edit form.phase, edit is_entered)
+    field("Lift above which the lever is up, in mm", edit form.clearance, edit is_entered)
+    ui.label("Tab next  Enter done  Esc cancel", style: looks.faint)
+    is_canceled = ui.is_pressed(:escape)
+  })
+
+  if is_entered { app.submit_settings() }
+  if is_canceled { app.mode = :drawing }
+}
+
+fn field(title: Str, edit text: Text, edit is_entered: Bool) {
+  ui.row(() => {
+    ui.label(title, width: :fixed(41))
+    if ui.text_input(title, edit text) { is_entered = true }
+  })
+}
+
+pub fn removal(edit app: App) {
+  ui.dialog("removal", "Remove this cam?", () => {
+    ui.text("{app.lever().name} will be taken off the shaft, with all of its measurements.")
+    if ui.is_pressed(:char('y'), help: "remove") { app.remove_cam() }
+    if ui.is_pressed(:escape, help: "keep") { app.mode = :drawing }
+    ui.key_help()
+  })
+}
