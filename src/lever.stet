@@ -52,3 +52,5 @@ pub fn Lever.lift(self, at: Int) -> Mm { @profile.lift(@cam_angle(at)) }
 pub fn Lever.missed_lift(self, at: Int) -> Mm? { @profile.missed_lift(@cam_angle(at)) }
 
 pub fn Lever.is_too_tight(self, at: Int) -> Bool { @profile.is_too_tight(@cam_angle(at)) }
+
+pub fn Lever.is_up(self, at: Int) -> Bool { @lift(at) > @clearance }

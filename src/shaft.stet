@@ -5,8 +5,16 @@ import ./lever { Lever, Settings }
 import ./profile { Profile }
 import ./units { full_turn }
 
-pub type Shaft { pub readonly levers: List<Lever> }
+// What the timing of two levers has to be.
+pub type Rule = apart | first_within_second | second_within_first | independent
+
+pub type Shaft {
+  pub readonly levers: List<Lever>,
+  // Each lever has a rule with each of those before it, at `rules[second][first]`.
+  pub readonly rules: List<List<Rule>>,
+}
   claim not @levers.is_empty()
+  claim @rules.size == @levers.size and every second, row in @rules { row.size == second }
   // Only drawing on a cam, or taking it off the shaft, does anything to its points.
   claim every method except [redraw, remove] {
     @levers.size >= (old @levers).size and every index, was in old @levers {
@@ -23,7 +31,7 @@ pub table Problem | message: Str {
   base_too_far    | "With that base radius, a lift point would need a radius outside 1 to 500 mm."
 }
 
-pub fn Shaft.new(first: Settings) -> Shaft { Shaft { levers: [blank_lever(first)] } }
+pub fn Shaft.new(first: Settings) -> Shaft { Shaft { levers: [blank_lever(first)], rules: [[]] } }
 
 fn blank_lever(settings: Settings) -> Lever {
   mounted(Cam.new(settings.base, settings.roller), settings)
@@ -45,6 +53,7 @@ pub fn Shaft.find(self, name: Str) -> Size? {
 
 pub fn Shaft.add(edit self, settings: Settings) {
   if @find(settings.name) is not none { fail Problem.name_taken }
+  @rules.push(List.filled(@levers.size, Rule.apart))
   @levers.push(blank_lever(settings))
 }
 
@@ -64,6 +73,14 @@ pub fn Shaft.remove(edit self, index: Size) {
 
   if @levers.size == 1 { fail Problem.last_cam }
   _ = @levers.remove(index)
+  _ = @rules.remove(index)
+  for second in index..@rules.size { _ = @rules[second].remove(index) }
+}
+
+pub fn Shaft.set_rule(edit self, first: Size, second: Size, rule: Rule) {
+  require first < second < @levers.size
+
+  @rules[second][first] = rule
 }
 
 // Makes all of the changes to one cam, or none of them.

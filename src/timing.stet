@@ -1,0 +1,87 @@
+// Compares the levers' timing, pair by pair, at every whole degree of the shaft.
+import ./lever { Lever }
+import ./shaft { Rule, Shaft }
+import ./stretches
+import ./units { full_turn }
+
+// `first` and `second` are places on the shaft, and `first` is the lower.
+pub data Pair { first: Size, second: Size, conflicts: [Bool; full_turn] }
+
+table breaks(rule: Rule, is_first_up: Bool, is_second_up: Bool) -> Bool {
+  :apart               | true  | true  => true
+  :first_within_second | true  | false => true
+  :second_within_first | false | true  => true
+  _                    | _     | _     => false
+}
+
+spec fn is_up(lever: Lever, at: Int) -> Bool {
+  lever.profile.lift(at - lever.phase) > lever.clearance
+}
+
+spec fn obeys(shaft: Shaft, first: Size, second: Size, at: Int) -> Bool {
+  (a, b) = (is_up(shaft.levers[first], at), is_up(shaft.levers[second], at))
+  match shaft.rules[second][first] {
+    :apart => not (a and b)
+    :first_within_second => b or not a
+    :second_within_first => a or not b
+    :independent => true
+  }
+}
+
+spec fn is_exact(shaft: Shaft, pair: Pair) -> Bool {
+  pair.first < pair.second < shaft.levers.size and every at in 0..full_turn {
+    pair.conflicts[at] == not obeys(shaft, pair.first, pair.second, at)
+  }
+}
+
+fn compare(shaft: Shaft, first: Size, second: Size) -> Pair {
+  require first < second < shaft.levers.size
+  claim result.first == first and result.second == second and is_exact(shaft, result)
+
+  rule = shaft.rules[second][first]
+  var conflicts = [false; full_turn]
+  for at in 0..full_turn {
+    conflicts[at] = breaks(rule, shaft.levers[first].is_up(at), shaft.levers[second].is_up(at))
+  }
+
+  Pair { first, second, conflicts }
+}
+
+spec fn has_pair(pairs: [Pair], first: Int, second: Int) -> Bool {
+  any pair in pairs { pair.first == first and pair.second == second }
+}
+
+pub fn pairs(shaft: Shaft) -> List<Pair> {
+  // No pair of levers is left out, no conflict is missed, and none is made up.
+  claim every second in 0..shaft.levers.size {
+    every first in 0..second { has_pair(result, first, second) }
+  }
+
+  claim every pair in result { is_exact(shaft, pair) }
+
+  var found = List<Pair>()
+  for second in 0..shaft.levers.size {
+    for first in 0..second { found.push(compare(shaft, first, second)) }
+  }
+
+  found
+}
+
+pub fn Pair.involves(self, index: Size) -> Bool { @first == index or @second == index }
+
+pub fn Pair.has_conflict(self) -> Bool { @conflicts.has(true) }
+
+pub fn Pair.rule_text(self, shaft: Shaft) -> Text {
+  (first, second) = (shaft.levers[@first].name, shaft.levers[@second].name)
+  match shaft.rules[@second][@first] {
+    :apart => "{first} and {second} are never up together"
+    :first_within_second => "{first} is up only while {second} is"
+    :second_within_first => "{second} is up only while {first} is"
+    :independent => "{first} and {second} are independent"
+  }
+}
+
+pub fn Pair.conflict_text(self, shaft: Shaft) -> Text? {
+  places = try stretches.describe(at => @conflicts[at])
+  "{shaft.levers[@first].name} and {shaft.levers[@second].name} conflict at {places}"
+}
