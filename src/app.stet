@@ -2,7 +2,8 @@
 import ./cam { Change, Point, Refusal }
 import ./form { Form }
 import ./lever { Lever, Settings }
-import ./shaft { Shaft }
+import ./shaft { Rule, Shaft }
+import ./timing { Pair }
 import ./typed
 import ./units { Degree, Lift, Mm, Radius, full_turn, wrap }
 
@@ -12,7 +13,13 @@ pub type Side = edge | motion
 pub type Question = angle | value | measurements
 
 // What the keys are going to.
-pub type Mode = drawing | asking(Question, typed: Text) | settings(Form) | removal | help
+pub type Mode =
+  | drawing
+  | asking(Question, typed: Text)
+  | settings(Form)
+  | removal
+  | rules(selected: Size)
+  | help
 
 pub data App {
   shaft: Shaft,
@@ -160,4 +167,14 @@ pub fn App.remove_cam(edit self) {
   @mode = :drawing
   @shaft.remove(@selected) catch problem { return @notice.add(problem.message) }
   @selected = max(@selected - 1, 0)
+}
+
+pub fn App.open_rules(edit self) {
+  if @shaft.levers.size == 1 { return @notice.add("There's no other cam to compare with.") }
+  @mode = :rules(0)
+}
+
+pub fn App.switch_rule(edit self, pair: Pair) {
+  next = Int(@shaft.rules[pair.second][pair.first]) + 1
+  @shaft.set_rule(pair.first, pair.second, Rule.all[next % Rule.all.size])
 }

@@ -1,7 +1,9 @@
 // The dialogs for setting up the shaft.
 import extra/term_ui as ui
+import extra/tui { Style }
 import ./app { App }
 import ./looks
+import ./timing { Pair }
 
 pub fn settings(edit app: App) {
   :settings(form) = edit app.mode else return
@@ -32,6 +34,35 @@ pub fn removal(edit app: App) {
     ui.text("{app.lever().name} will be taken off the shaft, with all of its measurements.")
     if ui.is_pressed(:char('y'), help: "remove") { app.remove_cam() }
     if ui.is_pressed(:escape, help: "keep") { app.mode = :drawing }
+    ui.key_help()
+  })
+}
+
+pub fn rules(edit app: App, pairs: [Pair]) {
+  :rules(was_selected) = app.mode else return
+  ui.dialog("rules", "Timing rules", width: :fixed(76), gap: 1, () => {
+    selected = ui.list(
+      "pairs",
+      pairs.size,
+      was_selected,
+      height: :fixed(min(pairs.size, 10)),
+      index => {
+        (mark, style) = if pairs[index].has_conflict() {
+          ("×", looks.trouble)
+        } else {
+          (" ", Style {})
+        }
+
+        ui.label("{mark} {pairs[index].rule_text(app.shaft)}", style: style)
+      },
+    )
+
+    app.mode = :rules(selected)
+    ui.text(
+      pairs[selected].conflict_text(app.shaft) else "These two keep their rule at every degree."
+    )
+    if ui.is_pressed(:char(' '), help: "change the rule") { app.switch_rule(pairs[selected]) }
+    if ui.is_pressed(:escape, help: "close") { app.mode = :drawing }
     ui.key_help()
   })
 }

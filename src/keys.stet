@@ -14,10 +14,11 @@ const help = """
   m  M         Type in measured points, or put on or take off the mark
   c C          Go to the next or the previous cam on the shaft
   n  e  D      Add a cam, edit its name, roller and angle, or remove it
+  t            List the timing conflicts, and set each pair's rule
   q            Quit
 
   ◆ measured   ○ drawn on the edge   + drawn on the chart
-  ! the roller can't follow
+  ! the roller can't follow   ■ the lever is up   × timing conflict
   """
 
 pub fn handle(edit app: App) {
@@ -46,6 +47,7 @@ pub fn handle(edit app: App) {
   if ui.is_pressed(:char('n')) { app.open_settings(is_new: true) }
   if ui.is_pressed(:char('e')) { app.open_settings(is_new: false) }
   if ui.is_pressed(:char('D')) { app.mode = :removal }
+  if ui.is_pressed(:char('t')) { app.open_rules() }
 
   if ui.is_pressed(:char('?')) { app.mode = :help }
   if ui.is_pressed(:char('q')) { ui.quit() }

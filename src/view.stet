@@ -9,6 +9,8 @@ import ./dialogs
 import ./keys
 import ./looks
 import ./stretches
+import ./strips
+import ./timing { Pair }
 import ./units { brief }
 
 // This runs again after every key, so the state changes only inside a handler.
@@ -18,14 +20,18 @@ pub fn show(edit app: App) {
     false
   })
 
-  ui.with_size((columns, rows) => ui.row(height: :fill, () => both_views(app, columns, rows)))
+  pairs = timing.pairs(app.shaft)
+  ui.with_size(
+    (columns, rows) => ui.row(height: :fill, () => both_views(app, pairs, columns, rows))
+  )
   reading(app)
-  warnings(app)
+  roller_warning(app)
+  timing_warning(app, pairs)
   ui.label(app.notice, style: Style { bold: true })
-  footer(edit app)
+  footer(edit app, pairs)
 }
 
-fn both_views(app: App, columns: Size, rows: Size) {
+fn both_views(app: App, pairs: [Pair], columns: Size, rows: Size) {
   lever = app.lever()
   side_panel(app, :edge, lever.name, :fixed(min(rows * 2, columns * 2 / 5)), () => {
     ui.canvas(
@@ -35,6 +41,11 @@ fn both_views(app: App, columns: Size, rows: Size) {
 
   side_panel(app, :motion, "Lift in mm", :fill, () => {
     ui.canvas((edit frame) => chart.draw(edit frame, lever, app.cursor))
+    if not pairs.is_empty() {
+      ui.canvas(height: :fixed(min(app.shaft.levers.size, rows / 4)), (edit frame) => {
+        strips.draw(edit frame, app.shaft, pairs, app.selected, app.cursor)
+      })
+    }
   })
 }
 
@@ -65,7 +76,7 @@ fn reading(app: App) {
   })
 }
 
-fn warnings(app: App) {
+fn roller_warning(app: App) {
   if stretches.describe(at => app.lever().is_too_tight(at)) is some(places) {
     ui.label(
       "The {brief(app.lever().profile.cam.roller)} mm roller can't follow {places}",
@@ -76,6 +87,30 @@ fn warnings(app: App) {
   }
 }
 
+// There's room for one pair, so this prefers one that has the selected lever in it.
+fn timing_warning(app: App, pairs: [Pair]) {
+  conflicting = pairs.filter(pair => pair.has_conflict())
+  shown = conflicting.min_by(pair => not pair.involves(app.selected))
+  if shown?.conflict_text(app.shaft) is some(text) {
+    count = if conflicting.size > 1 {
+      "{conflicting.size} pairs conflict (t lists them). "
+    } else {
+      ""
+    }
+
+    ui.label("{count}{text}", style: looks.trouble)
+  } else {
+    ui.label(
+      if pairs.is_empty() {
+        "Press n to add another cam, and compare their timing."
+      } else {
+        "There are no timing conflicts."
+      },
+      style: looks.faint,
+    )
+  }
+}
+
 table point_name(point: Point) -> Str {
   :free        => ""
   :measured(_) => "measured"
@@ -83,7 +118,7 @@ table point_name(point: Point) -> Str {
   :lift(_)     => "lift point"
 }
 
-fn footer(edit app: App) {
+fn footer(edit app: App, pairs: [Pair]) {
   match edit app.mode {
     :asking(question, text) => {
       var is_entered = false
@@ -101,6 +136,7 @@ fn footer(edit app: App) {
     }
     :settings(_) => dialogs.settings(edit app)
     :removal => dialogs.removal(edit app)
+    :rules(_) => dialogs.rules(edit app, pairs)
     :help => keys.help_dialog(edit app)
   }
 }

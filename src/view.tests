@@ -119,3 +119,24 @@ test "settings that can't be used are explained, and stay open" {
   screen = screen_after(keys)
   expect screen.contains(reason) and screen.contains("Esc cancel")
 }
+
+// Draws a lever that rises from `start`, and is down again 90° later.
+fn pulse(start: Int) -> Text { "g{start}\r\r0\rg{start + 45}\r\r2\rg{start + 90}\r\r0\r" }
+
+test "a conflict is shown on both levers, until their rule is changed" {
+  var app = App.new()
+  screen = frame_after(edit app, "\t{pulse(0)}nLock\r{pulse(60)}").text()
+  expect screen.contains("Cam 1 and Lock conflict at 69–81°")
+  expect screen.lines().count(line => line.contains("■") and line.contains("×")) == 2
+
+  screen_with_rules = frame_after(edit app, "t ").text()
+  expect screen_with_rules.contains("× Cam 1 is up only while Lock is")
+  expect frame_after(edit app, "  {esc}{left}").text().contains("no timing conflicts")
+}
+
+test "conflicts are counted even if their levers are out of sight" {
+  var keys = "\t\r1\rnB\r\r1\rnC\r\r1\r"
+  for number in 0..10 { keys.add("nIdle {number}\r") }
+  screen = screen_after(keys)
+  expect screen.contains("3 pairs conflict") and not screen.contains("×")
+}
