@@ -1,6 +1,7 @@
 // The state of the interface, and what the conservator can do to it. Nothing here uses a port.
 import ./cam { Change, Point, Refusal }
 import ./form { Form }
+import ./history { History, Version }
 import ./lever { Lever, Settings }
 import ./shaft { Rule, Shaft }
 import ./timing { Pair }
@@ -30,6 +31,7 @@ pub data App {
   // How far an arrow key moves a point.
   step: Mm = 0.1,
   mode: Mode = :drawing,
+  history: History = History.new(),
   // Why the last key did nothing. The next key clears it.
   notice: Text = "",
 }
@@ -52,9 +54,33 @@ pub fn App.turn_to_point(edit self, direction: Int) {
   @notice = "This cam has no points yet."
 }
 
+fn App.version(self) -> Version {
+  Version { shaft: @shaft, selected: @selected, cursor: @cursor }
+}
+
+// Every change to the shaft goes through here, so that it can be undone.
+fn App.update<E>(edit self, change: fn(edit Shaft) fails E) {
+  before = @version()
+  change(edit @shaft)
+  if @shaft != before.shaft { @history.record(before) }
+}
+
+pub fn App.undo(edit self) {
+  @restore(@history.undo(@version()) else return @notice.add("There's nothing to undo."))
+}
+
+pub fn App.redo(edit self) {
+  @restore(@history.redo(@version()) else return @notice.add("There's nothing to redo."))
+}
+
+fn App.restore(edit self, version: Version) {
+  (@shaft, @selected, @cursor) = (version.shaft, version.selected, version.cursor)
+}
+
 // Returns whether the changes were made, and says why if they weren't.
 fn App.change(edit self, changes: [Change]) -> Bool {
-  @shaft.redraw(@selected, changes) catch refused {
+  index = @selected
+  @update((edit shaft) => shaft.redraw(index, changes)) catch refused {
     @notice = if refused.change is :place(at, :measured(_)) { "{at}°: " } else { "" }
     @notice.add(refused.reason.message)
     return false
@@ -151,10 +177,11 @@ pub fn App.submit_settings(edit self) {
   settings = form.settings() catch mistake { return @notice.add(mistake.message) }
   {
     if form.is_new {
-      @shaft.add(settings)
+      @update((edit shaft) => shaft.add(settings))
       @selected = @shaft.levers.size - 1
     } else {
-      @shaft.configure(@selected, settings)
+      index = @selected
+      @update((edit shaft) => shaft.configure(index, settings))
     }
   } catch problem {
     return @notice.add(problem.message)
@@ -165,7 +192,8 @@ pub fn App.submit_settings(edit self) {
 
 pub fn App.remove_cam(edit self) {
   @mode = :drawing
-  @shaft.remove(@selected) catch problem { return @notice.add(problem.message) }
+  index = @selected
+  @update((edit shaft) => shaft.remove(index)) catch problem { return @notice.add(problem.message) }
   @selected = max(@selected - 1, 0)
 }
 
@@ -176,5 +204,5 @@ pub fn App.open_rules(edit self) {
 
 pub fn App.switch_rule(edit self, pair: Pair) {
   next = Int(@shaft.rules[pair.second][pair.first]) + 1
-  @shaft.set_rule(pair.first, pair.second, Rule.all[next % Rule.all.size])
+  @update((edit shaft) => shaft.set_rule(pair.first, pair.second, Rule.all[next % Rule.all.size]))
 }

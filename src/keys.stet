@@ -2,7 +2,7 @@
 import extra/term_ui as ui
 import ./app { App }
 
-pub const summary = "←→ turn  ↑↓ draw  Tab other view  m measure  ? all keys  q quit"
+pub const summary = "←→ turn  ↑↓ draw  Tab other view  m measure  u undo  ? all keys  q quit"
 
 const help = """
   ← →          Turn the shaft by 1°, or by 10° with Shift or PgUp and PgDn
@@ -15,6 +15,7 @@ const help = """
   c C          Go to the next or the previous cam on the shaft
   n  e  D      Add a cam, edit its name, roller and angle, or remove it
   t            List the timing conflicts, and set each pair's rule
+  u  r         Undo, or redo
   q            Quit
 
   ◆ measured   ○ drawn on the edge   + drawn on the chart
@@ -49,6 +50,8 @@ pub fn handle(edit app: App) {
   if ui.is_pressed(:char('D')) { app.mode = :removal }
   if ui.is_pressed(:char('t')) { app.open_rules() }
 
+  if ui.is_pressed(:char('u')) { app.undo() }
+  if ui.is_pressed(:char('r')) { app.redo() }
   if ui.is_pressed(:char('?')) { app.mode = :help }
   if ui.is_pressed(:char('q')) { ui.quit() }
 }

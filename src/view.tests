@@ -1,6 +1,7 @@
 // A Session runs the view with no terminal.
 import extra/tui { Frame }
 import ./lever { Settings }
+import ./shaft { Shaft }
 import ./units { Degree, wrap }
 
 const up = "\x1b[A"
@@ -139,4 +140,67 @@ test "conflicts are counted even if their levers are out of sight" {
   for number in 0..10 { keys.add("nIdle {number}\r") }
   screen = screen_after(keys)
   expect screen.contains("3 pairs conflict") and not screen.contains("×")
+}
+
+test "every kind of change is undone and redone" {
+  var app = App.new()
+  var versions: List<Shaft> = [app.shaft]
+  for keys in ["m10 21 20 22\r\r", "M", ">", "nLock\r", "t {esc}", "e2\r", "cDy"] {
+    _ = frame_after(edit app, keys)
+    versions.push(app.shaft)
+  }
+
+  for _, version in reverse versions {
+    expect app.shaft == version
+    _ = frame_after(edit app, "u")
+  }
+
+  for version in versions {
+    expect app.shaft == version
+    _ = frame_after(edit app, "r")
+  }
+}
+
+test "an undo goes to the place that changed, and a new change ends the redos" {
+  expect screen_after("g40\r{up}{up}g200\ru").contains("40°  radius 20.100")
+  expect screen_after("{up}u{up}{up}r").contains("nothing to redo")
+}
+
+// Whole answers are among these, since random letters would rarely get past a question.
+const key_choices: List<Text> = [
+  "\x1b[A", "\x1b[B", "\x1b[C", "\x1b[D", "\x1b[6~", "\t", "\r", "\x1b", "[", "]", "<", ">", ".",
+  "x", "s", "c", "t", " ", "?", "\r3\r", "\r25\r", "m1 22\r\r", "m10 19\r\r",
+  "e\t\x1512\t\x1530\t\x152\r", "nA\r", "nB\r",
+]
+
+test "no key moves a measured point, short of taking its mark off" (choices: List<u8>) {
+  var app = app_with([(0, :measured(21)), (2, :measured(21.5)), (10, :measured(24))])
+  for choice in choices.first_items(25) {
+    before = app.shaft
+    _ = frame_after(edit app, key_choices[choice % key_choices.size])
+    for index, lever in before.levers {
+      for at, point in lever.profile.cam.points {
+        if point is :measured(radius) {
+          now = app.shaft.levers[index].profile
+          expect now.cam.points[at] == point and now.outline.radius(at) == radius
+        }
+      }
+    }
+  }
+}
+
+test "any keys at all can be undone" (choices: List<u8>) {
+  var app = App.new(), session = ui.Session.new((80, 24))
+  for choice in choices.first_items(40) {
+    _ = session.render((edit provider) => with ui.View = edit provider { show(edit app) })
+    events = session.active_events()
+    if choice >= 128 {
+      session.send_event(events[choice % events.size])
+    } else {
+      session.send_keys(key_choices[choice % key_choices.size], uses_alt: false)
+    }
+  }
+
+  for _ in 0..200 { app.undo() }
+  expect app.shaft == App.new().shaft
 }
