@@ -1,0 +1,42 @@
+test "a shaft reads back as it was" (cams: List<(Settings, List<Change>, Rule)>) {
+  var shaft = Shaft.new(Settings { name: "First" })
+  for (settings, changes, rule) in cams.first_items(3) {
+    shaft.add(settings) catch _ { continue }
+    index = shaft.levers.size - 1
+    shaft.set_rule(index / 2, index, rule)
+    for change in changes.first_items(6) {
+      shaft.redraw(index, [change]) catch _ {}
+    }
+  }
+
+  expect decode(encode(shaft)) == shaft
+}
+
+const sound = """
+  \{"cams": [
+    \{"name": "A", "base": 20, "roller": 8, "phase": 0, "clearance": 0.1, "points": [
+      \{"angle": 10, "point": \{"measured": 21.125}}, \{"angle": 90, "point": \{"lift": 4}}]},
+    \{"name": "B", "base": 20, "roller": 8, "phase": 0, "clearance": 0.1, "points": []}],
+   "rules": [\{"first": "A", "second": "B", "rule": "independent"}]}
+  """
+
+test "a file that was written by hand is read" {
+  shaft = decode(sound)
+  expect shaft.levers[0].point(10) == :measured(21.125) and shaft.rules[1] == [:independent]
+}
+
+test "a file is refused if reading it would change or drop anything" {
+  (part, damaged) = each(
+    ("21.125", "21.1255"),
+    ("21.125", "0"),
+    (`"angle": 90`, `"angle": 10`),
+    (`"angle": 90`, `"angle": 360`),
+    (`"lift": 4`, `"lift": -20`),
+    (`"name": "B"`, `"name": "a"`),
+    (`"name": "B"`, `"name": "../B"`),
+    (`"second": "B"`, `"second": "C"`),
+    (`"rules"`, `"newer": 1, "rules"`),
+  )
+  expect decode(sound.replace(part, damaged)) fails Invalid { .. }
+  expect decode(`{"cams": []}`) fails Invalid { .. }
+}
