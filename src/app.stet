@@ -34,6 +34,8 @@ pub data App {
   history: History = History.new(),
   // Why the last key did nothing. The next key clears it.
   notice: Text = "",
+  // This stays until a save succeeds.
+  save_failure: Text? = none,
 }
 
 pub fn App.new() -> App { App { shaft: Shaft.new(Settings { name: "Cam 1" }) } }

@@ -1,42 +1,88 @@
-// camdraw
+// camdraw FOLDER
 //
-// Draws a replacement cam on the terminal.
+// Draws replacement cams on the terminal, and saves them in FOLDER as they change.
 import cli
 import io
 import screen_io { ScreenIo }
+import system
 import terminal
 import extra/term_ui as ui
 import ./app { App }
+import ./folder { Failure, Folder }
+import ./saved
+import ./shaft { Shaft }
 import ./view
 
-// Draws a cam from the motion of its lever, or the motion from the cam.
-data Options is cli.Cli {}
+// Draws a cam from the motion of its lever, or the motion from the cam. The cams of one shaft are
+// kept in FOLDER, which is created if it's new.
+data Options { folder: cli.File }
+
+Options is cli.Cli { folder as "FOLDER" }
 
 // How long the program has to finish after a signal such as SIGTERM.
 const time_to_stop = 5s
+const save_interval = 250ms
+
+// `on_disk` is the shaft that the folder holds, or none if a failed save has left that in doubt.
+type State { app: App, folder: Folder, on_disk: Shaft? }
+
+fn State.is_saved(self) -> Bool { @on_disk == @app.shaft }
+
+fn State.save(edit self) {
+  if @is_saved() { return }
+
+  @on_disk = none
+  @folder.save(@app.shaft)
+  @on_disk = @app.shaft
+}
+
+// Drawing goes on after a failure, and the save is tried again.
+fn autosave(edit state: State) {
+  if not state.is_saved() and ui.every("save", save_interval) {
+    state.app.save_failure = none
+    state.save() catch failure { state.app.save_failure = failure.reason }
+  }
+}
 
 // Takes over the terminal, runs the view until it ends, and then puts the terminal back.
-fn run_on_screen(edit app: App) -> ui.Ending {
+fn run_on_screen(edit state: State) -> ui.Ending {
   (ending, received) = terminal.full_screen(time_to_stop, screen => with ScreenIo = screen.io() {
-    ui.run(edit app, (edit draft, edit provider) => with ui.View = edit provider {
-      view.show(edit draft)
+    ui.run(edit state, (edit draft, edit provider) => with ui.View = edit provider {
+      view.show(edit draft.app)
+      autosave(edit draft)
     })
-  })
+  }) catch e {
+    fail Failure { reason: "can't use the terminal: {e}" }
+  }
 
   // If a signal stopped the program, it exits by that signal once main has returned.
   if received is some(signal) { Signals.exit_with_signal(signal) }
   ending
 }
 
-fn main() -> u8 {
-  _ = cli.read<Options>("camdraw") catch e { return cli.report(e) }
-  var app = App.new()
-  ending = run_on_screen(edit app) catch e {
-    return io.report(1, "camdraw: can't use the terminal: {e}")
-  }
+fn report(failure: Failure) -> u8 {
+  io.report(1, "camdraw: {system.unquoted_line(failure.reason)}")
+}
 
-  match ending {
+fn main() -> u8 {
+  options = cli.read<Options>("camdraw") catch e { return cli.report(e) }
+  (folder, shaft) = Folder.open(options.folder.path()) catch failure { return report(failure) }
+  app = if shaft is some(found) { App { shaft: found } } else { App.new() }
+  var state = State { on_disk: app.shaft, app, folder }
+  code: u8 = match run_on_screen(edit state) {
     :quit => 0
     :interrupted => 130  // as a shell reports Ctrl-C
+  } catch failure {
+    report(failure)
   }
+
+  // The last changes are saved however the screen ended.
+  state.save() catch failure {
+    Console.print(saved.encode(state.app.shaft))
+    return report(Failure {
+      reason: "can't save the shaft, so it's printed above: {failure.reason}",
+    })
+  }
+
+  code
 }

@@ -1,37 +1,110 @@
-// These tests run the real main on a fake terminal. Time is simulated, so waiting takes no time.
-import sockets { FakeSignals }
-import system { FakeEnv, FakeLog, FakeStdin, FakeStdout }
-import unix { FakeTerminal }
+// These tests run the real main on a simulated machine.
+import extra/tui
+import server/scenarios {
+  HostProcess, becomes_true, power_loss, read_file, run_command, set_disk_fault, start_command,
+  wait, write_file,
+}
+import ./cam { Point }
 
-with Env = FakeEnv.new(),
-  Log = FakeLog.new(),
-  Signals = FakeSignals.new(),
-  Stdin = FakeStdin { input: [], stays_open: true },
-  Stdout, Console = FakeStdout.new(),
-  Terminal = FakeTerminal.new()
-
-test "q quits, and the terminal is put back" {
-  // If the q were lost, the program would rightly keep running.
-  run_as_written()
-  Stdin.after(2s, "q")
-  expect main() == 0 and Terminal.mode is :normal
-  expect Stdout.out.contains("radius")
+fn screen(program: HostProcess) -> Text {
+  var pane = tui.Pane.new(80, 24, 0)
+  _ = pane.push(program.terminal_output().bytes)
+  pane.frame(0).text()
 }
 
-test "Ctrl-C isn't a success" {
-  run_as_written()
-  Stdin.after(1s, "\x03")
-  expect main() == 130
+// Types the keys, and waits for the screen to show the text.
+fn press(program: HostProcess, keys: Str, expected: Str) {
+  program.type_text(keys)
+  expect becomes_true(2s, () => screen(program).contains(expected))
 }
 
-test "the terminal is put back after SIGTERM" {
-  run_as_written()  // If the signal were lost, the program would rightly keep running.
-  Signals.after(1s, :term)
-  _ = main()
-  expect Terminal.mode is :normal and Signals.exit_signal == :term
+fn start() -> HostProcess {
+  program = start_command("work", has_terminal: true)
+  press(program, "", "radius")
+  program
 }
 
-test "it says so if there's no terminal" {
-  Terminal.attached = false
-  expect main() == 1 and Log.lines.any(line => line.contains("can't use the terminal"))
+fn saved_point(at: Int) -> Point {
+  saved.decode(read_file("work/shaft.json") else panic("nothing was saved")).levers[0].point(at)
+}
+
+test "the last change is saved however the program is stopped, and is there next time"
+    with scenarios {
+  scenarios.run(main, autostart: false, () => {
+    program = start()
+    press(program, "m0 21.5\r\r", "21.500")
+    match each("q", "Ctrl-C", "SIGTERM") {
+      "q" => {
+        program.type_text("q")
+        expect program.wait_for_exit(1s) == 0
+      }
+      "Ctrl-C" => {
+        program.type_text("\x03")
+        expect program.wait_for_exit(1s) == 130
+      }
+      else => {
+        program.signal(:term)
+        expect program.wait_for_exit(6s) is not none
+      }
+    }
+
+    // This leaves the alternate screen.
+    expect program.terminal_output().contains("\x1b[?1049l")
+    press(start(), "", "radius 21.500  lift 1.500  ◆ measured")
+  })
+}
+
+test "a change survives a power cut half a second later" with scenarios {
+  scenarios.run(main, autostart: false, () => {
+    press(start(), "m0 21.5\r", "21.500")
+    wait(500ms)
+    power_loss()
+    expect saved_point(0) == :measured(21.5)
+  })
+}
+
+test "a failed save is shown, and tried again" with scenarios {
+  scenarios.run(main, autostart: false, () => {
+    program = start()
+    set_disk_fault(each(:full, :error))
+    press(program, "m0 21.5\r\r", "Not saved")
+    press(program, "m5 22\r\r", "22.000")
+    set_disk_fault(:ok)
+    expect becomes_true(2s, () => not screen(program).contains("Not saved"))
+    expect saved_point(0) == :measured(21.5) and saved_point(5) == :measured(22)
+  })
+}
+
+test "of two copies that change one shaft at once, one saves it and the other prints it"
+    with scenarios {
+  scenarios.run(main, autostart: false, () => {
+    (first, second) = (start(), start())
+    first.type_text("m0 21\r\r")
+    second.type_text("m0 22\r\r")
+    for program in each([first, second], [second, first]) { program.type_text("q") }
+    codes = (first.wait_for_exit(3s), second.wait_for_exit(3s))
+    if saved_point(0) == :measured(21) {
+      expect codes == (0, 1) and second.terminal_output().contains(`"measured": 22.000`)
+    } else {
+      expect saved_point(0) == :measured(22)
+      expect codes == (1, 0) and first.terminal_output().contains(`"measured": 21.000`)
+    }
+  })
+}
+
+test "a file that isn't a shaft is left alone" with scenarios {
+  scenarios.run(main, autostart: false, () => {
+    write_file("work/shaft.json", "shopping list")
+    result = run_command("work")
+    expect result.exit_code == 1 and result.stderr.contains("shaft.json isn't valid")
+    expect read_file("work/shaft.json") == "shopping list"
+  })
+}
+
+test "it says so if there's no terminal" with scenarios {
+  scenarios.run(main, autostart: false, () => {
+    result = run_command("work")
+    expect result.exit_code == 1 and result.stderr.contains("can't use the terminal")
+    expect read_file("work/shaft.json") is none
+  })
 }

@@ -27,6 +27,7 @@ pub fn show(edit app: App) {
   reading(app)
   roller_warning(app)
   timing_warning(app, pairs)
+  if app.save_failure is some(reason) { ui.label("Not saved: {reason}", style: looks.highlight) }
   ui.label(app.notice, style: Style { bold: true })
   footer(edit app, pairs)
 }

@@ -1,0 +1,54 @@
+// The folder that a shaft is kept in. This is the only module that touches files.
+import io
+import ./saved
+import ./shaft { Shaft }
+
+const wait_for_other_copy = 1s
+
+pub data Failure { reason: Text }
+
+pub type Folder {
+  path: Path,
+  // What this copy of the program last saw in the file.
+  seen: List<u8>?,
+  // A save that failed may have got there anyway, and mustn't be taken for someone else's.
+  attempted: List<u8>? = none,
+}
+
+// There's no shaft if the folder is new. Nothing is created until there's something to save.
+pub fn Folder.open(path: Path) -> (Folder, Shaft?) {
+  bytes = io.read("{path}/shaft.json") catch e {
+    if e.reason is :missing { return (Folder { path, seen: none }, none) }
+    fail Failure { reason: e.unquoted() }
+  }
+
+  shaft = saved.decode(bytes) catch invalid {
+    fail Failure { reason: "shaft.json isn't valid: {invalid.reason}" }
+  }
+
+  (Folder { path, seen: bytes }, shaft)
+}
+
+// Fails, and leaves the file alone, if anything else has changed it.
+pub fn Folder.save(edit self, shaft: Shaft) {
+  bytes = saved.encode(shaft).into_bytes()
+  {
+    io.make_folders(@path)
+    io.update("{@path}/shaft.json", wait: wait_for_other_copy, contents => {
+      if contents is some(found) {
+        if found != @seen and found != @attempted {
+          fail Failure { reason: "something else has changed shaft.json" }
+        }
+
+        @seen = copy found
+      }
+
+      @attempted = bytes
+      bytes
+    })
+  } catch io.Error(e) {
+    fail Failure { reason: e.unquoted() }
+  }
+
+  (@seen, @attempted) = (bytes, none)
+}
