@@ -34,6 +34,8 @@ pub data App {
   history: History = History.new(),
   // Why the last key did nothing. The next key clears it.
   notice: Text = "",
+  // The print key sets this, and main does the printing.
+  wants_print: Bool = false,
   // This stays until a save succeeds.
   save_failure: Text? = none,
 }

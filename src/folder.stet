@@ -2,6 +2,7 @@
 import io
 import ./saved
 import ./shaft { Shaft }
+import ./sheet
 
 const wait_for_other_copy = 1s
 
@@ -51,4 +52,16 @@ pub fn Folder.save(edit self, shaft: Shaft) {
   }
 
   (@seen, @attempted) = (bytes, none)
+}
+
+// Writes one cam's page and its table, under the cam's name. They replace any from before.
+pub fn Folder.print(self, shaft: Shaft, index: Size) {
+  lever = shaft.levers[index]
+  {
+    io.make_folders(@path)
+    io.save("{@path}/{lever.name}.svg", sheet.svg(shaft, index))
+    io.save("{@path}/{lever.name}.csv", sheet.csv(lever.profile))
+  } catch e {
+    fail Failure { reason: e.unquoted() }
+  }
 }

@@ -2,7 +2,7 @@
 import extra/term_ui as ui
 import ./app { App }
 
-pub const summary = "←→ turn  ↑↓ draw  Tab other view  m measure  u undo  ? all keys  q quit"
+pub const summary = "←→ turn  ↑↓ draw  Tab view  m measure  u undo  p print  ? all keys  q quit"
 
 const help = """
   ← →          Turn the shaft by 1°, or by 10° with Shift or PgUp and PgDn
@@ -16,7 +16,8 @@ const help = """
   n  e  D      Add a cam, edit its name, roller and angle, or remove it
   t            List the timing conflicts, and set each pair's rule
   u  r         Undo, or redo
-  q            Quit
+  p            Print this cam's outline and radii, to files in the folder
+  q            Quit. Changes are saved as you make them
 
   ◆ measured   ○ drawn on the edge   + drawn on the chart
   ! the roller can't follow   ■ the lever is up   × timing conflict
@@ -50,6 +51,7 @@ pub fn handle(edit app: App) {
   if ui.is_pressed(:char('D')) { app.mode = :removal }
   if ui.is_pressed(:char('t')) { app.open_rules() }
 
+  if ui.is_pressed(:char('p')) { app.wants_print = true }
   if ui.is_pressed(:char('u')) { app.undo() }
   if ui.is_pressed(:char('r')) { app.redo() }
   if ui.is_pressed(:char('?')) { app.mode = :help }

@@ -36,6 +36,14 @@ fn State.save(edit self) {
   @on_disk = @app.shaft
 }
 
+fn State.print(edit self) {
+  name = @app.lever().name
+  @app.notice = "Wrote {name}.svg to print, and {name}.csv, in the shaft's folder."
+  @folder.print(@app.shaft, @app.selected) catch failure {
+    @app.notice = "Not printed: {failure.reason}"
+  }
+}
+
 // Drawing goes on after a failure, and the save is tried again.
 fn autosave(edit state: State) {
   if not state.is_saved() and ui.every("save", save_interval) {
@@ -49,6 +57,7 @@ fn run_on_screen(edit state: State) -> ui.Ending {
   (ending, received) = terminal.full_screen(time_to_stop, screen => with ScreenIo = screen.io() {
     ui.run(edit state, (edit draft, edit provider) => with ui.View = edit provider {
       view.show(edit draft.app)
+      if replace(edit draft.app.wants_print, false) { draft.print() }
       autosave(edit draft)
     })
   }) catch e {

@@ -83,12 +83,15 @@ test "of two copies that change one shaft at once, one saves it and the other pr
     second.type_text("m0 22\r\r")
     for program in each([first, second], [second, first]) { program.type_text("q") }
     codes = (first.wait_for_exit(3s), second.wait_for_exit(3s))
-    if saved_point(0) == :measured(21) {
-      expect codes == (0, 1) and second.terminal_output().contains(`"measured": 22.000`)
+    expect codes == (0, 1) or codes == (1, 0)
+
+    (kept, loser, lost) = if codes.0 == 0 {
+      (Point.measured(21), second, 22)
     } else {
-      expect saved_point(0) == :measured(22)
-      expect codes == (1, 0) and first.terminal_output().contains(`"measured": 21.000`)
+      (Point.measured(22), first, 21)
     }
+
+    expect saved_point(0) == kept and loser.terminal_output().contains("\"measured\": {lost}.000")
   })
 }
 
@@ -106,5 +109,19 @@ test "it says so if there's no terminal" with scenarios {
     result = run_command("work")
     expect result.exit_code == 1 and result.stderr.contains("can't use the terminal")
     expect read_file("work/shaft.json") is none
+  })
+}
+
+test "p prints the cam that's on the screen, or says that it couldn't" with scenarios {
+  scenarios.run(main, autostart: false, () => {
+    program = start()
+    press(program, "nCarry arm\rm0 21.5\r\rp", "Wrote Carry arm.svg")
+    expect read_file("work/Carry arm.svg") is some(page) and page.contains(">21.500*<")
+    expect read_file("work/Carry arm.csv") is some(radii)
+      and radii.contains("\n0,21.500,1.500,true,true\n")
+    expect read_file("work/Cam 1.svg") is none
+
+    set_disk_fault(:full)
+    press(program, "p", "Not printed")
   })
 }

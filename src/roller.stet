@@ -5,7 +5,10 @@ import ./units { full_turn, whole_below }
 // A place on the cam: degrees from its mark, and millimeters from its center.
 pub data Spot { angle: F64, distance: F64 }
 
-pub fn Spot.position(self) -> Vec2<F64> { direction(@angle).scale(@distance) }
+// 360° gives the very same position as 0°, with no rounding between them.
+pub fn Spot.position(self) -> Vec2<F64> {
+  direction(@angle.floor_mod(F64(full_turn))).scale(@distance)
+}
 
 fn direction(angle: F64) -> Vec2<F64> { vec2(angle.to_radians().cos(), angle.to_radians().sin()) }
 

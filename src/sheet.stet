@@ -1,0 +1,145 @@
+// What's printed for one cam: a page to make it from, and its radii for a spreadsheet or a machine.
+// Angles here are the cam's own, and run clockwise from its mark, as they do on the screen.
+import markup
+import ./lever { Lever }
+import ./profile { Profile }
+import ./roller { Spot }
+import ./shaft { Shaft }
+import ./stretches
+import ./timing
+import ./units { brief, full_turn }
+
+// The page is in millimeters. For a cam up to 84 mm across, it fits on A4 or US Letter.
+const least_width = 210.0
+const least_drawing_height = 104.0
+const margin = 14.0
+const heading_height = 32.0
+const room_for_angles = 10.0
+const row_height = 3.3
+const column_width = 17.0
+const table_columns = 10
+const table_rows = full_turn / table_columns
+
+pub fn csv(profile: Profile) -> Text {
+  var text = "degrees,radius_mm,lift_mm,is_measured,roller_can_follow\n"
+  for at in 0..full_turn {
+    is_measured = profile.cam.points[at] is :measured(_)
+    text.add(
+      "{at},{profile.outline.radius(at)},{profile.lift(at)},{is_measured},{not profile.is_too_tight(at)}\n"
+    )
+  }
+
+  text
+}
+
+pub fn svg(shaft: Shaft, index: Size) -> Text {
+  profile = shaft.levers[index].profile
+  across = 2.0 * (F64(profile.outline.largest_radius()) + room_for_angles)
+  drawing_height = max(across, least_drawing_height)
+  table_top = heading_height + drawing_height + 5.0
+  width = mm(max(across + 2.0 * margin, least_width))
+  height = mm(table_top + F64(table_rows + 1) * row_height + margin)
+  center = "{mm(max(across / 2.0 + margin, least_width / 2.0))} {mm(heading_height + drawing_height / 2.0)}"
+  page: Html = """
+    <svg xmlns="http://www.w3.org/2000/svg" width="{width}mm" height="{height}mm" viewBox="0 0 {width} {height}" font-family="monospace" font-size="2.8">
+    <rect width="100%" height="100%" fill="white"></rect>
+    <g transform="translate({mm(margin)} {mm(margin)})">{heading(shaft, index)}</g>
+    <g transform="translate({center})">{drawing(profile)}</g>
+    <g transform="translate({mm(margin)} {mm(table_top)})">{radii_table(profile)}</g>
+    </svg>
+    """
+  page.xml() + "\n"
+}
+
+fn mm(length: F64) -> Text { length.to_fixed(4) }
+
+fn heading(shaft: Shaft, index: Size) -> Html {
+  lever = shaft.levers[index]
+  var warnings = List<Text>()
+  if not stretches.find(at => lever.is_too_tight(at)).is_empty() {
+    warnings.push("The roller can't follow the stretches marked !.")
+  }
+
+  if timing.pairs(shaft).any(pair => pair.involves(index) and pair.has_conflict()) {
+    warnings.push("This lever's timing conflicts with another's.")
+  }
+
+  """
+    <text y="3" font-size="5" font-weight="bold">{lever.name}</text>
+    <text y="8">{settings_text(lever)}</text>
+    <text y="12" fill="#c00" font-weight="bold">{warnings.join(" ")}</text>
+    <path d="M0 15v2h50v-2" fill="none" stroke="black" stroke-width="0.15"></path>
+    <text x="53" y="17">Print at 100%, and check that this bar is 50 mm long.</text>
+    """
+}
+
+fn settings_text(lever: Lever) -> Text {
+  cam = lever.profile.cam
+  "Base radius {brief(cam.base)} mm. Roller {brief(cam.roller)} mm across. 0° is under the roller with the shaft at {lever.phase}°."
+}
+
+// The page's y runs downward, and the cam's mark is at the top.
+fn on_page(spot: Spot) -> (Text, Text) { (mm(spot.position().y), mm(-spot.position().x)) }
+
+fn drawing(profile: Profile) -> Html {
+  corners = profile.outline.corners()
+  points = corners.map(on_page).map(((x, y)) => "{x},{y}").join(" ")
+  var highlights = List<Html>(), measured = List<Html>()
+  for at in 0..full_turn {
+    (x, y) = on_page(corners[at])
+    circle: Html = "<circle cx='{x}' cy='{y}' r='0.6'></circle>"
+    if profile.is_too_tight(at) { highlights.push(circle) }
+    if profile.cam.points[at] is :measured(_) { measured.push(circle) }
+  }
+
+  """
+    <g fill="#f99">{highlights}</g>
+    {protractor(F64(profile.outline.largest_radius()))}
+    <g fill="none" stroke="black" stroke-width="0.1">
+    <path d="M-3 0h6M0 -3v6"></path>
+    <polygon points="{points}"></polygon>
+    {measured}
+    </g>
+    """
+}
+
+fn protractor(radius: F64) -> List<Html> {
+  var marks = List<Html>()
+  for at in 0..full_turn by 10 {
+    (x1, y1) = on_page(Spot { angle: F64(at), distance: radius + 1.5 })
+    (x2, y2) = on_page(Spot { angle: F64(at), distance: radius + 3.0 })
+    marks.push("<path d='M{x1} {y1}L{x2} {y2}' stroke='gray' stroke-width='0.1'></path>")
+
+    // A small cam has room for fewer labels.
+    if at % (if radius < 10.0 { 90 } else { 30 }) == 0 {
+      (x, y) = on_page(Spot { angle: F64(at), distance: radius + 7.0 })
+      marks.push("<text x='{x}' y='{y}' dy='1' text-anchor='middle'>{at}°</text>")
+    }
+  }
+
+  marks
+}
+
+// Each row has ten degrees.
+fn radii_table(profile: Profile) -> Html {
+  var cells = List<Html>()
+  for column in 0..table_columns { cells.push(cell(column + 1, 1, "+{column}°")) }
+  for at in 0..full_turn {
+    (column, row) = (at % table_columns + 1, at / table_columns + 2)
+    if column == 1 { cells.push(cell(0, row, "{at}°")) }
+    measured = if profile.cam.points[at] is :measured(_) { "*" } else { "" }
+    tight = if profile.is_too_tight(at) { "!" } else { "" }
+    cells.push(cell(column, row, "{profile.outline.radius(at)}{measured}{tight}"))
+  }
+
+  """
+    <text font-weight="bold">Radii in mm, clockwise from 0°. Measured points are ringed above, and marked * below.</text>
+    {cells}
+    """
+}
+
+// The first column only holds an angle, so it's narrower.
+fn cell(column: Int, row: Int, text: Str) -> Html {
+  x = max(F64(column) * column_width - 6.0, 0.0)
+  "<text x='{mm(x)}' y='{mm(F64(row) * row_height + 1.0)}'>{text}</text>"
+}
