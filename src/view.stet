@@ -120,6 +120,11 @@ table point_name(point: Point) -> Str {
 }
 
 fn footer(edit app: App, pairs: [Pair]) {
+  // The row stays under a dialog too, so that the pictures keep their size.
+  if app.mode is not :asking(_, _) {
+    ui.label(if app.mode is :drawing { keys.summary } else { "" }, style: looks.faint)
+  }
+
   match edit app.mode {
     :asking(question, text) => {
       var is_entered = false
@@ -131,10 +136,7 @@ fn footer(edit app: App, pairs: [Pair]) {
       if is_entered { app.answer() }
       if ui.is_pressed(:escape) { app.mode = :drawing }
     }
-    :drawing => {
-      ui.label(keys.summary, style: looks.faint)
-      keys.handle(edit app)
-    }
+    :drawing => keys.handle(edit app)
     :settings(_) => dialogs.settings(edit app)
     :removal => dialogs.removal(edit app)
     :rules(_) => dialogs.rules(edit app, pairs)

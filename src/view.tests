@@ -204,3 +204,7 @@ test "any keys at all can be undone" (choices: List<u8>) {
   for _ in 0..200 { app.undo() }
   expect app.shaft == App.new().shaft
 }
+
+test "the pictures keep their size while a dialog is open" {
+  expect screen_after(each("?", "e", "D", "m")).lines()[21] == screen_after("").lines()[21]
+}
