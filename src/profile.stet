@@ -1,7 +1,7 @@
 // A cam together with both views of it. They're only ever made together, so they stay in step.
 import ./cam { Cam }
 import ./outline { Outline }
-import ./roller { Spot, Track }
+import ./roller { Line, Spot }
 import ./sketch { Sketch }
 import ./units { Mm, full_turn, to_mm, whole_below, wrap }
 
@@ -30,25 +30,29 @@ pub fn Profile.of(cam: Cam) -> Profile {
   outline = Outline.of(cam, sketch)
   corners = outline.corners()
   path = roller.ride(corners, cam.roller_radius())
-  track = Track.of(path)
+  track = Line.through(path)
   var lifts = [Mm(0); full_turn], is_bridged = [false; full_turn]
   for at in 0..full_turn {
     lifts[at] = lift_at(cam, path[at * roller.steps_per_degree])
-    is_bridged[at] = not track.passes_within(cam.roller_radius() + tolerance, corners[at])
+    is_bridged[at] = track.distance_to(corners[at]) > cam.roller_radius() + tolerance
   }
 
-  Profile { cam, outline, lifts, missed_lifts: missed_lifts(cam, sketch, track), is_bridged }
+  Profile { cam, outline, lifts, missed_lifts: missed_lifts(cam, sketch, corners), is_bridged }
 }
 
 fn lift_at(cam: Cam, center: Spot) -> Mm { to_mm(center.distance - cam.roller_radius()) - cam.base }
 
-fn missed_lifts(cam: Cam, sketch: Sketch, track: Track) -> [Mm?; full_turn] {
+fn missed_lifts(cam: Cam, sketch: Sketch, corners: [Spot]) -> [Mm?; full_turn] {
+  edge = Line.through(corners)
   var missed: [Mm?; full_turn] = [none; full_turn]
   for path in sketch.paths {
     for center in path {
-      if center.angle == center.angle.floor() and not track.passes_within(tolerance, center) {
-        missed[wrap(whole_below(center.angle))] = lift_at(cam, center)
-      }
+      if center.angle != center.angle.floor() { continue }
+
+      at = wrap(whole_below(center.angle))
+      is_resting = center.distance > corners[at].distance
+        and edge.distance_to(center).is_near(cam.roller_radius(), tolerance)
+      if not is_resting { missed[at] = lift_at(cam, center) }
     }
   }
 

@@ -156,19 +156,20 @@ test "a measured point stays, and is highlighted, when it's in the way of the mo
   expect profile.is_too_tight(87) and profile.is_too_tight(93)
 }
 
-// Tries the roller against one corner from every direction, and returns how far it sinks into the
-// edge at best.
-fn least_overlap(profile: Profile, corner: Int) -> F64 {
+// Returns how far the roller sinks into the edge when it touches a corner from this direction.
+fn overlap(profile: Profile, corner: Int, tilt: F64) -> F64 {
   (radius, roller_radius) = (F64(profile.outline.radius(corner)), profile.cam.roller_radius())
-  var least = F64.infinity()
-  for tilt in -85..=85 {
-    x = radius + roller_radius * F64(tilt).to_radians().cos()
-    y = roller_radius * F64(tilt).to_radians().sin()
-    at = F64(corner) + y.atan2(x).to_degrees()
-    least = min(least, roller_radius - distance_to_edge(profile, at, x.hypot(y)))
-  }
+  x = radius + roller_radius * tilt.to_radians().cos()
+  y = roller_radius * tilt.to_radians().sin()
+  roller_radius - distance_to_edge(profile, F64(corner) + y.atan2(x).to_degrees(), x.hypot(y))
+}
 
-  least
+// Tries every direction, and then finer ones around the best.
+fn least_overlap(profile: Profile, corner: Int) -> F64 {
+  coarse = List.filled_by(179, step => F64(step - 89))
+  best = coarse.min_by(tilt => overlap(profile, corner, tilt)) else panic("there are 179")
+  fine = List.filled_by(41, step => overlap(profile, corner, best + F64(step - 20) / 20.0))
+  fine.min_by(depth => depth) else panic("there are 41")
 }
 
 // Crowds points into the first 60° of an ordinary cam, to make peaks and hollows of all shapes.
@@ -202,4 +203,16 @@ test "a lift point that the roller can't get to is highlighted" (
       expect distance_to_edge(profile, F64(at), center).is_near(roller_radius, 0.025)
     }
   }
+}
+
+test "a lift that's missed at the foot of a wall is highlighted" {
+  var heights = List.filled(70, (false, u8(0)))
+  (heights[0], heights[9], heights[69]) = ((false, 172), (true, 0), (true, 5))
+  profile = rough_profile(heights, 5)
+  expect profile.cam.points[3] == :lift(0.1) and profile.missed_lift(3) == 0.1
+}
+
+test "a lift down in a slot that's narrower than the roller is highlighted" {
+  profile = Profile.of(cam_with([(89, :measured(28)), (90, :lift(0)), (91, :measured(28))]))
+  expect profile.missed_lift(90) == 0
 }

@@ -89,18 +89,21 @@ fn cross_side(ray: Vec2<F64>, start: Vec2<F64>, side: Vec2<F64>) -> F64? {
   if 0.0 <= along <= 1.0 { ray.dot(start + side.scale(along)) } else { none }
 }
 
-// A path of the roller's center, ready for many questions about where it goes.
-pub type Track { positions: List<Vec2<F64>> }
+// An edge or a path, ready to have many distances measured from it.
+pub type Line { positions: List<Vec2<F64>> }
 
-pub fn Track.of(path: [Spot]) -> Track { Track { positions: path.map(spot => spot.position()) } }
+pub fn Line.through(spots: [Spot]) -> Line {
+  Line { positions: spots.map(spot => spot.position()) }
+}
 
-pub fn Track.passes_within(self, distance: F64, spot: Spot) -> Bool {
+pub fn Line.distance_to(self, spot: Spot) -> F64 {
   target = spot.position()
+  var least_squared = F64.infinity()
   for index in 1..@positions.size {
     (side, to_target) = (@positions[index] - @positions[index - 1], target - @positions[index - 1])
     along = (to_target.dot(side) / side.length_squared()).clamp(0.0, 1.0)
-    if (to_target - side.scale(along)).length_squared() <= distance * distance { return true }
+    least_squared = min(least_squared, (to_target - side.scale(along)).length_squared())
   }
 
-  false
+  least_squared.sqrt()
 }
