@@ -18,6 +18,12 @@ pub fn Outline.largest_radius(self) -> Mm { @radii.max() else panic("there are 3
 
 // Returns the corners from 0° to 360°, so the last is the first again.
 pub fn Outline.corners(self) -> List<Spot> {
+  // It closes after exactly one turn, and visits each degree on the way.
+  claim result.size == 361 and identical(result[360].distance, result[0].distance)
+  claim every at in 0..=360 {
+    identical(result[at], Spot { angle: F64(at), distance: F64(@radii[at % 360]) })
+  }
+
   List.filled_by(full_turn + 1, at => Spot { angle: F64(at), distance: F64(@radius(at)) })
 }
 

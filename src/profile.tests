@@ -1,4 +1,5 @@
 import math { pi }
+import random
 import ./cam { Point }
 import ./helpers { cam_with }
 import ./stretches
@@ -215,4 +216,31 @@ test "a lift that's missed at the foot of a wall is highlighted" {
 test "a lift down in a slot that's narrower than the roller is highlighted" {
   profile = Profile.of(cam_with([(89, :measured(28)), (90, :lift(0)), (91, :measured(28))]))
   expect profile.missed_lift(90) == 0
+}
+
+// Generated points are seldom neighbors, and it's between neighbors that slopes get extreme.
+test "any crowd of points gives an outline through the measured ones" (
+  seed: u64,
+  diameter: Diameter,
+) {
+  var rng = random.new(seed), cam = Cam.new(20, diameter), at = rng.below(full_turn)
+  for _ in 0..rng.below(12) {
+    at += 1 + rng.below([1, 3, 120][rng.below(3)])
+    radius: Mm = if rng.below(4) == 0 {
+      [Mm(1), Mm(500)][rng.below(2)]
+    } else {
+      Mm.units(1000 + rng.below([100, 3000, 499_000][rng.below(3)]))
+    }
+
+    cam.apply(
+      :place(wrap(at), if rng.below(2) == 0 { :measured(radius) } else { :lift(radius - 20) })
+    ) catch _ {}
+  }
+
+  outline = Profile.of(cam).outline
+  for angle, point in cam.points {
+    if point is :measured(radius) { expect outline.radius(angle) == radius }
+  }
+
+  expect outline.radii.all(radius => radius >= 0.5)
 }

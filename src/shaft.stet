@@ -52,6 +52,11 @@ pub fn Shaft.find(self, name: Str) -> Size? {
 }
 
 pub fn Shaft.add(edit self, settings: Settings) {
+  // A new lever is checked against all of the others, until someone says that it needn't be.
+  claim if succeeds {
+    every rule in @rules[@levers.size - 1] { rule is :apart }
+  }
+
   if @find(settings.name) is not none { fail Problem.name_taken }
   @rules.push(List.filled(@levers.size, Rule.apart))
   @levers.push(blank_lever(settings))

@@ -16,3 +16,22 @@ test "two cams can't share a name, and the last can't be removed" {
   expect shaft.remove(0) fails :last_cam
   expect shaft.levers[0].name == "Lock"
 }
+
+test "removing a cam leaves the others' rules as they were" (rules: [Rule; 10]) {
+  var shaft = Shaft.new(Settings { name: "0" })
+  for second in 1..5 {
+    shaft.add(Settings { name: "{second}" })
+    for first in 0..second {
+      shaft.set_rule(first, second, rules[second * (second - 1) / 2 + first])
+    }
+  }
+
+  (before, removed) = (copy shaft.rules, each(0, 2, 4))
+  shaft.remove(removed)
+  kept = [0, 1, 2, 3, 4].filter(index => index != removed)
+  for second in 0..4 {
+    for first in 0..second {
+      expect shaft.rules[second][first] == before[kept[second]][kept[first]]
+    }
+  }
+}

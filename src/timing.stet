@@ -2,7 +2,7 @@
 import ./lever { Lever }
 import ./shaft { Rule, Shaft }
 import ./stretches
-import ./units { full_turn }
+import ./units { Degree, full_turn }
 
 // `first` and `second` are places on the shaft, and `first` is the lower.
 pub data Pair { first: Size, second: Size, conflicts: [Bool; full_turn] }
@@ -84,4 +84,21 @@ pub fn Pair.rule_text(self, shaft: Shaft) -> Text {
 pub fn Pair.conflict_text(self, shaft: Shaft) -> Text? {
   places = try stretches.describe(at => @conflicts[at])
   "{shaft.levers[@first].name} and {shaft.levers[@second].name} conflict at {places}"
+}
+
+// Two levers that would jam each other never do so unreported.
+pub proof fn no_silent_jam(shaft: Shaft, first: Size, second: Size, at: Degree) {
+  require first < second < shaft.levers.size, shaft.rules[second][first] is :apart
+  require shaft.levers[first].lift(at) > shaft.levers[first].clearance
+  require shaft.levers[second].lift(at) > shaft.levers[second].clearance
+
+  claim any pair in pairs(shaft) {
+    pair.involves(first) and pair.involves(second) and pair.has_conflict()
+  }
+
+  prove not obeys(shaft, first, second, at)
+  prove has_pair(pairs(shaft), first, second)
+  prove every pair in pairs(shaft) {
+    if pair.first == first and pair.second == second { pair.conflicts[at] and pair.has_conflict() }
+  }
 }

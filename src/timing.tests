@@ -1,5 +1,5 @@
 import ./lever { Settings }
-import ./units { Degree, wrap }
+import ./units { wrap }
 
 // Adds a lever that's up for exactly `width` degrees of the shaft, beginning at `start`.
 fn add_pulse(edit shaft: Shaft, start: Degree, width: Int) {

@@ -16,7 +16,11 @@ pub const full_turn = 360
 pub type Degree = Int where 0 <= it < full_turn
 
 // Returns the place on the cam that an angle names, however many turns it's ahead or behind.
-pub fn wrap(angle: Int) -> Degree { angle.floor_mod(full_turn) }
+pub fn wrap(angle: Int) -> Degree {
+  claim (angle - result) % 360 == 0
+
+  angle.floor_mod(full_turn)
+}
 
 expect wrap(360) == 0 and wrap(-1) == 359 and wrap(725) == 5
 
