@@ -1,0 +1,70 @@
+#!/usr/bin/env python3
+"""Runs the built program on a large shaft, in a large terminal, and reads back what it prints.
+
+There are 40 cams, each with a point at every degree. They swing between the smallest and the
+largest radius, and have the largest roller.
+"""
+import csv
+import fcntl
+import json
+import math
+import os
+import pty
+import struct
+import subprocess
+import termios
+import time
+from xml.etree import ElementTree
+
+
+def radius(angle):
+    return [1, 500, 250.125][angle % 3]
+
+
+def cam(number):
+    points = [
+        {"angle": angle, "point": {"lift": radius(angle) - 20} if angle % 2 else {"measured": radius(angle)}}
+        for angle in range(360)
+    ]
+    return {"name": f"Cam {number}", "base": 20, "roller": 500, "phase": number, "clearance": 0.1, "points": points}
+
+
+os.mkdir("shaft")
+with open("shaft/shaft.json", "w") as file:
+    json.dump({"cams": [cam(number) for number in range(40)]}, file)
+
+started = time.monotonic()
+keyboard, terminal = pty.openpty()
+fcntl.ioctl(terminal, termios.TIOCSWINSZ, struct.pack("4H", 100, 400, 0, 0))
+program = subprocess.Popen([os.environ["PROGRAM"], "shaft"], stdin=terminal, stdout=terminal)
+os.close(terminal)
+
+screen = b""
+while b"780 pairs conflict" not in screen:
+    screen += os.read(keyboard, 65536)
+opened = time.monotonic()
+
+# Try to raise the measured point at 0°, lower the lift at 1° by 5 mm, print, and quit.
+os.write(keyboard, b"\t\x1b[A\x1b[C" + b"\x1b[B" * 50 + b"pq")
+try:
+    while os.read(keyboard, 65536):
+        pass
+except OSError:
+    pass  # On Linux, this is how a read says that the program has closed the terminal.
+
+assert program.wait() == 0
+print(f"opened in {opened - started:.2f} s, and took 55 keys in {time.monotonic() - opened:.2f} s")
+
+with open("shaft/shaft.json") as file:
+    expected = [cam(number) for number in range(40)]
+    expected[0]["points"][1]["point"]["lift"] -= 5
+    assert json.load(file)["cams"] == expected
+
+with open("shaft/Cam 0.csv") as file:
+    radii = [float(row["radius_mm"]) for row in csv.DictReader(file)]
+assert len(radii) == 360 and all(radii[angle] == radius(angle) for angle in range(0, 360, 2))
+
+polygon = ElementTree.parse("shaft/Cam 0.svg").find(".//{http://www.w3.org/2000/svg}polygon")
+corners = [[float(number) for number in corner.split(",")] for corner in polygon.get("points").split()]
+assert len(corners) == 361
+assert all(abs(math.hypot(*corner) - radii[angle % 360]) < 0.001 for angle, corner in enumerate(corners))
