@@ -13,3 +13,19 @@
 5. A timing conflict at any whole degree is reported, and none is made up.
 6. What I print is the cam on the screen, at its true size.
 7. My saved work is never lost or overwritten.
+
+## Other rules
+- A radius is from 1 to 500 mm, and a roller is from 0.1 to 500 mm across. The outline runs straight between whole degrees, and on a larger cam that would stray by more than 0.02 mm.
+- A degree holds one point. Drawing there replaces a point that isn't measured.
+- Between two points on the edge, the edge is a smooth curve that doesn't overshoot them. Next to a lift point, it's the motion that's the smooth curve, and the edge is cut to give it. Two equal points make a dwell.
+- Drawn motion carries on from the surviving edge at the same speed. If it turns back there, or the edge is steeper than 60°, the join is a corner.
+- The chart shows the lift that the outline gives. Where that isn't what was drawn, it shows both.
+- The roller can't follow a stretch if it misses the edge, or the drawn motion, by more than 0.02 mm, measured square to the edge. A very violent motion is highlighted even with a small roller, where the outline's straight sides miss it by that much.
+- Lift is measured from the base radius, and is negative inside it. Changing the base radius or the roller recuts the drawn motion, and moves no point on the edge.
+- A cam's angles run clockwise from its 0° mark, so it turns counterclockwise. Measurements and printed files use those angles, and the rest of the screen uses the shaft's.
+- A lever is up when its lift is more than its own limit, which starts at 0.1 mm. Two levers are never up together, or one is up only while the other is, or they're independent.
+- Measurements that are typed on one line are all taken or all refused. To correct one, take its mark off with `M`, or undo it.
+- A cam's name is also that of its printed files. So it has no slashes, has at most 200 bytes, and differs from the others by more than case. Printing replaces that cam's earlier files.
+- A cam with trouble can still be printed, and its page says so. The page fits A4 or US Letter for a cam up to 84 mm across, and grows for a larger one.
+- Changes are saved within a quarter of a second, and on leaving. Undo goes back to the start of the session.
+- If something else changes shaft.json, it's left alone and the screen says "Not saved". A shaft that still can't be saved on leaving is printed to the terminal, and the exit code is 1.
