@@ -46,14 +46,14 @@ pub fn draw(edit frame: Frame, lever: Lever, cursor: Degree) {
   if frame.rows < 3 { return }
 
   plot = Plot.fit(lever, Axis.across(frame), frame.rows - 2)
-  draw_scales(edit frame, plot)
+  draw_scales(edit frame, plot, cursor)
   for row in 0..plot.rows { frame.put(plot.axis.column(cursor), row, "│", looks.cursor) }
   draw_curve(edit frame, plot, lever)
   draw_points(edit frame, plot, lever)
   frame.put(plot.axis.column(cursor), plot.rows + 1, "▲", looks.cursor)
 }
 
-fn draw_scales(edit frame: Frame, plot: Plot) {
+fn draw_scales(edit frame: Frame, plot: Plot, cursor: Degree) {
   for lift in [plot.low, plot.high, 0] {
     frame.put(0, plot.row(lift), "{lift}".pad_start(margin - 1), looks.faint)
   }
@@ -63,7 +63,12 @@ fn draw_scales(edit frame: Frame, plot: Plot) {
   for label in 0..labels {
     at = wrap(label * full_turn / labels)
     frame.put(plot.axis.column(at), plot.rows, "┬", looks.faint)
-    frame.put(plot.axis.column(at), plot.rows + 1, "{at}°", looks.faint)
+
+    // Part of a number would be misread, so one that's under the cursor is left out.
+    (column, text) = (plot.axis.column(at), "{at}°")
+    if not (column <= plot.axis.column(cursor) < column + text.char_count()) {
+      frame.put(column, plot.rows + 1, text, looks.faint)
+    }
   }
 }
 

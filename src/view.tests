@@ -208,3 +208,7 @@ test "any keys at all can be undone" (choices: List<u8>) {
 test "the pictures keep their size while a dialog is open" {
   expect screen_after(each("?", "e", "D", "m")).lines()[21] == screen_after("").lines()[21]
 }
+
+test "the cursor doesn't leave part of an angle showing" {
+  expect screen_after("g100\r").lines()[17].contains("0°        ▲       180°")
+}
