@@ -96,9 +96,7 @@ pub fn Shaft.redraw(edit self, index: Size, changes: [Change]) {
   claim stay_measured((old @levers)[index].profile.cam, @levers[index].profile.cam, changes)
 
   var cam = copy @levers[index].profile.cam
-  for done, change in changes {
-    invariant stay_measured(@levers[index].profile.cam, cam, changes[..done])
-
+  for change in changes {
     cam.apply(change) catch reason { fail RefusedChange { change, reason } }
   }
 

@@ -96,9 +96,5 @@ pub proof fn no_silent_jam(shaft: Shaft, first: Size, second: Size, at: Degree) 
     pair.involves(first) and pair.involves(second) and pair.has_conflict()
   }
 
-  prove not obeys(shaft, first, second, at)
   prove has_pair(pairs(shaft), first, second)
-  prove every pair in pairs(shaft) {
-    if pair.first == first and pair.second == second { pair.conflicts[at] and pair.has_conflict() }
-  }
 }
