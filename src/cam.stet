@@ -1,5 +1,5 @@
 // The points that the conservator has put on one cam, and the only ways to change them.
-import ./units { Degree, Diameter, Lift, Radius, full_turn }
+import ./units { Degree, Diameter, Lift, Mm, Radius, full_turn }
 
 // What has been said about one whole degree of the cam.
 pub type Point =
@@ -50,8 +50,45 @@ pub spec fn keeps_measured(was: Cam, now: Cam, change: Change) -> Bool {
   }
 }
 
+// A cam as the claims see it.
+pub spec data Drawing { points: List<Point>, base: Mm, roller: Mm }
+
+pub spec fn drawing(cam: Cam) -> Drawing {
+  Drawing { points: cam.points, base: cam.base, roller: cam.roller }
+}
+
+spec fn is_in_range(point: Point, base: Mm) -> Bool {
+  if point is :lift(lift) { 1 <= base + lift <= 500 } else { true }
+}
+
+// Returns what a change makes of a drawing, or none if it has to be refused.
+pub spec fn after(was: Drawing, change: Change) -> Drawing? {
+  points = was.points
+  if points.size != full_turn { return none }
+
+  match change {
+    :place(at, point) => {
+      if points[at] is :measured(_) or not is_in_range(point, was.base) { return none }
+      Drawing { ..was, points: points.with_item_at(at, point) }
+    }
+    :slide(from, to) => {
+      if not (points[from] is :edge(_) | :lift(_) and points[to] is :free) { return none }
+      Drawing { ..was, points: points.with_item_at(from, :free).with_item_at(to, points[from]) }
+    }
+    :unmark(at) => {
+      :measured(radius) = points[at] else return none
+      Drawing { ..was, points: points.with_item_at(at, :edge(radius)) }
+    }
+    :resize(base, roller) => {
+      if not points.all(point => is_in_range(point, base)) { return none }
+      Drawing { points, base, roller }
+    }
+  }
+}
+
 pub fn Cam.apply(edit self, change: Change) {
   claim keeps_measured(old self, self, change)
+  claim after(drawing(old self), change) == if succeeds { drawing(self) } else { none }
   claim if fails { self == old self }
   claim if change is :place(at, :measured(radius)) and (old @points)[at] is not :measured(_) {
     succeeds and @points[at] == :measured(radius)

@@ -1,6 +1,6 @@
 // All the cams on the shaft. A change that's refused leaves everything as it was.
 import unicode
-import ./cam { Cam, Change, Refusal }
+import ./cam { Cam, Change, Drawing, Refusal, after, drawing }
 import ./lever { Lever, Settings }
 import ./profile { Profile }
 import ./units { full_turn }
@@ -95,8 +95,26 @@ pub fn Shaft.redraw(edit self, index: Size, changes: [Change]) {
   claim every other, was in old @levers { other == index or @levers[other] == was }
   claim stay_measured((old @levers)[index].profile.cam, @levers[index].profile.cam, changes)
 
+  // The batch is taken whole unless one of its changes has to be refused, and then nothing changes.
+  claim if fails { self == old self }
+  claim after_all(drawing((old @levers)[index].profile.cam), changes)
+    == if succeeds { drawing(@levers[index].profile.cam) } else { none }
+  claim @levers[index] == Lever { ..(old @levers)[index], profile: @levers[index].profile }
+
+  // A measurement that was accepted is on the cam, whatever came with it.
+  claim if succeeds {
+    every change in changes {
+      if change is :place(at, :measured(radius)) and not changes.has(:unmark(at)) {
+        @levers[index].profile.cam.points[at] == :measured(radius)
+      }
+    }
+  }
+
   var cam = copy @levers[index].profile.cam
-  for change in changes {
+  for done, change in changes {
+    invariant after_all(drawing(@levers[index].profile.cam), changes[..done]) == drawing(cam)
+
+    proof stays_refused(drawing(@levers[index].profile.cam), changes, done + 1)
     cam.apply(change) catch reason { fail RefusedChange { change, reason } }
   }
 
@@ -109,4 +127,17 @@ spec fn stay_measured(was: Cam, now: Cam, changes: [Change]) -> Bool {
       now.points[at] == was.points[at]
     }
   }
+}
+
+// Returns what the changes make of a drawing, in their order, or none if any one is refused.
+spec fn after_all(was: Drawing, changes: [Change]) -> Drawing? {
+  last = changes.last() else return was
+  after(try after_all(was, changes[..changes.size - 1]), last)
+}
+
+proof fn stays_refused(was: Drawing, changes: [Change], count: Int) {
+  require 0 <= count <= changes.size
+  claim if after_all(was, changes[..count]) is none { after_all(was, changes) is none }
+
+  if count < changes.size { stays_refused(was, changes[..changes.size - 1], count) }
 }

@@ -35,3 +35,17 @@ test "removing a cam leaves the others' rules as they were" (rules: [Rule; 10]) 
     }
   }
 }
+
+test "a batch is made in order, or not at all" {
+  var shaft = Shaft.new(Settings { name: "Carry" })
+  shaft.redraw(0, [:place(5, :edge(21)), :slide(5, 6), :place(5, :measured(22))])
+  expect shaft.levers[0].point(5) == :measured(22) and shaft.levers[0].point(6) == :edge(21)
+
+  before = copy shaft
+  expect shaft.redraw(0, [:place(7, :measured(23)), :place(7, :measured(24))]) fails RefusedChange {
+    reason: :measured,
+    ..,
+  }
+
+  expect shaft == before
+}
