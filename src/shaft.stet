@@ -22,6 +22,14 @@ pub type Shaft {
     }
   }
 
+  // Only setting a rule, or taking a cam off the shaft, does anything to a pair's rule.
+  claim every method except [set_rule, remove] { (old @rules).is_prefix_of(@rules) }
+
+  // Saved rules and printed files go by a cam's name, so no two cams have the same one.
+  claim every second in 0..@levers.size {
+    every first in 0..second { not is_same_name(@levers[first].name, @levers[second].name) }
+  }
+
 // `change` is the one that the cam refused.
 pub data RefusedChange { change: Change, reason: Refusal }
 
@@ -47,14 +55,25 @@ fn mounted(cam: Cam, settings: Settings) -> Lever {
 }
 
 // Case doesn't count, since on some disks the two cams' printed files would be one.
+fn is_same_name(a: Str, b: Str) -> Bool { unicode.name_key(a) == unicode.name_key(b) }
+
 pub fn Shaft.find(self, name: Str) -> Size? {
-  @levers.find_where(lever => unicode.name_key(lever.name) == unicode.name_key(name))
+  @levers.find_where(lever => is_same_name(lever.name, name))
 }
 
 pub fn Shaft.add(edit self, settings: Settings) {
   // A new lever is checked against all of the others, until someone says that it needn't be.
   claim if succeeds {
     every rule in @rules[@levers.size - 1] { rule is :apart }
+  }
+
+  claim fails == (old @levers).any(lever => is_same_name(lever.name, settings.name))
+  claim if fails { self == old self }
+  claim if succeeds {
+    @levers.size == (old @levers).size + 1
+      and (old @levers).is_prefix_of(@levers)
+      and @levers[@levers.size - 1].settings() == settings
+      and @levers[@levers.size - 1].profile.cam.points.all(point => point is :free)
   }
 
   if @find(settings.name) is not none { fail Problem.name_taken }
@@ -64,6 +83,11 @@ pub fn Shaft.add(edit self, settings: Settings) {
 
 pub fn Shaft.configure(edit self, index: Size, settings: Settings) {
   require index < @levers.size
+  claim if succeeds { @levers[index].settings() == settings } else { self == old self }
+  claim @levers == (old @levers).with_item_at(index, @levers[index]) and @rules == old @rules
+
+  // It's refused only for another cam's name, or a base radius that the lift points don't allow.
+  claim fails == cant_be_set_up(old @levers, index, settings)
 
   if @find(settings.name) is some(other) and other != index { fail Problem.name_taken }
   var cam = copy @levers[index].profile.cam
@@ -71,10 +95,28 @@ pub fn Shaft.configure(edit self, index: Size, settings: Settings) {
   @levers[index] = mounted(cam, settings)
 }
 
+spec fn cant_be_set_up(levers: [Lever], index: Size, settings: Settings) -> Bool {
+  resized = after(drawing(levers[index].profile.cam), :resize(settings.base, settings.roller))
+  resized is none
+    or any other, lever in levers { other != index and is_same_name(lever.name, settings.name) }
+}
+
 pub fn Shaft.remove(edit self, index: Size) {
   require index < @levers.size
   claim @levers
     == if succeeds { (old @levers)[..index] + (old @levers)[index + 1..] } else { old @levers }
+
+  claim fails == ((old @levers).size == 1)
+  claim if fails { self == old self }
+
+  // The pairs that are left keep their rules, though their places change.
+  claim if succeeds {
+    every second in 0..@levers.size {
+      every first in 0..second {
+        @rules[second][first] == (old @rules)[former(second, index)][former(first, index)]
+      }
+    }
+  }
 
   if @levers.size == 1 { fail Problem.last_cam }
   _ = @levers.remove(index)
@@ -82,8 +124,22 @@ pub fn Shaft.remove(edit self, index: Size) {
   for second in index..@rules.size { _ = @rules[second].remove(index) }
 }
 
+// Returns where the lever at `index` was, before the one at `removed` was taken off.
+spec fn former(index: Int, removed: Int) -> Int {
+  if index < removed { index } else { index + 1 }
+}
+
 pub fn Shaft.set_rule(edit self, first: Size, second: Size, rule: Rule) {
   require first < second < @levers.size
+  claim @levers == old @levers
+
+  // This pair gets the rule, and every other pair keeps its own.
+  claim every later in 0..@levers.size {
+    every earlier in 0..later {
+      @rules[later][earlier]
+        == if earlier == first and later == second { rule } else { (old @rules)[later][earlier] }
+    }
+  }
 
   @rules[second][first] = rule
 }
