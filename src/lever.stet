@@ -54,3 +54,16 @@ pub fn Lever.missed_lift(self, at: Int) -> Mm? { @profile.missed_lift(@cam_angle
 pub fn Lever.is_too_tight(self, at: Int) -> Bool { @profile.is_too_tight(@cam_angle(at)) }
 
 pub fn Lever.is_up(self, at: Int) -> Bool { @lift(at) > @clearance }
+
+// However a cam is mounted, each of its degrees comes under the roller `phase` degrees of the shaft
+// later, and all that's known about that degree comes with it.
+pub proof fn turns_with_its_cam(lever: Lever, on_cam: Degree, on_shaft: Degree) {
+  require on_shaft == (on_cam + lever.phase) % 360
+
+  claim lever.cam_angle(on_shaft) == on_cam
+  claim lever.point(on_shaft) == lever.profile.cam.points[on_cam]
+  claim lever.radius(on_shaft) == lever.profile.outline.radii[on_cam]
+  claim lever.lift(on_shaft) == lever.profile.lift(on_cam)
+  claim lever.missed_lift(on_shaft) == lever.profile.missed_lift(on_cam)
+  claim lever.is_too_tight(on_shaft) == lever.profile.is_too_tight(on_cam)
+}

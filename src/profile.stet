@@ -9,25 +9,33 @@ import ./units { Mm, full_turn, to_mm, whole_below, wrap }
 // to the edge, since along a radius the outline's flat sides would set it off on any steep slope.
 const tolerance = 0.02
 
-pub type Profile {
-  pub readonly cam: Cam,
-  pub readonly outline: Outline,
-  // What the lever does when its roller rides on `outline`.
+pub type Profile { pub readonly cam: Cam, pub readonly outline: Outline, motion: Motion }
+  // The outline goes exactly through every measured point.
+  claim every at in 0..full_turn {
+    if @cam.points[at] is :measured(radius) { @outline.radii[at] == radius }
+  }
+
+  // Neither view is ever out of date.
+  claim @outline == Outline.of(@cam, Sketch.of(@cam))
+  claim @motion == Motion.of(@cam, Sketch.of(@cam), @outline)
+
+// What the lever does when its roller rides on an outline.
+type Motion {
   lifts: [Mm; full_turn],
   missed_lifts: [Mm?; full_turn],
   // Whether the roller passes over this corner of the outline without touching it.
   is_bridged: [Bool; full_turn],
 }
-  // The outline goes exactly through every measured point.
-  claim every at in 0..full_turn {
-    if @cam.points[at] is :measured(radius) { @outline.radii[at] == radius }
-  }
 
 pub fn Profile.of(cam: Cam) -> Profile {
   claim result.cam == cam
 
   sketch = Sketch.of(cam)
   outline = Outline.of(cam, sketch)
+  Profile { cam, outline, motion: Motion.of(cam, sketch, outline) }
+}
+
+fn Motion.of(cam: Cam, sketch: Sketch, outline: Outline) -> Motion {
   corners = outline.corners()
   path = roller.ride(corners, cam.roller_radius())
   track = Line.through(path)
@@ -37,7 +45,7 @@ pub fn Profile.of(cam: Cam) -> Profile {
     is_bridged[at] = track.distance_to(corners[at]) > cam.roller_radius() + tolerance
   }
 
-  Profile { cam, outline, lifts, missed_lifts: missed_lifts(cam, sketch, corners), is_bridged }
+  Motion { lifts, missed_lifts: missed_lifts(cam, sketch, corners), is_bridged }
 }
 
 fn lift_at(cam: Cam, center: Spot) -> Mm { to_mm(center.distance - cam.roller_radius()) - cam.base }
@@ -59,12 +67,12 @@ fn missed_lifts(cam: Cam, sketch: Sketch, corners: [Spot]) -> [Mm?; full_turn] {
   missed
 }
 
-pub fn Profile.lift(self, angle: Int) -> Mm { @lifts[wrap(angle)] }
+pub fn Profile.lift(self, angle: Int) -> Mm { @motion.lifts[wrap(angle)] }
 
 // Returns the lift that was drawn here, if the lever doesn't make it. Either the motion turns too
 // sharply for the roller, or the roller is held up by edge that has to stay.
-pub fn Profile.missed_lift(self, angle: Int) -> Mm? { @missed_lifts[wrap(angle)] }
+pub fn Profile.missed_lift(self, angle: Int) -> Mm? { @motion.missed_lifts[wrap(angle)] }
 
 pub fn Profile.is_too_tight(self, angle: Int) -> Bool {
-  @is_bridged[wrap(angle)] or @missed_lift(angle) is not none
+  @motion.is_bridged[wrap(angle)] or @missed_lift(angle) is not none
 }
