@@ -24,9 +24,9 @@ type Plot { axis: Axis, rows: Size, low: Mm, high: Mm }
 fn Plot.fit(lever: Lever, axis: Axis, rows: Size) -> Plot {
   var low = Mm(0), high = Mm(1)
   for at in 0..full_turn {
-    for lift in [lever.lift(at), lever.missed_lift(at) else 0] {
-      (low, high) = (min(low, lift), max(high, lift))
-    }
+    // A lift point can be a little past the curve, and still not count as missed.
+    drawn = if lever.point(at) is :lift(lift) { lift } else { lever.missed_lift(at) else 0 }
+    for lift in [lever.lift(at), drawn] { (low, high) = (min(low, lift), max(high, lift)) }
   }
 
   Plot { axis, rows, low, high }

@@ -1,5 +1,9 @@
-import ./cam { Cam, Point }
-import ./units { Degree }
+import random
+import extra/tui { Frame, Style }
+import ./cam { Cam, Change, Point }
+import ./lever { Settings }
+import ./shaft { Shaft }
+import ./units { Degree, Mm, full_turn, wrap }
 
 // Leaves out any point that the cam refuses, as the program would.
 pub fn cam_with(points: [(Degree, Point)]) -> Cam {
@@ -9,4 +13,80 @@ pub fn cam_with(points: [(Degree, Point)]) -> Cam {
   }
 
   cam
+}
+
+// Makes cams of an ordinary size, each mounted at its own angle. They have points of every kind,
+// some of them too close together for the roller.
+pub fn random_shaft(seed: u64, cams: Int = 1) -> Shaft {
+  var rng = random.new(seed)
+  var shaft = Shaft.new(random_settings(edit rng, 0))
+  for index in 0..cams {
+    if index > 0 { shaft.add(random_settings(edit rng, index)) }
+    shaft.redraw(index, random_points(edit rng, shaft.levers[index].profile.cam.base))
+  }
+
+  shaft
+}
+
+fn random_settings(edit rng: random.Rng, index: Int) -> Settings {
+  Settings {
+    name: "Cam {index}",
+    base: Mm.units(10_000 + rng.below(20_000)),
+    roller: Mm.units(1000 + rng.below(12_000)),
+    phase: 1 + rng.below(359),
+    clearance: Mm.units(rng.below(4000)),
+  }
+}
+
+fn random_points(edit rng: random.Rng, base: Mm) -> List<Change> {
+  var changes = List<Change>()
+  first = rng.below(full_turn)
+  var at = first
+  while at < first + full_turn {
+    lift = Mm.units(rng.below(8000) - 2000)
+    point = [Point.lift(lift), Point.edge(base + lift), Point.measured(base + lift)][rng.below(3)]
+    changes.push(:place(wrap(at), point))
+    at += if rng.below(4) == 0 { 1 + rng.below(6) } else { 20 + rng.below(60) }
+  }
+
+  changes
+}
+
+pub data Cell { column: Int, row: Int, char: Char, style: Style }
+
+// Returns the cells that aren't blank.
+pub fn cells_of(frame: Frame) -> List<Cell> {
+  var cells = List<Cell>()
+  for row, runs in frame.runs() {
+    var column = 0
+    for run in runs {
+      for char in run.text.chars {
+        if char != ' ' { cells.push(Cell { column, row, char, style: run.style }) }
+        column += 1
+      }
+    }
+  }
+
+  cells
+}
+
+// Returns the columns of a row that hold this character.
+pub fn columns_with(cells: [Cell], row: Int, char: Char) -> Set<Int> {
+  Set.of(cells.filter(cell => cell.row == row and cell.char == char).map(cell => cell.column))
+}
+
+// Where Unicode puts Braille's dots 1 to 8 in their cell.
+const braille: [(Int, Int); 8] = [(0, 0), (0, 1), (0, 2), (1, 0), (1, 1), (1, 2), (0, 3), (1, 3)]
+
+// Returns the places of the Braille dots, with two to a column and four to a row.
+pub fn dots_of(cells: [Cell]) -> Set<(Int, Int)> {
+  var dots = Set<(Int, Int)>()
+  for cell in cells {
+    bits = u8.of(Int(cell.char) - 0x2800) else continue
+    for bit, (x, y) in braille {
+      if ((bits >> bit) & 1) == 1 { dots.add((cell.column * 2 + x, cell.row * 4 + y)) }
+    }
+  }
+
+  dots
 }
