@@ -90,3 +90,10 @@ pub fn dots_of(cells: [Cell]) -> Set<(Int, Int)> {
 
   dots
 }
+
+pub fn between(text: Str, before: Str, after: Str) -> Str {
+  rest = text.cut_text(before).1 else panic("there's no {before}")
+  rest.cut_text(after).0
+}
+
+pub fn number(text: Str?) -> F64 { text?.to_float() else panic("that's not a number") }

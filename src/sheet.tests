@@ -1,4 +1,5 @@
 import ./cam { Point }
+import ./helpers { between, number }
 import ./lever { Settings }
 import ./units { Degree }
 
@@ -10,13 +11,6 @@ fn shaft_with(points: [(Degree, Point)]) -> Shaft {
 
   shaft
 }
-
-fn between(text: Str, before: Str, after: Str) -> Str {
-  rest = text.cut_text(before).1 else panic("there's no {before}")
-  rest.cut_text(after).0
-}
-
-fn number(text: Str?) -> F64 { text?.to_float() else panic("that's not a number") }
 
 test "the outline is printed closed, clockwise, at its true size and on the page" (
   points: List<(Degree, Point)>,
