@@ -1,10 +1,13 @@
 // A Session runs the view with no terminal.
 import extra/tui { Frame }
+import ./helpers { Cell, cells_of, random_shaft }
 import ./lever { Settings }
+import ./saved
 import ./shaft { Shaft }
 import ./units { Degree, wrap }
 
 const up = "\x1b[A"
+const down = "\x1b[B"
 const esc = "\x1b"
 const clear = "\x15"  // Ctrl-U empties a field.
 const left = "\x1b[D"
@@ -211,4 +214,85 @@ test "the pictures keep their size while a dialog is open" {
 
 test "the cursor doesn't leave part of an angle showing" {
   expect screen_after("g100\r").lines()[17].contains("0°        ▲       180°")
+}
+
+// Returns whether this part of the screen is just what `draw` makes of it.
+fn shows(screen: Frame, corner: (Int, Int), size: (Int, Int), draw: fn(edit Frame)) -> Bool {
+  var part = Frame.new(size)
+  draw(edit part)
+  moved =
+    cells_of(screen).map(it => Cell { ..it, column: it.column - corner.0, row: it.row - corner.1 })
+  moved.filter(it => 0 <= it.column < size.0 and 0 <= it.row < size.1) == cells_of(part)
+}
+
+test "every part of the screen shows the selected cam, turned by its phase" (
+  seed: u64,
+  on_cam: Degree,
+) {
+  var app = App { shaft: random_shaft(seed, cams: 3) }
+  (shaft, lever) = (app.shaft, app.shaft.levers[1])
+  (profile, cursor) = (lever.profile, wrap(on_cam + lever.phase))
+  screen = frame_after(edit app, "cg{cursor}\r")
+  expect shows(
+    screen,
+    (1, 1),
+    (30, 17),
+    (edit part) => cam_picture.draw(edit part, profile, on_cam),
+  )
+  expect shows(screen, (33, 1), (46, 14), (edit part) => chart.draw(edit part, lever, cursor))
+  expect shows(screen, (33, 15), (46, 3), (edit part) => {
+    strips.draw(edit part, shaft, timing.pairs(shaft), 1, cursor)
+  })
+
+  lines = screen.text().lines()
+  expect lines[19].starts_with(
+    "{cursor}° ({on_cam}° on the cam)  radius {profile.outline.radius(on_cam)}  lift {profile.lift(on_cam)}"
+  )
+}
+
+test "on a cam that's mounted at an angle, trouble is named at the shaft's angles" {
+  var app = app_with([(9, :edge(20)), (10, :edge(19)), (11, :edge(20))])
+  screen = frame_after(edit app, "e\t\t\t{clear}355\r").text()
+  expect screen.lines().has("The 8 mm roller can't follow 5°")
+
+  app = app_with([(80, :lift(0)), (90, :lift(3)), (100, :lift(0))])
+  peak = frame_after(edit app, "e\t\t\t{clear}100\rg190\r").text()
+  expect peak.contains("lift {app.lever().profile.lift(90)}, drawn as 3.000")
+  expect not frame_after(edit app, "g90\r").text().contains("drawn as")
+}
+
+const example: [u8] = embed "../example/shaft.json"
+
+test "the example has its conflict and its dip, whichever cam is selected" {
+  var app = App { shaft: saved.decode(example) }
+  follows = "The roller follows the whole edge."
+  for roller in ["The 8 mm roller can't follow 152°, 178°", follows, follows] {
+    lines = frame_after(edit app, "").text().lines()
+    expect lines[20] == roller and lines[21] == "Carry and Lock conflict at 245–266°"
+    _ = frame_after(edit app, "c")
+  }
+}
+
+test "of several conflicts, the selected lever's is named, and the list has them all" {
+  var app = App.new()
+  screen = frame_after(edit app, "\t{pulse(0)}nB\r{pulse(60)}nC\r{pulse(120)}").text()
+  expect screen.contains("2 pairs conflict (t lists them). B and C conflict at 129–141°")
+
+  list = frame_after(edit app, "t").text()
+  expect list.contains("× Cam 1 and B are") and list.contains("× B and C are")
+  expect list.contains("  Cam 1 and C are") and list.contains("│ Cam 1 and B conflict at 69–81°")
+  expect frame_after(edit app, down).text().contains("keep their rule at every degree")
+
+  // Each rule is worded as it's checked, and only the chosen pair's is changed.
+  _ = frame_after(edit app, down)
+  for (rule, conflict) in [
+    ("× B is up only while C is", "│ B and C conflict at 69–128°"),
+    ("× C is up only while B is", "│ B and C conflict at 142–201°"),
+    ("  B and C are independent", "keep their rule"),
+    ("× B and C are never up together", "│ B and C conflict at 129–141°"),
+  ] {
+    dialog = frame_after(edit app, " ").text()
+    expect dialog.contains(rule) and dialog.contains(conflict)
+    expect app.shaft.rules[1] == [:apart] and app.shaft.rules[2][0] is :apart
+  }
 }
