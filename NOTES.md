@@ -20,7 +20,7 @@
 - Between two points on the edge, the edge is a smooth curve that doesn't overshoot them. Next to a lift point, it's the motion that's the smooth curve, and the edge is cut to give it. Two equal points make a dwell.
 - Drawn motion carries on from the surviving edge at the same speed. If it turns back there, or the edge is steeper than 60°, the join is a corner.
 - The chart shows the lift that the outline gives. Where that isn't what was drawn, it shows both.
-- The roller can't follow a stretch if it misses the edge, or the drawn motion, by more than 0.02 mm, measured square to the edge. A very violent motion is highlighted even with a small roller, where the outline's straight sides miss it by that much.
+- The roller can't follow a stretch if it misses the edge, or the drawn motion, by more than 0.02 mm, measured square to the edge. A very violent motion is highlighted even with a small roller, where the outline's straight sides miss it by that much. On a jagged edge, a corner that's missed by less may be highlighted too, since the roller is placed only every quarter of a degree.
 - Lift is measured from the base radius, and is negative inside it. Changing the base radius or the roller recuts the drawn motion, and moves no point on the edge.
 - A cam's angles run clockwise from its 0° mark, so it turns counterclockwise. Measurements and printed files use those angles, and the rest of the screen uses the shaft's.
 - A lever is up when its lift is more than its own limit, which starts at 0.1 mm. Two levers are never up together, or one is up only while the other is, or they're independent.

@@ -244,3 +244,90 @@ test "any crowd of points gives an outline through the measured ones" (
 
   expect outline.radii.all(radius => radius >= 0.5)
 }
+
+// Lets the roller fall along a ray onto the corners and sides within `reach` degrees, and returns
+// its center.
+fn dropped(profile: Profile, at: F64, reach: Int) -> (F64, F64) {
+  radius = profile.cam.roller_radius()
+  var center = 0.0
+  for corner in whole_below(at) - reach..=whole_below(at) + reach {
+    (ax, ay) = from_roller(profile, corner, at, 0.0)
+    (bx, by) = from_roller(profile, corner + 1, at, 0.0)
+    if ay.abs() <= radius {
+      center = max(center, ax + (radius * radius - ay * ay).sqrt())
+    }
+
+    length = (bx - ax).hypot(by - ay)
+    along = (radius * (bx - ax) / length - ay) / (by - ay)
+    if 0.0 <= along <= 1.0 {
+      center = max(center, ax + along * (bx - ax) + radius * (by - ay) / length)
+    }
+  }
+
+  (center * at.to_radians().cos(), center * at.to_radians().sin())
+}
+
+// Returns how far the roller stays from each corner up to 60°, placing it 32 times in a degree.
+// The cam's radius has to be 15 mm or more.
+fn gaps(profile: Profile) -> List<F64> {
+  radius = profile.cam.roller_radius()
+  reach = whole_below(min(radius / 15.0, 1.0).asin().to_degrees()) + 2
+  track = List.filled_by(
+    (60 + 2 * reach) * 32,
+    step => dropped(profile, F64(step - reach * 32) / 32.0, reach),
+  )
+  List.filled_by(61, corner => {
+    (x, y) = from_roller(profile, corner, 0.0, 0.0)
+    var nearest = F64.infinity()
+    for step in 1..track.size {
+      (ax, ay) = (track[step - 1].0 - x, track[step - 1].1 - y)
+      (dx, dy) = (track[step].0 - x - ax, track[step].1 - y - ay)
+      along = (-(ax * dx + ay * dy) / (dx * dx + dy * dy)).clamp(0.0, 1.0)
+      nearest = min(nearest, (ax + along * dx).hypot(ay + along * dy))
+    }
+
+    nearest - radius
+  })
+}
+
+// These cams are from 20 to 450 mm in radius, and their bumps are from 0.1 to 10 mm high.
+test "every corner that the roller misses by more than 0.02 mm is highlighted" (seed: u64) {
+  var rng = random.new(seed), at = 1
+  base = [Mm(20), Mm(60), Mm(450)][rng.below(3)]
+  highest = [100, 1000, 10_000][rng.below(3)]
+  var cam = Cam.new(base, Mm.units(100 + rng.below([500, 4000, 20_000][rng.below(3)])))
+  cam.apply(:place(0, :edge(base)))
+  cam.apply(:place(60, :edge(base)))
+  while at < 60 {
+    lift = Mm.units(rng.below(highest))
+    cam.apply(
+      :place(wrap(at), if rng.below(3) == 0 { :lift(lift) } else { :measured(base + lift) })
+    )
+    at += 1 + rng.below([1, 4, 15][rng.below(3)])
+  }
+
+  // The model's own steps may add a thousandth.
+  profile = Profile.of(cam)
+  for corner, gap in gaps(profile) { expect profile.is_too_tight(corner) or gap <= 0.021 }
+}
+
+test "a miss is highlighted as soon as it's more than 0.02 mm" {
+  // Across a hollow of 2°, the roller comes down to 20 cos 1° + √(4² - (20 sin 1°)²) - 4 = 19.9817.
+  (radius, expected): (Radius, Text?) = each((19.962, none), (19.961, "90°"))
+  hollow = Profile.of(cam_with([(89, :edge(20)), (90, :edge(radius)), (91, :edge(20))]))
+  expect tight_stretches(hollow) == expected
+
+  (lift, given, is_missed): (Lift, Mm, Bool) = each((1.08, 1.066, false), (1.1, 1.077, true))
+  peak = Profile.of(cam_with([(80, :lift(0)), (90, :lift(lift)), (100, :lift(0))]))
+  expect peak.lift(90) == given and peak.is_too_tight(90) == is_missed
+}
+
+test "a new base radius or roller recuts the drawn motion, and leaves the edge alone" {
+  var cam = cam_with([(0, :measured(20)), (30, :edge(21)), (120, :lift(6)), (200, :lift(6))])
+  before = Profile.of(cam)
+  cam.apply(:resize(each(Radius(17), Radius(23)), each(Diameter(2), Diameter(12))))
+  after = Profile.of(cam)
+  expect after.outline.radii[0..=30] == before.outline.radii[0..=30]
+  expect after.lift(160) == 6 and after.outline.radius(160) == cam.base + 6
+  expect tight_stretches(after) is none
+}
