@@ -1,7 +1,7 @@
 import ./cam { Point }
-import ./helpers { between, number }
+import ./helpers { between, number, random_shaft }
 import ./lever { Settings }
-import ./units { Degree }
+import ./units { Degree, Radius }
 
 fn shaft_with(points: [(Degree, Point)]) -> Shaft {
   var shaft = Shaft.new(Settings { name: "Tens & <carry>", phase: 40 })
@@ -60,4 +60,125 @@ test "the page warns of what's still wrong" {
   shaft.add(Settings { name: "Lock" })
   shaft.redraw(1, [:place(0, :lift(1))])
   expect svg(shaft, 0).contains("stretches marked !") and svg(shaft, 0).contains("conflicts")
+}
+
+// Returns what follows each use of `start`.
+fn pieces(page: Str, start: Str) -> List<Text> {
+  page.split_text(start).list()[1..].map(piece => "{piece}")
+}
+
+// Returns the number in the first attribute that has this name.
+fn attribute(element: Str, name: Str) -> F64 {
+  number(between(" {element}".replace("'", `"`), " {name}=\"", `"`))
+}
+
+fn is_at(x: F64, y: F64, angle: Int, radius: F64) -> Bool {
+  x.is_near(radius * F64(angle).to_radians().sin(), 0.0001)
+    and y.is_near(-radius * F64(angle).to_radians().cos(), 0.0001)
+}
+
+fn page_of_circle(radius: Radius) -> Text { svg(shaft_with([(0, :edge(radius))]), 0) }
+
+test "the bar is as long as the page says, and nothing on the page is scaled" {
+  page = page_of_circle(each(Radius(1), Radius(42), Radius(500)))
+  heading = pieces(page, "<g transform")[0]
+
+  // The path goes down, across and up again.
+  bar = between(heading, `<path d="M0 `, `"`)
+  expect between(bar, "h", "v") == "50" and heading.contains("this bar is 50 mm long")
+
+  expect pieces(page, "viewBox").size == 1 and not page.contains("style")
+  for transform in pieces(page, "transform=") {
+    expect transform.starts_with(`"translate(`) and between(transform, ")", ">") == `"`
+  }
+}
+
+test "a cam that's 84 mm across fits on both A4 and US Letter" {
+  page = page_of_circle(42)
+  expect number(between(page, ` width="`, `mm"`)) <= 210.0
+  expect number(between(page, ` height="`, `mm"`)) <= 279.4
+}
+
+test "the shaft's center and the angles are marked where the outline has them" (seed: u64) {
+  shaft = random_shaft(seed)
+  drawing = pieces(svg(shaft, 0), "<g transform")[1]
+  expect drawing.contains(`<path d="M-3 0h6M0 -3v6">`)
+
+  radius = F64(shaft.levers[0].profile.outline.largest_radius())
+  (labels, ticks) = (pieces(drawing, "<text"), pieces(drawing.replace("'", `"`), `<path d="M`))
+  expect labels.size == 12 and ticks.size == 37
+  for index, label in labels {
+    expect between(label, ">", "<") == "{index * 30}°"
+    expect is_at(attribute(label, "x"), attribute(label, "y"), index * 30, radius + 7.0)
+  }
+
+  for index, tick in ticks[..36] {
+    (x, y) = tick.cut('L').0.cut(' ')
+    expect is_at(number(x), number(y), index * 10, radius + 1.5)
+  }
+}
+
+// Returns whether there's a circle on the outline at each of these degrees, and no other.
+fn are_circled(group: Str, profile: Profile, is_wanted: fn(Int) -> Bool) -> Bool {
+  (circles, degrees) = (pieces(group, "<circle"), List.filled_by(360, at => at).filter(is_wanted))
+  circles.size == degrees.size and List.filled_by(circles.size, index => index).all(index => {
+    (circle, at) = (circles[index], degrees[index])
+    is_at(attribute(circle, "cx"), attribute(circle, "cy"), at, F64(profile.outline.radius(at)))
+  })
+}
+
+test "the page and the spreadsheet mark what's measured and what's too tight" (seed: u64) {
+  shaft = random_shaft(seed, cams: 2)
+  (page, profile) = (svg(shaft, 1), shaft.levers[1].profile)
+  expect are_circled(
+    between(page, `<g fill="#f99">`, "</g>"),
+    profile,
+    at => profile.is_too_tight(at),
+  )
+  expect are_circled(
+    between(page, "</polygon>", "</g>"),
+    profile,
+    at => profile.cam.points[at] is :measured(_),
+  )
+
+  rows = csv(profile).lines().map(line => "{line}")
+  expect rows[0] == "degrees,radius_mm,lift_mm,is_measured,roller_can_follow"
+  for at, point in profile.cam.points {
+    expect rows[at + 1].ends_with(",{point is :measured(_)},{not profile.is_too_tight(at)}")
+  }
+}
+
+test "each radius is in the row and the column of its angle, below the cam and on the page" {
+  radius = each(Radius(1), Radius(42), Radius(500))
+  page = page_of_circle(radius)
+  groups = pieces(page, `<g transform="translate(`)
+  [center, top] =
+    groups[1..].map(group => number(between(group, " ", ")"))) else panic("there are three")
+  expect center - F64(radius) > 32.0 and center + F64(radius) < top
+
+  // After the title come the ten headings, and then the rows.
+  texts = pieces(groups[2], "<text")
+  cells = texts[1..].map(cell => (attribute(cell, "x"), attribute(cell, "y")))
+  (headings, rows) = (cells[..10], cells[10..].chunks(11).list())
+  for column in 0..10 { expect between(texts[column + 1], ">", "<") == "+{column}°" }
+  for column in 1..10 { expect headings[column].0 - headings[column - 1].0 >= 16.0 }
+  for index, row in rows {
+    expect row[1..].map(cell => cell.0) == headings.map(cell => cell.0)
+    expect row.all(cell => cell.1 == row[0].1)
+    expect row[0].1 - (if index == 0 { headings[0].1 } else { rows[index - 1][0].1 }) >= 2.8
+    expect top + row[0].1 < number(between(page, ` height="`, `mm"`))
+  }
+}
+
+test "the heading has this cam's settings, and warns only of its own conflicts" {
+  var shaft = shaft_with([(0, :lift(1))])
+  shaft.add(Settings { name: "Idle", base: 15.5, roller: 6, phase: 275 })
+  shaft.add(Settings { name: "Lock" })
+  shaft.redraw(2, [:place(0, :lift(1))])
+  page = svg(shaft, 1)
+  expect page.contains(">Idle<")
+    and page.contains(
+      "Base radius 15.5 mm. Roller 6 mm across. 0° is under the roller with the shaft at 275°."
+    )
+  expect [0, 1, 2].map(index => svg(shaft, index).contains("conflicts")) == [true, false, true]
 }
