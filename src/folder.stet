@@ -18,6 +18,8 @@ pub type Folder {
 
 // There's no shaft if the folder is new. Nothing is created until there's something to save.
 pub fn Folder.open(path: Path) -> (Folder, Shaft?) {
+  claim never uses files except [io.read]
+
   bytes = io.read("{path}/shaft.json") catch e {
     if e.reason is :missing { return (Folder { path, seen: none }, none) }
     fail Failure { reason: e.unquoted() }
@@ -32,6 +34,10 @@ pub fn Folder.open(path: Path) -> (Folder, Shaft?) {
 
 // Fails, and leaves the file alone, if anything else has changed it.
 pub fn Folder.save(edit self, shaft: Shaft) {
+  // The file is only ever replaced whole, and a save that didn't happen is never passed over.
+  claim never uses files except [io.make_folders, io.update]
+  claim if succeeds { io.update returned _ }
+
   bytes = saved.encode(shaft).into_bytes()
   {
     io.make_folders(@path)

@@ -1,0 +1,94 @@
+import system { FakeDisk }
+import ./lever { Settings }
+import ./units { Radius }
+
+with Fs, Disk, FileInfo, FileControl = FakeDisk.new()
+
+// A save makes no more changes to the disk than this.
+const most_steps = 8
+
+fn shaft_of(base: Radius, name: Str = "Carry") -> Shaft { Shaft.new(Settings { name, base }) }
+
+// The shafts in these tests are told apart by their base radius.
+fn base_on_disk() -> Radius {
+  shaft = Folder.open("work").1 else panic("the file is gone")
+  shaft.levers[0].profile.cam.base
+}
+
+// Returns a folder that an earlier session has saved in.
+fn reopened() -> Folder {
+  var earlier = Folder.open("work").0
+  earlier.save(shaft_of(21))
+  Folder.open("work").0
+}
+
+test "a power cut at any step of a save leaves the old shaft or the new one" {
+  var folder = reopened()
+  steps = each(0..=most_steps)
+  Disk.power_loss_after = steps
+  is_saved = {
+    folder.save(shaft_of(22))
+    true
+  } catch _ {
+    false
+  }
+
+  Disk.restart(each(0..10))
+  expect base_on_disk() == 22 or (base_on_disk() == 21 and not is_saved)
+
+  // So no step was left out.
+  if steps == 0 or steps == most_steps { expect is_saved == (steps > 0) }
+}
+
+test "saves that fail at any step lose nothing, and don't stop a later one" {
+  var folder = reopened(), possible: List<Radius> = [21]
+  for radius in [Radius(22), Radius(23)] {
+    Fs.failing_changes = [each(0..=most_steps)]
+    possible.push(radius)
+    {
+      folder.save(shaft_of(radius))
+      possible = [radius]
+    } catch _ {}
+
+    expect possible.has(base_on_disk())
+  }
+
+  Fs.failing_changes = []
+  folder.save(shaft_of(24))
+  Disk.restart(0)
+  expect base_on_disk() == 24
+}
+
+test "what something else has written is left alone, however often the save is tried" {
+  var folder = if each(true, false) { reopened() } else { Folder.open("work").0 }
+  if each(true, false) { folder.save(shaft_of(22)) }
+
+  other: Text = each(saved.encode(shaft_of(30)), "shopping list", "")
+  io.make_folders("work")
+  io.save("work/shaft.json", other)
+  for _ in 0..2 { expect folder.save(shaft_of(23)) fails Failure { .. } }
+  expect io.read_text("work/shaft.json") == other
+}
+
+test "a backup that's put back counts as someone else's change" {
+  var folder = reopened()
+  backup = io.read("work/shaft.json")
+  folder.save(shaft_of(22))
+  io.save("work/shaft.json", backup)
+  expect folder.save(shaft_of(23)) fails Failure { .. }
+  expect base_on_disk() == 21
+}
+
+test "a file that can't be read isn't taken for a new shaft" {
+  _ = reopened()
+  Fs.denied = ["work/shaft.json"]
+  expect Folder.open("work") fails Failure { .. }
+}
+
+test "printing writes two files in the folder, whatever the cam is called" {
+  name = each("shaft", "shaft.json", ".", "..", "x".repeat(200))
+  (folder, shaft) = (reopened(), shaft_of(22, name))
+  folder.print(shaft, 0)
+  expect io.list_names("work") == ["{name}.csv", "{name}.svg", "shaft.json"].sorted()
+  expect base_on_disk() == 21
+}
