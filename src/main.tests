@@ -5,6 +5,9 @@ import server/scenarios {
   wait, write_file,
 }
 import ./cam { Point }
+import ./helpers { random_shaft }
+import ./lever { Settings }
+import ./sheet
 
 fn screen(program: HostProcess) -> Text {
   var pane = tui.Pane.new(80, 24, 0)
@@ -123,5 +126,62 @@ test "p prints the cam that's on the screen, or says that it couldn't" with scen
 
     set_disk_fault(:full)
     press(program, "p", "Not printed")
+  })
+}
+
+test "a later session adds to the saved shaft, and keys that keep coming don't put off a save"
+    with scenarios {
+  scenarios.run(main, autostart: false, () => {
+    var expected = random_shaft(1, cams: 3)
+    expected.set_rule(0, 2, :independent)
+    write_file("work/shaft.json", saved.encode(expected))
+    program = start()
+    for name in ["A", "B"] {
+      program.type_text("n{name}\r")
+      for _ in 0..6 {
+        wait(50ms)
+        program.type_text("s")
+      }
+
+      expected.add(Settings { ..expected.levers[0].settings(), name, phase: 0 })
+      expect read_file("work/shaft.json") == saved.encode(expected)
+    }
+
+    // Going back to the shaft that was opened is a change too.
+    program.type_text("uuq")
+    expect program.wait_for_exit(1s) == 0
+    for index in [4, 3] { expected.remove(index) }
+    expect read_file("work/shaft.json") == saved.encode(expected)
+  })
+}
+
+test "a file that's replaced meanwhile is left alone, and the work is printed" with scenarios {
+  scenarios.run(main, autostart: false, () => {
+    write_file("work/shaft.json", saved.encode(App.new().shaft))
+    (drawing, looking) = (start(), start())
+    write_file("work/shaft.json", "restored")
+    press(drawing, "m0 21.5\r\r", "Not saved: something else has changed shaft.json")
+    for program in [drawing, looking] { program.type_text("q") }
+    expect drawing.wait_for_exit(2s) == 1 and looking.wait_for_exit(2s) == 0
+    expect read_file("work/shaft.json") == "restored"
+
+    // What's printed can be opened as a shaft.
+    output = drawing.terminal_output()
+    printed = output[(output.find_bytes("\{") else 0)..(output.find_last('}') else 0) + 1]
+    expect saved.decode(printed).levers[0].point(0) == :measured(21.5)
+  })
+}
+
+test "printing again gives the cam as it is now" with scenarios {
+  scenarios.run(main, autostart: false, () => {
+    var shaft = random_shaft(1, cams: 3)
+    write_file("work/shaft.json", saved.encode(shaft))
+    program = start()
+    press(program, "cp", "Wrote Cam 1.svg")
+    press(program, "e\t\t\x152", "This cam")
+    press(program, "\rp", "Wrote Cam 1.svg")
+    shaft.configure(1, Settings { ..shaft.levers[1].settings(), roller: 2 })
+    expect read_file("work/Cam 1.svg") == sheet.svg(shaft, 1)
+    expect read_file("work/Cam 1.csv") == sheet.csv(shaft.levers[1].profile)
   })
 }
