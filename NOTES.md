@@ -28,4 +28,5 @@
 - A cam's name is also that of its printed files. So it has no slashes, has at most 200 bytes, and differs from the others by more than case. Printing replaces that cam's earlier files.
 - A cam with trouble can still be printed, and its page says so. The page fits A4 or US Letter for a cam up to 84 mm across, and grows for a larger one.
 - Changes are saved within a quarter of a second, and on leaving. Undo goes back to the start of the session.
+- A shaft.json that lists two points at one angle, or two rules for one pair, is refused and left alone.
 - If something else changes shaft.json, it's left alone and the screen says "Not saved". A shaft that still can't be saved on leaving is printed to the terminal, and the exit code is 1.

@@ -81,7 +81,17 @@ pub fn decode(bytes: [u8]) -> Shaft {
     }
   }
 
-  for rule in saved.rules { restore_rule(edit shaft, rule) }
+  var listed = Set<(Size, Size)>()
+  for rule in saved.rules {
+    pair = rule.pair(shaft)
+    if listed.has(pair) {
+      fail Invalid { reason: "{rule.first} and {rule.second} have two rules" }
+    }
+
+    listed.add(pair)
+    shaft.set_rule(pair.0, pair.1, rule.rule)
+  }
+
   shaft
 }
 
@@ -89,14 +99,13 @@ fn SavedCam.settings(self) -> Settings {
   Settings { name: @name, base: @base, roller: @roller, phase: @phase, clearance: @clearance }
 }
 
-fn restore_rule(edit shaft: Shaft, saved: SavedRule) {
-  if shaft.find(saved.first) is some(first)
-      and shaft.find(saved.second) is some(second)
-      and first < second {
-    return shaft.set_rule(first, second, saved.rule)
+// Returns the places on the shaft of the two cams that a rule names.
+fn SavedRule.pair(self, shaft: Shaft) -> (Size, Size) {
+  if shaft.find(@first) is some(first) and shaft.find(@second) is some(second) and first < second {
+    return (first, second)
   }
 
   fail Invalid {
-    reason: "a rule names {saved.first} and {saved.second}, which aren't two cams in that order",
+    reason: "a rule names {@first} and {@second}, which aren't two cams in that order",
   }
 }

@@ -1,3 +1,5 @@
+import ./helpers { random_shaft }
+
 test "a shaft reads back as it was" (cams: List<(Settings, List<Change>, Rule)>) {
   var shaft = Shaft.new(Settings { name: "First" })
   for (settings, changes, rule) in cams.first_items(3) {
@@ -7,6 +9,18 @@ test "a shaft reads back as it was" (cams: List<(Settings, List<Change>, Rule)>)
     for change in changes.first_items(6) {
       shaft.redraw(index, [change]) catch _ {}
     }
+  }
+
+  expect decode(encode(shaft)) == shaft
+}
+
+test "cams with many points read back, and so does every pair's rule" (
+  seed: u64,
+  rules: [Rule; 3],
+) {
+  var shaft = random_shaft(seed, cams: 3)
+  for index, (first, second) in [(0, 1), (0, 2), (1, 2)] {
+    shaft.set_rule(first, second, rules[index])
   }
 
   expect decode(encode(shaft)) == shaft
@@ -35,6 +49,10 @@ test "a file is refused if reading it would change or drop anything" {
     (`"name": "B"`, `"name": "a"`),
     (`"name": "B"`, `"name": "../B"`),
     (`"second": "B"`, `"second": "C"`),
+    (`"rules": [`, `"rules": [{"first": "a", "second": "B", "rule": "apart"}, `),
+    (`"first": "A", "second": "B"`, `"first": "B", "second": "A"`),
+    (`"first": "A"`, `"first": "B"`),
+    (`"phase": 0,`, `"phase": 0, "phase": 5,`),
     (`"rules"`, `"newer": 1, "rules"`),
   )
   expect decode(sound.replace(part, damaged)) fails Invalid { .. }
