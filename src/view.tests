@@ -296,3 +296,68 @@ test "of several conflicts, the selected lever's is named, and the list has them
     expect app.shaft.rules[1] == [:apart] and app.shaft.rules[2][0] is :apart
   }
 }
+
+// Keys that draw on a cam, or move along it from point to point.
+const drawing_keys: List<Text> = [
+  up,
+  down,
+  left,
+  "\x1b[C",
+  "\x1b[6~",
+  "\t",
+  "[",
+  "]",
+  "<",
+  ">",
+  ".",
+  "x",
+  "M",
+  "u",
+  "r",
+  "\r3\r{esc}",
+  "m10 19\r{esc}",
+]
+
+test "the keys do the same to a cam wherever it's mounted, and nothing to the others" (
+  seed: u64,
+  choices: [u8; 10],
+) {
+  shaft = random_shaft(seed, cams: 2)
+  settings = shaft.levers[1].settings()
+  var mounted = App { shaft, selected: 1, cursor: settings.phase }
+  var upright = App { shaft, selected: 1 }
+  upright.shaft.configure(1, Settings { ..settings, phase: 0 })
+
+  keys = "]" + choices.map(choice => drawing_keys[choice % drawing_keys.size]).join("")
+  _ = frame_after(edit mounted, keys, (20, 8))
+  _ = frame_after(edit upright, keys, (20, 8))
+  expect mounted.lever().profile == upright.lever().profile
+  expect mounted.cursor == wrap(upright.cursor + settings.phase)
+  expect mounted.shaft.levers[0] == shaft.levers[0]
+}
+
+test "settings that are opened and accepted stay as they were" (settings: Settings) {
+  var app = App { shaft: Shaft.new(settings) }
+  _ = frame_after(edit app, "e\r", (20, 8))
+  expect app.mode is :drawing
+  expect app.lever().settings() == Settings { ..settings, name: settings.name.trim() }
+}
+
+test "each field of the settings is taken from its own line" {
+  var app = App.new()
+  _ = frame_after(edit app, "e{clear}Lock\t{clear}15.5\t{clear}6.25\t{clear}30\t{clear}0.125\r")
+  expect app.lever().settings()
+    == Settings { name: "Lock", base: 15.5, roller: 6.25, phase: 30, clearance: 0.125 }
+  expect screen_after("e\t\t\t\t{clear}-1\r").contains("a lever is up is from 0 to 500 mm")
+}
+
+test "the cam that's removed is the one that's named, and undo brings back its rules" {
+  var app = App { shaft: saved.decode(example) }
+  expect frame_after(edit app, "CD").text().contains("Hammer will be taken off")
+  _ = frame_after(edit app, "y")
+  expect app.shaft.levers.map(lever => lever.name) == ["Carry", "Lock"]
+  _ = frame_after(edit app, "u")
+  expect app.shaft == saved.decode(example) and app.lever().name == "Hammer"
+  _ = frame_after(edit app, "r")
+  expect app.shaft.levers.size == 2 and app.lever().name == "Lock"
+}
