@@ -29,6 +29,13 @@ type State { app: App, folder: Folder, on_disk: Shaft? }
 fn State.is_saved(self) -> Bool { @on_disk == @app.shaft }
 
 fn State.save(edit self) {
+  // A shaft counts as saved only once its save has succeeded. After a failure, even the shaft that
+  // was there before has to be saved again.
+  claim if succeeds { @is_saved() } else { @on_disk is none }
+  claim if succeeds and not (old self).is_saved() {
+    any Folder.save(_, shaft) returned _ { shaft == @app.shaft }
+  }
+
   if @is_saved() { return }
 
   @on_disk = none

@@ -331,3 +331,11 @@ test "a new base radius or roller recuts the drawn motion, and leaves the edge a
   expect after.lift(160) == 6 and after.outline.radius(160) == cam.base + 6
   expect tight_stretches(after) is none
 }
+
+test "drawn motion carries on from an edge of up to 60°, and from a steeper one it's a corner" {
+  // These rise at 59.9° and 60.2°.
+  (radius, is_corner): (Radius, Bool) = each((20.62, false), (20.63, true))
+  cam = cam_with([(0, :measured(20)), (1, :measured(radius)), (90, :lift(6))])
+  start = Sketch.of(cam).paths[0][0]
+  expect (start == Spot { angle: 1.0, distance: F64(radius) + 4.0 }) == is_corner
+}

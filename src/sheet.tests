@@ -93,6 +93,13 @@ test "the bar is as long as the page says, and nothing on the page is scaled" {
   }
 }
 
+test "the outline is a fine black line, to cut to" {
+  group =
+    page_of_circle(20).cut_text("<polygon").0.split_text("<g ").last() else panic("it has one")
+  expect group.starts_with(`fill="none" stroke="black" stroke-width="0.1">`)
+  expect not group.contains("</g>")
+}
+
 test "a cam that's 84 mm across fits on both A4 and US Letter" {
   page = page_of_circle(42)
   expect number(between(page, ` width="`, `mm"`)) <= 210.0
