@@ -23,6 +23,7 @@ fn reopened() -> Folder {
 }
 
 test "a power cut at any step of a save leaves the old shaft or the new one" {
+  set_time_limit(120s)
   var folder = reopened()
   steps = each(0..=most_steps)
   Disk.power_loss_after = steps
@@ -41,6 +42,7 @@ test "a power cut at any step of a save leaves the old shaft or the new one" {
 }
 
 test "saves that fail at any step lose nothing, and don't stop a later one" {
+  set_time_limit(120s)
   var folder = reopened(), possible: List<Radius> = [21]
   for radius in [Radius(22), Radius(23)] {
     Fs.failing_changes = [each(0..=most_steps)]
