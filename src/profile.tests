@@ -339,3 +339,23 @@ test "drawn motion carries on from an edge of up to 60°, and from a steeper one
   start = Sketch.of(cam).paths[0][0]
   expect (start == Spot { angle: 1.0, distance: F64(radius) + 4.0 }) == is_corner
 }
+
+test "a dwell that's drawn next to a sloping edge is flat" {
+  edge: List<(Degree, Point)> = [
+    (0, :measured(20)),
+    (40, :measured(20)),
+    (60, :measured(26)),
+    (240, :measured(26)),
+    (260, :measured(20)),
+  ]
+
+  after_fall = Profile.of(cam_with(edge + [(330, :lift(0))]))
+  expect after_fall.outline.radii[260..].all(radius => radius == 20)
+
+  // The edge meets that dwell in a hollow corner, which the roller can't get into.
+  expect after_fall.is_too_tight(260) and after_fall.lift(270) == 0
+
+  after_rise = Profile.of(cam_with(edge + [(150, :lift(6))]))
+  expect after_rise.outline.radii[60..=240].all(radius => radius == 26)
+  for at in 50..=250 { expect not after_rise.is_too_tight(at) }
+}
