@@ -359,3 +359,59 @@ test "a dwell that's drawn next to a sloping edge is flat" {
   expect after_rise.outline.radii[60..=240].all(radius => radius == 26)
   for at in 50..=250 { expect not after_rise.is_too_tight(at) }
 }
+
+// Draws 20° of sloping edge, with a lift point some way beyond each end. Each is level with its
+// end, or a little or a lot above or below it.
+fn sloping_edge_with_motion(seed: u64) -> Profile {
+  var rng = random.new(seed)
+  var cam = Cam.new(20, Mm.units(1000 + rng.below(11_000)))
+  for (end, direction) in [(170, -1), (190, 1)] {
+    height = Mm.units(rng.below(8000))
+    spread = [0, 50, 500, 3000][rng.below(4)]
+    lift = height + Mm.units(rng.below(2 * spread + 1) - spread)
+    cam.apply(:place(wrap(end), :measured(cam.base + height)))
+    cam.apply(:place(wrap(end + direction * (40 + rng.below(80))), :lift(lift)))
+  }
+
+  Profile.of(cam)
+}
+
+// Returns the radius of the nearest point in this direction. A lift point's is that of its dwell.
+fn next_radius(cam: Cam, from: Int, direction: Int) -> Mm {
+  var at = from + direction
+  loop {
+    match cam.points[wrap(at)] {
+      :measured(radius) | :edge(radius) => return radius
+      :lift(lift) => return cam.base + lift
+      :free => at += direction
+    }
+  }
+}
+
+test "the outline stays between the points on either side, but for rounding a valley" (seed: u64) {
+  profile = sloping_edge_with_motion(seed)
+  foot = min(profile.outline.radius(170), profile.outline.radius(190))
+  for at, point in profile.cam.points {
+    if point is not :free { continue }
+
+    (behind, ahead) = (next_radius(profile.cam, at, -1), next_radius(profile.cam, at, 1))
+    (low, high, radius) = (min(behind, ahead), max(behind, ahead), profile.outline.radius(at))
+    expect radius <= high
+
+    // Motion that turns back up from the foot of the slope may first dip by a third of its rise.
+    expect radius >= low or (low == foot and (low - radius) * 3 <= high - low + 0.001)
+  }
+}
+
+test "motion that carries on up from the top of a slope is one that the roller can follow" (
+  seed: u64,
+) {
+  profile = sloping_edge_with_motion(seed)
+  (top, direction) = if profile.outline.radius(170) > profile.outline.radius(190) {
+    (170, -1)
+  } else {
+    (190, 1)
+  }
+
+  for distance in -5..=30 { expect not profile.is_too_tight(top + direction * distance) }
+}
