@@ -17,8 +17,9 @@
 ## Other rules
 - A radius is from 1 to 500 mm, and a roller is from 0.1 to 500 mm across. The outline runs straight between whole degrees, and on a larger cam that would stray by more than 0.02 mm.
 - A degree holds one point. Drawing there replaces a point that isn't measured.
-- Between two points on the edge, the edge is a smooth curve that doesn't overshoot them. Next to a lift point, it's the motion that's the smooth curve, and the edge is cut to give it. Two equal points make a dwell.
-- Drawn motion carries on from the surviving edge at the same speed. If it turns back there, or the edge is steeper than 60°, the join is a corner.
+- Between two points on the edge, the edge is a smooth curve that doesn't overshoot them. Next to a lift point, it's the motion that's the smooth curve, and the edge is cut to give it. Two equal points make a dwell, even if one is on the edge and the other is a lift.
+- Drawn motion carries on from the surviving edge at the same speed, if it has far enough to go. If it stops or turns back there, or the edge is steeper than 60°, the join is a corner.
+- Where motion turns back up from a falling edge, the valley is rounded to suit the roller. That dips below the edge's last point, by at most a third of the rise to the next point.
 - The chart shows the lift that the outline gives. Where that isn't what was drawn, it shows both.
 - The roller can't follow a stretch if it misses the edge, or the drawn motion, by more than 0.02 mm, measured square to the edge. A very violent motion is highlighted even with a small roller, where the outline's straight sides miss it by that much. On a jagged edge, a corner that's missed by less may be highlighted too, since the roller is placed only every quarter of a degree.
 - Lift is measured from the base radius, and is negative inside it. Changing the base radius or the roller recuts the drawn motion, and moves no point on the edge.

@@ -111,24 +111,45 @@ const steepest_handover = 60.0
 
 // Returns where the roller passes from a stretch of edge to the motion that leads to `target`. If
 // it can, it carries on at the same speed from where it touches the last point, so that the join
-// has no bump. Otherwise that point is a corner.
+// has no bump. If that's too low for the target, it starts from further round that point.
 fn Ring.handover(self, index: Int, target: Knot) -> Knot {
-  end = @edge_knot(index)
+  (end, top) = (@edge_knot(index), @above(index))
+  toward = (target.angle - end.angle).sign()
   tilt = (end.slope.to_degrees() / end.height).atan()
-  (outward, forward) = (end.height + @roller_radius * tilt.cos(), -@roller_radius * tilt.sin())
+
+  // From more than a third of its rise below the top of the point, a motion would have to level off
+  // more sharply than the roller can get round that point. A fall mustn't start below its target.
+  rise = target.height - top.height
+  lowest = if rise > 0.0 { top.height - rise / 3.0 } else { target.height }
+  is_over_the_top = rise <= 0.0 and end.slope * toward > 0.0
+  if is_over_the_top or tilt.abs().to_degrees() > steepest_handover { return top }
+
+  var start = @touching(end, tilt)
+  if start.height < lowest {
+    start = Knot { ..@touching(end, tilt.sign() * @tilt_at_height(end, lowest)), height: lowest }
+  }
+
+  has_room = (target.angle - start.angle) * toward >= 0.5
+  if not has_room { return top }
+
+  // Where the motion turns back, or stops, the roller leaves the edge at once.
+  if start.slope * curve.secant(start, target) > 0.0 { start } else { Knot { ..start, slope: 0.0 } }
+}
+
+// Returns the center of a roller that touches a point where the edge has this tilt, in radians.
+fn Ring.touching(self, point: Knot, tilt: F64) -> Knot {
+  (outward, forward) = (point.height + @roller_radius * tilt.cos(), -@roller_radius * tilt.sin())
   (shift, height) = (forward.atan2(outward), outward.hypot(forward))
-  touching = Knot {
-    angle: end.angle + shift.to_degrees(),
+  Knot {
+    angle: point.angle + shift.to_degrees(),
     height,
     slope: (height * (tilt + shift).tan()).to_radians(),
   }
+}
 
-  toward = (target.angle - end.angle).sign()
-  has_room = (target.angle - touching.angle) * toward >= 0.5
-  if not has_room or tilt.abs().to_degrees() > steepest_handover { return @above(index) }
-  if touching.slope * curve.secant(touching, target) > 0.0 { return touching }
-
-  // The motion turns back. The roller can leave a falling edge at once, but it has to climb over
-  // the end of a rising one.
-  if shift * toward > 0.0 { Knot { ..touching, slope: 0.0 } } else { @above(index) }
+// Returns the size of the tilt at which a roller that touches a point has its center at this
+// height, by the law of cosines. Rounding can take the cosine just past 1.
+fn Ring.tilt_at_height(self, point: Knot, height: F64) -> F64 {
+  excess = height.powi(2) - point.height.powi(2) - @roller_radius.powi(2)
+  min(excess / (2.0 * point.height * @roller_radius), 1.0).acos()
 }
