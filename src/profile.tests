@@ -403,9 +403,7 @@ test "the outline stays between the points on either side, but for rounding a va
   }
 }
 
-test "motion that carries on up from the top of a slope is one that the roller can follow" (
-  seed: u64,
-) {
+test "the top of a slope is never in the way of the motion that leads on from it" (seed: u64) {
   profile = sloping_edge_with_motion(seed)
   (top, direction) = if profile.outline.radius(170) > profile.outline.radius(190) {
     (170, -1)
@@ -413,5 +411,11 @@ test "motion that carries on up from the top of a slope is one that the roller c
     (190, 1)
   }
 
-  for distance in -5..=30 { expect not profile.is_too_tight(top + direction * distance) }
+  for distance in -5..=30 {
+    // A small roller gets round the top within a degree. The outline's straight side may then pass
+    // under that bend, and leave the roller just short of the drawn lift.
+    at = top + direction * distance
+    is_short = profile.missed_lift(at) is some(drawn) and 0 < drawn - profile.lift(at) < 0.05
+    expect not profile.is_too_tight(at) or (distance <= 0 and is_short)
+  }
 }
