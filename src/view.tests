@@ -71,6 +71,13 @@ test "measurements are typed one after another, or pasted together" {
     == [:measured(20), :measured(20.5), :measured(21.125), :measured(22)]
 }
 
+test "a pasted table with blank radii doesn't have its angles taken for radii" {
+  var app = App.new()
+  screen = frame_after(edit app, "m\x1b[200~0\t20\r20\t\r30\t\r40\t22\r\x1b[201~\r").text()
+  expect app.shaft == App.new().shaft
+  expect screen.contains("one angle and one radius")
+}
+
 test "a batch that would move a measured point is refused whole" {
   var app = App.new()
   screen = frame_after(edit app, "m10 21\r5 22 10 23\r").text()
