@@ -1,10 +1,10 @@
 // A Session runs the view with no terminal.
 import extra/tui { Frame }
-import ./helpers { Cell, cells_of, random_shaft }
+import ./helpers { Cell, cam_with, cells_of, random_shaft }
 import ./lever { Settings }
 import ./saved
 import ./shaft { Shaft }
-import ./units { Degree, wrap }
+import ./units { Degree, Mm, wrap }
 
 const up = "\x1b[A"
 const down = "\x1b[B"
@@ -76,6 +76,24 @@ test "a pasted table with blank radii doesn't have its angles taken for radii" {
   screen = frame_after(edit app, "m\x1b[200~0\t20\r20\t\r30\t\r40\t22\r\x1b[201~\r").text()
   expect app.shaft == App.new().shaft
   expect screen.contains("one angle and one radius")
+}
+
+// Every number here would do as an angle or as a radius, so only its row says which it is.
+test "a pasted table is taken row by row, or not at all" (widths: [u8; 4], is_regular: Bool) {
+  var rows = List<Text>(), expected = List<(Degree, Point)>(), is_two_columns = true
+  for row, width in widths {
+    cells = if is_regular and width % 5 != 0 { 2 } else { Int(width % 5) }
+    rows.push(List.filled_by(cells, cell => "{10 + row * 10 + cell}").join("\t"))
+    if cells == 2 { expected.push((10 + row * 10, :measured(Mm(11 + row * 10)))) }
+    if cells is not 0 | 2 { is_two_columns = false }
+  }
+
+  // A line by itself may have several pairs, so there are always two rows or more.
+  pasted = (["5\t20"] + rows + ["90\t20"]).join(each("\r", "\n", "\r\n"))
+  expected = if is_two_columns { expected + [(5, :measured(20)), (90, :measured(20))] } else { [] }
+  var app = App.new()
+  _ = frame_after(edit app, "m\x1b[200~{pasted}\x1b[201~\r", (20, 8))
+  expect app.lever().profile.cam.points == cam_with(expected).points
 }
 
 test "a batch that would move a measured point is refused whole" {
