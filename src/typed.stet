@@ -6,6 +6,7 @@ pub table Mistake | message: Str {
   length          | "A length is in mm, with up to three decimal places, such as 24.125."
   radius          | "A radius is from 1 to 500 mm, with up to three decimal places."
   pair            | "Type an angle, a space and a radius, such as 90 24.125."
+  row             | "Each row needs one angle and one radius. Leave out any row with a blank."
   name            | "A cam needs a short name, with no slashes."
   roller          | "A roller's diameter is from 0.1 to 500 mm."
   clearance       | "The lift above which a lever is up is from 0 to 500 mm."
@@ -24,8 +25,12 @@ pub fn radius(text: Str) -> Radius {
   Radius.of(number) else fail Mistake.radius
 }
 
-// Reads one or more pairs, so that two columns can be pasted in.
+// Reads a line of pairs, or two columns that have been pasted in.
 pub fn measurements(text: Str) -> List<(Degree, Radius)> {
+  // A blank or an extra cell would put each number after it in the wrong column.
+  rows = text.lines().filter(row => not row.is_blank())
+  if rows.size > 1 and rows.any(row => row.words().count() != 2) { fail Mistake.row }
+
   words = text.words().list()
   if words.is_empty() or words.size % 2 != 0 { fail Mistake.pair }
 
@@ -34,7 +39,9 @@ pub fn measurements(text: Str) -> List<(Degree, Radius)> {
 
 expect measurements("90 24.125") == [(90, 24.125)]
 expect measurements(" 360° 20\t10 21.5 ") == [(0, 20), (10, 21.5)]
+expect measurements("0\t20\n\n10\t21.5\n") == [(0, 20), (10, 21.5)]
 expect measurements("90") fails :pair
+expect measurements("10 20 30 40\n21 22 23 24") fails :row
 expect measurements("90.5 20") fails :angle
 expect measurements("361 20") fails :angle
 expect measurements("90 20.0005") fails :radius

@@ -130,7 +130,10 @@ fn footer(edit app: App, pairs: [Pair]) {
       var is_entered = false
       ui.row(gap: 1, () => {
         ui.label(prompt(question, app.side), style: looks.cursor)
-        is_entered = ui.text_input("answer", edit text)
+
+        // A field of one row would turn a pasted table's line breaks into spaces.
+        max_rows = if question is :measurements { 3 } else { 1 }
+        is_entered = ui.text_input("answer", edit text, max_rows: max_rows)
       })
 
       if is_entered { app.answer() }
