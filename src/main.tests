@@ -185,3 +185,15 @@ test "printing again gives the cam as it is now" with scenarios {
     expect read_file("work/Cam 1.csv") == sheet.csv(shaft.levers[1].profile)
   })
 }
+
+test "printing leaves her own spreadsheet alone, though it has the cam's name" with scenarios {
+  scenarios.run(main, autostart: false, () => {
+    readings = "angle,radius\n0,20.125\n10,20.5\n"
+    write_file("work/Cam 1.csv", readings)
+    program = start()
+    program.type_text("p")
+    wait(500ms)
+    expect read_file("work/Cam 1.csv") == readings
+    expect screen(program).contains("Not printed: Cam 1.csv")
+  })
+}
