@@ -1,4 +1,5 @@
 import system { FakeDisk }
+import ./helpers { random_shaft }
 import ./lever { Settings }
 import ./units { Radius }
 
@@ -93,4 +94,30 @@ test "printing writes two files in the folder, whatever the cam is called" {
   folder.print(shaft, 0)
   expect io.list_names("work") == ["{name}.csv", "{name}.svg", "shaft.json"].sorted()
   expect base_on_disk() == 21
+}
+
+test "printing writes nothing if either file is one that it didn't make" (other: List<u8>) {
+  (folder, shaft) = (reopened(), shaft_of(22))
+  (name, printed) =
+    each(("Carry.svg", sheet.svg(shaft, 0)), ("Carry.csv", sheet.csv(shaft.levers[0].profile)))
+
+  // The last two are printed files that an editor or a spreadsheet has saved in its own way.
+  contents = each(
+    other,
+    concat([`<svg xmlns="http://www.w3.org/2000/svg" width="9mm">`, other]),
+    concat(["<?xml version='1.0'?>\n", printed]),
+    concat([printed.replace("\n", "\r\n").replace(" width=", "\r\n width=")]),
+  )
+  io.save("work/{name}", contents)
+  expect folder.print(shaft, 0) fails Failure { .. }
+  expect io.read("work/{name}") == contents and io.list_names("work") == [name, "shaft.json"]
+}
+
+test "printing replaces what an earlier session printed, however the cam has changed" (seed: u64) {
+  earlier = random_shaft(seed)
+  reopened().print(earlier, 0)
+  shaft = shaft_of(22, earlier.levers[0].name)
+  Folder.open("work").0.print(shaft, 0)
+  expect io.read_text("work/Cam 0.svg") == sheet.svg(shaft, 0)
+  expect io.read_text("work/Cam 0.csv") == sheet.csv(shaft.levers[0].profile)
 }
