@@ -26,7 +26,8 @@
 - A cam's angles run clockwise from its 0° mark, so it turns counterclockwise. Measurements and printed files use those angles, and the rest of the screen uses the shaft's.
 - A lever is up when its lift is more than its own limit, which starts at 0.1 mm. Two levers are never up together, or one is up only while the other is, or they're independent.
 - Measurements that are entered together are all taken or all refused. A pasted table needs one angle and one radius on each row. To correct one, take its mark off with `M`, or undo it.
-- A cam's name is also that of its printed files. So it has no slashes, has at most 200 bytes, and differs from the others by more than case. Printing replaces that cam's earlier files.
+- A cam's name is also that of its printed files. So it has no slashes, has at most 200 bytes, and differs from the others by more than case.
+- Printing replaces the files that were printed under that name before. They're known by their headings, so edits further down are lost. If some other file has either name, nothing is printed.
 - A cam with trouble can still be printed, and its page says so. The page fits A4 or US Letter for a cam up to 84 mm across, and grows for a larger one.
 - Changes are saved within a quarter of a second, and on leaving. Undo goes back to the start of the session.
 - A shaft.json that lists two points at one angle, or two rules for one pair, is refused and left alone.

@@ -60,14 +60,25 @@ pub fn Folder.save(edit self, shaft: Shaft) {
   (@seen, @attempted) = (bytes, none)
 }
 
-// Writes one cam's page and its table, under the cam's name. They replace any from before.
+// Writes one cam's page and its table, under the cam's name. They replace any that were printed
+// before. If anything else has either name, neither is written.
 pub fn Folder.print(self, shaft: Shaft, index: Size) {
   lever = shaft.levers[index]
+  (page, radii) = ("{lever.name}.svg", "{lever.name}.csv")
   {
+    @check_replaceable(page, sheet.is_own_svg)
+    @check_replaceable(radii, sheet.is_own_csv)
     io.make_folders(@path)
-    io.save("{@path}/{lever.name}.svg", sheet.svg(shaft, index))
-    io.save("{@path}/{lever.name}.csv", sheet.csv(lever.profile))
-  } catch e {
+    io.save("{@path}/{page}", sheet.svg(shaft, index))
+    io.save("{@path}/{radii}", sheet.csv(lever.profile))
+  } catch io.Error(e) {
     fail Failure { reason: e.unquoted() }
+  }
+}
+
+fn Folder.check_replaceable(self, name: Str, is_own: fn([u8]) -> Bool) {
+  contents = io.read("{@path}/{name}") catch io.Error { reason: :missing, .. } { return }
+  if not is_own(contents) {
+    fail Failure { reason: "{name} wasn't made by camdraw. Move it, or rename the cam." }
   }
 }

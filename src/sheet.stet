@@ -20,8 +20,17 @@ const column_width = 17.0
 const table_columns = 10
 const table_rows = full_turn / table_columns
 
+// Files that were printed earlier are known by these, so that only those are replaced.
+const csv_header = "degrees,radius_mm,lift_mm,is_measured,roller_can_follow\n"
+const svg_start = `<svg xmlns="http://www.w3.org/2000/svg" width="`
+const bar_caption = "Print at 100%, and check that this bar is 50 mm long."
+
+pub fn is_own_csv(file: [u8]) -> Bool { file.starts_with(csv_header) }
+
+pub fn is_own_svg(file: [u8]) -> Bool { file.starts_with(svg_start) and file.contains(bar_caption) }
+
 pub fn csv(profile: Profile) -> Text {
-  var text = "degrees,radius_mm,lift_mm,is_measured,roller_can_follow\n"
+  var text = "{csv_header}"
   for at in 0..full_turn {
     is_measured = profile.cam.points[at] is :measured(_)
     text.add(
@@ -69,7 +78,7 @@ fn heading(shaft: Shaft, index: Size) -> Html {
     <text y="8">{settings_text(lever)}</text>
     <text y="12" fill="#c00" font-weight="bold">{warnings.join(" ")}</text>
     <path d="M0 15v2h50v-2" fill="none" stroke="black" stroke-width="0.15"></path>
-    <text x="53" y="17">Print at 100%, and check that this bar is 50 mm long.</text>
+    <text x="53" y="17">{bar_caption}</text>
     """
 }
 
