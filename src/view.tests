@@ -96,6 +96,11 @@ test "a pasted table is taken row by row, or not at all" (widths: [u8; 4], is_re
   expect app.lever().profile.cam.points == cam_with(expected).points
 }
 
+test "a full turn of measurements may end at 360°, if it closes" {
+  expect screen_after("m0 21 180 25 360 21\r").contains("0°  radius 21.000  lift 1.000  ◆ measured")
+  expect screen_after("m0 21 180 25 360 21.001\r").contains("0°: That point is measured")
+}
+
 test "a batch that would move a measured point is refused whole" {
   var app = App.new()
   screen = frame_after(edit app, "m10 21\r5 22 10 23\r").text()
