@@ -94,6 +94,9 @@ pub fn Cam.apply(edit self, change: Change) {
     succeeds and @points[at] == :measured(radius)
   }
 
+  // Saying again what's already there disturbs nothing, so it's never refused.
+  claim if change is :place(at, point) and (old @points)[at] == point { succeeds }
+
   match change {
     :place(at, point) => {
       if @points[at] is :measured(_) { fail Refusal.measured }
