@@ -16,7 +16,7 @@
 
 ## Other rules
 - A radius is from 1 to 500 mm, and a roller is from 0.1 to 500 mm across. The outline runs straight between whole degrees, and on a larger cam that would stray by more than 0.02 mm.
-- A degree holds one point. Drawing there replaces a point that isn't measured.
+- A degree holds one point. Drawing there replaces a point that isn't measured. A measurement may be entered again with the same radius, as at 0° and 360°.
 - Between two points on the edge, the edge is a smooth curve that doesn't overshoot them. Next to a lift point, it's the motion that's the smooth curve, and the edge is cut to give it. Two equal points make a dwell, even if one is on the edge and the other is a lift.
 - Drawn motion carries on from the surviving edge at the same speed, if it has far enough to go. If it stops or turns back there, or the edge is steeper than 60°, the join is a corner.
 - Where motion turns back up from a falling edge, the valley is rounded to suit the roller. That dips below the edge's last point, by at most a third of the rise to the next point.

@@ -68,7 +68,8 @@ pub spec fn after(was: Drawing, change: Change) -> Drawing? {
 
   match change {
     :place(at, point) => {
-      if points[at] is :measured(_) or not is_in_range(point, was.base) { return none }
+      is_disturbed = points[at] is :measured(_) and point != points[at]
+      if is_disturbed or not is_in_range(point, was.base) { return none }
       Drawing { ..was, points: points.with_item_at(at, point) }
     }
     :slide(from, to) => {
@@ -99,7 +100,7 @@ pub fn Cam.apply(edit self, change: Change) {
 
   match change {
     :place(at, point) => {
-      if @points[at] is :measured(_) { fail Refusal.measured }
+      if @points[at] is :measured(_) and point != @points[at] { fail Refusal.measured }
       if not fits(point, @base) { fail Refusal.out_of_range }
       @points[at] = point
     }
