@@ -109,6 +109,11 @@ test "a batch that would move a measured point is refused whole" {
     and app.lever().profile.cam.points[10] == :measured(21)
 }
 
+test "the prompt for measurements names the key that enters them" {
+  expect screen_after("m0 21 90 25").contains("then Enter: 0 21 90 25")
+  expect screen_after("m0 21 90 25{esc}").contains("wasn't entered")
+}
+
 test "a mistyped answer is explained" {
   expect screen_after("g12.5\r").contains("a whole number of degrees")
   expect screen_after("\r501\r").contains("outside 1 to 500 mm")
