@@ -114,6 +114,16 @@ test "the prompt for measurements names the key that enters them" {
   expect screen_after("m0 21 90 25{esc}").contains("wasn't entered")
 }
 
+test "leaving any question changes nothing, and says so if something was typed" (
+  numbers: List<u8>,
+) {
+  var app = App.new()
+  typed = numbers.first_items(4).map(number => "{number} ").join("")
+  screen = frame_after(edit app, "{each("g", "\r", "\t\r", "m")}{typed}{esc}").text()
+  expect app.mode is :drawing and app.shaft == App.new().shaft and app.cursor == 0
+  expect screen.contains("wasn't entered") == not numbers.is_empty()
+}
+
 test "a mistyped answer is explained" {
   expect screen_after("g12.5\r").contains("a whole number of degrees")
   expect screen_after("\r501\r").contains("outside 1 to 500 mm")
