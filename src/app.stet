@@ -139,6 +139,14 @@ pub fn App.toggle_measured(edit self) {
 
 pub fn App.ask(edit self, question: Question) { @mode = :asking(question, "") }
 
+pub fn App.leave_question(edit self) {
+  if @mode is :asking(_, text) and not text.is_blank() {
+    @notice = "What you typed wasn't entered."
+  }
+
+  @mode = :drawing
+}
+
 // An answer that's refused stays on the screen, to be corrected.
 pub fn App.answer(edit self) {
   :asking(question, text) = @mode else return

@@ -137,7 +137,7 @@ fn footer(edit app: App, pairs: [Pair]) {
       })
 
       if is_entered { app.answer() }
-      if ui.is_pressed(:escape) { app.mode = :drawing }
+      if ui.is_pressed(:escape) { app.leave_question() }
     }
     :drawing => keys.handle(edit app)
     :settings(_) => dialogs.settings(edit app)
@@ -151,5 +151,5 @@ table prompt(question: Question, side: Side) -> Str {
   :angle        | _       => "Go to angle:"
   :value        | :edge   => "Radius in mm:"
   :value        | :motion => "Lift in mm:"
-  :measurements | _       => "Angle on the cam, and radius (Esc when done):"
+  :measurements | _       => "Angle on the cam and radius, then Enter:"
 }
