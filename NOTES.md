@@ -1,9 +1,12 @@
 # Notes
 
 ## Open questions about the spec
-- **How does the lever move?** The spec gives no pivot or arm. The roller is taken to move along a straight line through the shaft's center, and lift is measured at the roller. A short lever swings on an arc, which shifts its timing a little.
+- **How does the lever move?** The spec gives no pivot or arm. The roller is taken to move along a straight line through the shaft's center, and lift is measured at the roller. A short lever swings on an arc, which shifts its timing: by about 1° for a 40 mm arm that lifts 6 mm on a 20 mm base radius.
 - **What is a timing conflict?** The spec doesn't say. Two levers conflict where both are up at once, unless the conservator gives that pair another rule. A new cam is checked against every other, since a false alarm costs less than a jam.
 - **Are whole degrees fine enough for measurements?** Points sit on whole degrees, and lengths are in thousandths of a millimeter. Anything finer is refused, since rounding it would move a measured point.
+- **Should the base radius follow the measurements?** It starts at 20 mm, or at that of the cam on the screen, and only she changes it. A lever whose cam lies wholly inside it is never up, so two such levers show no conflict. The program could take the smallest measured radius, or warn.
+- **How does the surviving edge end?** Next to drawn motion, it keeps the slope of its last two points. So the first lift point in a gap can reshape the edge between those two, by 0.3 mm in the README's first cam, and a valley that follows is rounded to below the last point. Measuring closely near the break keeps the reshaping small. The alternative is to level the edge off there, which would flatten a flank that really carried on.
+- **Where should work go that can't be saved?** It's printed to the terminal on leaving, so it's lost if the window is closed while the screen says "Not saved". It could go to a second file in the folder, at the cost of stray files.
 
 ## Rules that must always hold
 1. A point that I marked as measured is never moved, and the outline goes exactly through it.
@@ -28,7 +31,7 @@
 - Measurements that are entered together are all taken or all refused. A pasted table needs one angle and one radius on each row. To correct one, take its mark off with `M`, or undo it.
 - A cam's name is also that of its printed files. So it has no slashes, has at most 200 bytes, and differs from the others by more than case.
 - Printing replaces the files that were printed under that name before. They're known by their headings, so edits further down are lost. If some other file has either name, nothing is printed.
-- A cam with trouble can still be printed, and its page says so. The page fits A4 or US Letter for a cam up to 84 mm across, and grows for a larger one.
+- A cam with trouble can still be printed, and its page says so. The page fits A4 or US Letter if no radius is over 42 mm, and grows for a larger one.
 - Changes are saved within a quarter of a second, and on leaving. Undo goes back to the start of the session.
 - A shaft.json that lists two points at one angle, or two rules for one pair, is refused and left alone.
 - If something else changes shaft.json, it's left alone and the screen says "Not saved". A shaft that still can't be saved on leaving is printed to the terminal, and the exit code is 1.
