@@ -20,14 +20,18 @@ const column_width = 17.0
 const table_columns = 10
 const table_rows = full_turn / table_columns
 
-// Files that were printed earlier are known by these, so that only those are replaced.
 const csv_header = "degrees,radius_mm,lift_mm,is_measured,roller_can_follow\n"
-const svg_start = `<svg xmlns="http://www.w3.org/2000/svg" width="`
 const bar_caption = "Print at 100%, and check that this bar is 50 mm long."
 
+// These two tell a file that was printed earlier from any other, so that only it is replaced.
 pub fn is_own_csv(file: [u8]) -> Bool { file.starts_with(csv_header) }
 
-pub fn is_own_svg(file: [u8]) -> Bool { file.starts_with(svg_start) and file.contains(bar_caption) }
+pub fn is_own_svg(file: [u8]) -> Bool {
+  first_tag = file.cut('>').0
+  first_tag.starts_with(`<svg xmlns="http://www.w3.org/2000/svg" width="`)
+    and first_tag.ends_with(`" font-family="monospace" font-size="2.8"`)
+    and file.contains(bar_caption)
+}
 
 pub fn csv(profile: Profile) -> Text {
   var text = "{csv_header}"

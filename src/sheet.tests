@@ -189,3 +189,8 @@ test "the heading has this cam's settings, and warns only of its own conflicts" 
     )
   expect [0, 1, 2].map(index => svg(shaft, index).contains("conflicts")) == [true, false, true]
 }
+
+test "a drawing that only quotes the page isn't taken for it" {
+  expect is_own_svg(page_of_circle(20))
+  expect not is_own_svg(`<svg xmlns="http://www.w3.org/2000/svg" width="9mm">` + bar_caption)
+}
