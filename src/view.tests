@@ -406,3 +406,16 @@ test "the cam that's removed is the one that's named, and undo brings back its r
   _ = frame_after(edit app, "r")
   expect app.shaft.levers.size == 2 and app.lever().name == "Lock"
 }
+
+const small_cams =
+  "m0 12 60 12 90 15 180 15 210 12\r\rnCam 2\rm0 12 120 12 150 16 240 16 270 12\r\r"
+
+test "two small cams that jam aren't called clear" {
+  var app = App.new()
+  screen = frame_after(edit app, small_cams).text()
+  expect not screen.contains("no timing conflicts")
+  expect screen.contains(
+    "Cam 2's lowest lift is -8.000. Check its base radius with e. 1 more in doubt."
+  )
+  expect not frame_after(edit app, "t").text().contains("keep their rule")
+}
