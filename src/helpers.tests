@@ -97,3 +97,22 @@ pub fn between(text: Str, before: Str, after: Str) -> Str {
 }
 
 pub fn number(text: Str?) -> F64 { text?.to_float() else panic("that's not a number") }
+
+// Makes cams that each have one lobe, which may conflict with the others. Each rests at its base
+// radius, or at or just past its lever's limit, or well past it, on either side. Returns the lowest
+// lift of each one that's past its limit.
+pub fn shaft_with_doubts(seed: u64) -> (Shaft, List<Mm?>) {
+  var rng = random.new(seed), doubts = List<Mm?>()
+  var shaft = Shaft.new(random_settings(edit rng, 0))
+  for index in 0..=rng.below(3) {
+    if index > 0 { shaft.add(random_settings(edit rng, index)) }
+    Settings { base, clearance, .. } = shaft.levers[index].settings()
+    excess = [-clearance, 0, 0.001, 3][rng.below(4)]
+    lowest = (clearance + excess) * [-1, 1][rng.below(2)]
+    (rest, top) = (Point.measured(base + lowest), Point.measured(base + lowest + 5))
+    shaft.redraw(index, [:place(0, rest), :place(50, top), :place(100, rest)])
+    doubts.push(if excess > 0 { lowest } else { none })
+  }
+
+  (shaft, doubts)
+}

@@ -1,5 +1,5 @@
 import ./cam { Point }
-import ./helpers { between, number, random_shaft }
+import ./helpers { between, number, random_shaft, shaft_with_doubts }
 import ./lever { Settings }
 import ./units { Degree, Radius }
 
@@ -193,4 +193,34 @@ test "the heading has this cam's settings, and warns only of its own conflicts" 
 test "a drawing that only quotes the page isn't taken for it" {
   expect is_own_svg(page_of_circle(20))
   expect not is_own_svg(`<svg xmlns="http://www.w3.org/2000/svg" width="9mm">` + bar_caption)
+}
+
+test "a cam's page warns just if its own lever is in doubt" (seed: u64) {
+  (shaft, doubts) = shaft_with_doubts(seed)
+  for index, doubt in doubts {
+    page = svg(shaft, index)
+    expect page.contains("Check its base radius") == (doubt is not none)
+    if doubt is some(lowest) { expect page.contains("lowest lift is {lowest} mm") }
+  }
+}
+
+test "all three warnings fit on the page, clear of the other lines and the bar" {
+  var shaft = shaft_with([(0, :edge(21)), (1, :edge(19)), (2, :edge(21))])
+  shaft.configure(0, Settings { name: "Carry", base: 500 })
+  shaft.add(Settings { name: "Lock" })
+  shaft.redraw(1, [:place(0, :lift(1))])
+  shaft.set_rule(0, 1, :second_within_first)
+  heading = pieces(svg(shaft, 0), "<g transform")[0]
+  for warning in ["stretches marked !", "conflicts", "base radius"] {
+    expect heading.contains(warning)
+  }
+
+  // A letter of a monospace font is a little over 0.6 of its size wide.
+  (above_bar, bar) = heading.cut_text(`<path d="M0 `)
+  lines = pieces(above_bar, "<text")
+  for index in 1..lines.size {
+    expect F64(between(lines[index], ">", "<").char_count()) * 2.8 * 0.61 <= 210.0 - 2.0 * 14.0
+    expect attribute(lines[index], "y") - attribute(lines[index - 1], "y") >= 2.8
+    expect attribute(lines[index], "y") + 0.7 < number(bar?.cut('v').0)
+  }
 }

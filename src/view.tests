@@ -1,6 +1,6 @@
 // A Session runs the view with no terminal.
 import extra/tui { Frame }
-import ./helpers { Cell, cam_with, cells_of, random_shaft }
+import ./helpers { Cell, cam_with, cells_of, random_shaft, shaft_with_doubts }
 import ./lever { Settings }
 import ./saved
 import ./shaft { Shaft }
@@ -418,4 +418,39 @@ test "two small cams that jam aren't called clear" {
     "Cam 2's lowest lift is -8.000. Check its base radius with e. 1 more in doubt."
   )
   expect not frame_after(edit app, "t").text().contains("keep their rule")
+}
+
+test "a lever in doubt is named, and the timing is called clear only if there's none" (seed: u64) {
+  (shaft, doubts) = shaft_with_doubts(seed)
+  (count, pairs) = (doubts.count(doubt => doubt is not none), timing.pairs(shaft))
+  has_conflict = pairs.any(pair => pair.has_conflict())
+  for selected, own_doubt in doubts {
+    var app = App { shaft, selected }
+    screen = frame_after(edit app, "").text().words().list().join(" ")
+    expect screen.contains("no timing conflicts")
+      == (count == 0 and not has_conflict and not pairs.is_empty())
+    expect screen.contains("conflict at") == has_conflict
+    expect screen.contains("base radius with e.") == (count > 0)
+    expect screen.contains("in doubt") == (count > 1)
+    if count > 1 { expect screen.contains(" {count - 1} more in doubt.") }
+
+    named = if own_doubt is none { doubts.find_where(doubt => doubt is not none) } else { selected }
+    if named is some(index) and doubts[index] is some(lowest) {
+      expect screen.contains("Cam {index}'s lowest lift is {lowest}.")
+
+      // `e` sets up the cam on the screen, which would be the wrong one.
+      expect screen.contains("Go to it (c)") == (index != selected)
+    }
+  }
+}
+
+test "the list clears a pair only if neither lever is in doubt" (seed: u64) {
+  (shaft, doubts) = shaft_with_doubts(seed)
+  for row, pair in timing.pairs(shaft) {
+    var app = App { shaft }
+    screen = frame_after(edit app, "t{down.repeat(row)}").text()
+    is_sure = doubts[pair.first] is none and doubts[pair.second] is none
+    expect screen.contains("keep their rule") == (is_sure and not pair.has_conflict())
+    if pair.conflict_text(shaft) is some(text) { expect screen.contains("│ {text}") }
+  }
 }
