@@ -4,7 +4,6 @@
 - **How does the lever move?** The spec gives no pivot or arm. The roller is taken to move along a straight line through the shaft's center, and lift is measured at the roller. A short lever swings on an arc, which shifts its timing: by about 1° for a 40 mm arm that lifts 6 mm on a 20 mm base radius.
 - **What is a timing conflict?** The spec doesn't say. Two levers conflict where both are up at once, unless the conservator gives that pair another rule. A new cam is checked against every other, since a false alarm costs less than a jam.
 - **Are whole degrees fine enough for measurements?** Points sit on whole degrees, and lengths are in thousandths of a millimeter. Anything finer is refused, since rounding it would move a measured point.
-- **Should the base radius follow the measurements?** It starts at 20 mm, or at that of the cam on the screen, and only she changes it. A lever whose cam lies wholly inside it is never up, so two such levers show no conflict. The program could take the smallest measured radius, or warn.
 - **How does the surviving edge end?** Next to drawn motion, it keeps the slope of its last two points. So the first lift point in a gap can reshape the edge between those two, by 0.3 mm in the README's first cam, and a valley that follows is rounded to below the last point. Measuring closely near the break keeps the reshaping small. The alternative is to level the edge off there, which would flatten a flank that really carried on.
 - **Where should work go that can't be saved?** It's printed to the terminal on leaving, so it's lost if the window is closed while the screen says "Not saved". It could go to a second file in the folder, at the cost of stray files.
 
@@ -16,6 +15,7 @@
 5. A timing conflict at any whole degree is reported, and none is made up.
 6. What I print is the cam on the screen, at its true size.
 7. My saved work is never lost or overwritten.
+8. I'm never told that the timing is clear while a lever's base radius is in doubt.
 
 ## Other rules
 - A radius is from 1 to 500 mm, and a roller is from 0.1 to 500 mm across. The outline runs straight between whole degrees, and on a larger cam that would stray by more than 0.02 mm.
@@ -28,6 +28,8 @@
 - Lift is measured from the base radius, and is negative inside it. Changing the base radius or the roller recuts the drawn motion, and moves no point on the edge.
 - A cam's angles run clockwise from its 0° mark, so it turns counterclockwise. Measurements and printed files use those angles, and the rest of the screen uses the shaft's.
 - A lever is up when its lift is more than its own limit, which starts at 0.1 mm. Two levers are never up together, or one is up only while the other is, or they're independent.
+- The base radius starts at 20 mm, or at that of the cam on the screen, and only she changes it. A lever is in doubt when its lowest lift at any whole degree is further from zero, either way, than its limit.
+- The screen names the selected lever if it's in doubt, or else the first that is, and counts the others. Conflicts that are found still show. The list of rules won't clear a pair that has such a lever, but still says so of two sound levers that keep their rule.
 - Measurements that are entered together are all taken or all refused. A pasted table needs one angle and one radius on each row. To correct one, take its mark off with `M`, or undo it.
 - A cam's name is also that of its printed files. So it has no slashes, has at most 200 bytes, and differs from the others by more than case.
 - Printing replaces the files that were printed under that name before. They're known by their headings, so edits further down are lost. If some other file has either name, nothing is printed.

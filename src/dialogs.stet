@@ -3,6 +3,7 @@ import extra/term_ui as ui
 import extra/tui { Style }
 import ./app { App }
 import ./looks
+import ./shaft { Shaft }
 import ./timing { Pair }
 
 pub fn settings(edit app: App) {
@@ -58,11 +59,19 @@ pub fn rules(edit app: App, pairs: [Pair]) {
     )
 
     app.mode = :rules(selected)
-    ui.text(
-      pairs[selected].conflict_text(app.shaft) else "These two keep their rule at every degree."
-    )
+    ui.text(verdict(pairs[selected], app.shaft))
     if ui.is_pressed(:char(' '), help: "change the rule") { app.switch_rule(pairs[selected]) }
     if ui.is_pressed(:escape, help: "close") { app.mode = :drawing }
     ui.key_help()
   })
+}
+
+fn verdict(pair: Pair, shaft: Shaft) -> Text {
+  if pair.conflict_text(shaft) is some(text) {
+    text
+  } else if pair.is_in_doubt(shaft) {
+    "These two can't be checked while a base radius is in doubt."
+  } else {
+    "These two keep their rule at every degree."
+  }
 }

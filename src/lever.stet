@@ -1,7 +1,7 @@
 // One cam on the shaft, and the lever that it pushes. Angles here are the shaft's, unless they say.
 import ./cam { Point }
 import ./profile { Profile }
-import ./units { Degree, Diameter, Mm, Radius, wrap }
+import ./units { Degree, Diameter, Mm, Radius, full_turn, wrap }
 
 // A name is also that of the cam's printed files.
 pub type Name = Text where is_name(it), "must be a short name with no slashes"
@@ -54,6 +54,25 @@ pub fn Lever.missed_lift(self, at: Int) -> Mm? { @profile.missed_lift(@cam_angle
 pub fn Lever.is_too_tight(self, at: Int) -> Bool { @profile.is_too_tight(@cam_angle(at)) }
 
 pub fn Lever.is_up(self, at: Int) -> Bool { @lift(at) > @clearance }
+
+// A lever should rest at a lift of about zero. If it doesn't, its base radius may be wrong, and
+// `is_up` with it.
+pub fn Lever.is_in_doubt(self) -> Bool {
+  // It's in doubt just if it sinks too far below zero, or never comes down.
+  claim result
+    == ((any at in 0..full_turn { @profile.lift(at) < -@clearance })
+      or (every at in 0..full_turn { @profile.lift(at) > @clearance }))
+
+  @profile.lowest_lift().abs() > @clearance
+}
+
+// A wrong base radius can't hide a rise. Unless a lever is in doubt, it's up wherever it's more
+// than twice its limit above some other place in the turn.
+pub proof fn no_hidden_rise(lever: Lever, high: Degree, low: Degree) {
+  require lever.lift(high) - lever.lift(low) > lever.clearance * 2
+
+  claim lever.is_up(high) or lever.is_in_doubt()
+}
 
 // However a cam is mounted, each of its degrees comes under the roller `phase` degrees of the shaft
 // later, and all that's known about that degree comes with it.

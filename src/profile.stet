@@ -69,6 +69,13 @@ fn missed_lifts(cam: Cam, sketch: Sketch, corners: [Spot]) -> [Mm?; full_turn] {
 
 pub fn Profile.lift(self, angle: Int) -> Mm { @motion.lifts[wrap(angle)] }
 
+pub fn Profile.lowest_lift(self) -> Mm {
+  claim every at in 0..full_turn { result <= @lift(at) }
+  claim any at in 0..full_turn { result == @lift(at) }
+
+  @motion.lifts.min() else panic("there are 360")
+}
+
 // Returns the lift that was drawn here, if the lever doesn't make it. Either the motion turns too
 // sharply for the roller, or the roller is held up by edge that has to stay.
 pub fn Profile.missed_lift(self, angle: Int) -> Mm? { @motion.missed_lifts[wrap(angle)] }

@@ -77,10 +77,18 @@ fn heading(shaft: Shaft, index: Size) -> Html {
     warnings.push("This lever's timing conflicts with another's.")
   }
 
+  // This has a line of its own, since three warnings are wider than the page.
+  doubt = if lever.is_in_doubt() {
+    "This lever's lowest lift is {lever.profile.lowest_lift()} mm, so its timing is in doubt. Check its base radius."
+  } else {
+    ""
+  }
+
   """
     <text y="3" font-size="5" font-weight="bold">{lever.name}</text>
     <text y="8">{settings_text(lever)}</text>
-    <text y="12" fill="#c00" font-weight="bold">{warnings.join(" ")}</text>
+    <text y="11" fill="#c00" font-weight="bold">{warnings.join(" ")}</text>
+    <text y="14" fill="#c00" font-weight="bold">{doubt}</text>
     <path d="M0 15v2h50v-2" fill="none" stroke="black" stroke-width="0.15"></path>
     <text x="53" y="17">{bar_caption}</text>
     """

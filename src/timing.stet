@@ -71,6 +71,11 @@ pub fn Pair.involves(self, index: Size) -> Bool { @first == index or @second == 
 
 pub fn Pair.has_conflict(self) -> Bool { @conflicts.has(true) }
 
+// If so, finding no conflict doesn't show that there's none.
+pub fn Pair.is_in_doubt(self, shaft: Shaft) -> Bool {
+  shaft.levers[@first].is_in_doubt() or shaft.levers[@second].is_in_doubt()
+}
+
 pub fn Pair.rule_text(self, shaft: Shaft) -> Text {
   (first, second) = (shaft.levers[@first].name, shaft.levers[@second].name)
   match shaft.rules[@second][@first] {

@@ -27,6 +27,7 @@ pub fn show(edit app: App) {
   reading(app)
   roller_warning(app)
   timing_warning(app, pairs)
+  base_warning(app)
   if app.save_failure is some(reason) { ui.label("Not saved: {reason}", style: looks.highlight) }
   ui.label(app.notice, style: Style { bold: true })
   footer(edit app, pairs)
@@ -100,16 +101,30 @@ fn timing_warning(app: App, pairs: [Pair]) {
     }
 
     ui.label("{count}{text}", style: looks.trouble)
-  } else {
-    ui.label(
-      if pairs.is_empty() {
-        "Press n to add another cam, and compare their timing."
-      } else {
-        "There are no timing conflicts."
-      },
-      style: looks.faint,
-    )
+  } else if pairs.is_empty() {
+    ui.label("Press n to add another cam, and compare their timing.", style: looks.faint)
+  } else if not pairs.any(pair => pair.is_in_doubt(app.shaft)) {
+    ui.label("There are no timing conflicts.", style: looks.faint)
   }
+}
+
+// This wraps, so that a long name can't push the advice off the screen.
+fn base_warning(app: App) {
+  levers = app.shaft.levers
+  first = levers.find_where(lever => lever.is_in_doubt()) else return
+  (index, advice) = if app.lever().is_in_doubt() {
+    (app.selected, "Check its base radius with e.")
+  } else {
+    (first, "Go to it (c) and check its base radius with e.")
+  }
+
+  shown = levers[index]
+  others = levers.count(lever => lever.is_in_doubt()) - 1
+  count = if others > 0 { " {others} more in doubt." } else { "" }
+  ui.text(
+    "{shown.name}'s lowest lift is {shown.profile.lowest_lift()}. {advice}{count}",
+    style: looks.trouble,
+  )
 }
 
 table point_name(point: Point) -> Str {

@@ -4,6 +4,7 @@ import ./helpers { Cell, cam_with, cells_of, random_shaft, shaft_with_doubts }
 import ./lever { Settings }
 import ./saved
 import ./shaft { Shaft }
+import ./sheet
 import ./units { Degree, Mm, wrap }
 
 const up = "\x1b[A"
@@ -278,19 +279,28 @@ test "every part of the screen shows the selected cam, turned by its phase" (
   (shaft, lever) = (app.shaft, app.shaft.levers[1])
   (profile, cursor) = (lever.profile, wrap(on_cam + lever.phase))
   screen = frame_after(edit app, "cg{cursor}\r")
+  lines = screen.text().lines()
+
+  // A warning about a base radius can take a row or two from the pictures.
+  bottom = lines.find_where(line => line.starts_with("╰")) else panic("the panels have a border")
+  expect bottom == 18 or (16 <= bottom < 18 and shaft.levers.any(it => it.is_in_doubt()))
   expect shows(
     screen,
     (1, 1),
-    (30, 17),
+    (30, bottom - 1),
     (edit part) => cam_picture.draw(edit part, profile, on_cam),
   )
-  expect shows(screen, (33, 1), (46, 14), (edit part) => chart.draw(edit part, lever, cursor))
-  expect shows(screen, (33, 15), (46, 3), (edit part) => {
+  expect shows(
+    screen,
+    (33, 1),
+    (46, bottom - 4),
+    (edit part) => chart.draw(edit part, lever, cursor),
+  )
+  expect shows(screen, (33, bottom - 3), (46, 3), (edit part) => {
     strips.draw(edit part, shaft, timing.pairs(shaft), 1, cursor)
   })
 
-  lines = screen.text().lines()
-  expect lines[19].starts_with(
+  expect lines[bottom + 1].starts_with(
     "{cursor}° ({on_cam}° on the cam)  radius {profile.outline.radius(on_cam)}  lift {profile.lift(on_cam)}"
   )
 }
@@ -418,6 +428,57 @@ test "two small cams that jam aren't called clear" {
     "Cam 2's lowest lift is -8.000. Check its base radius with e. 1 more in doubt."
   )
   expect not frame_after(edit app, "t").text().contains("keep their rule")
+}
+
+test "setting each base radius ends its warning, and then the conflict shows" {
+  var app = App.new()
+  _ = frame_after(edit app, small_cams)
+  first = "Cam 1's lowest lift is -8.000. Go to it (c) and check its base radius with e."
+  for (keys, line, pages_warn) in [
+    (
+      "",
+      "Cam 2's lowest lift is -8.000. Check its base radius with e. 1 more in doubt.",
+      [true, true],
+    ),
+    ("e\t{clear}12\r", first, [true, false]),
+    ("ce\t{clear}12\r", "Cam 1 and Cam 2 conflict at 121–207°", [false, false]),
+    ("u", "Cam 1's lowest lift is -8.000. Check its base radius with e.", [true, false]),
+  ] {
+    screen = frame_after(edit app, keys).text()
+    expect screen.lines().has(line) and not screen.contains("no timing conflicts")
+    expect screen.contains("base radius") == pages_warn[0]
+    expect [0, 1].map(index => sheet.svg(app.shaft, index).contains("lowest lift")) == pages_warn
+  }
+}
+
+test "a lone cam is in doubt if it rests further from zero than its limit, either way" {
+  (measurements, lowest): (Text, Text?) = each(
+    ("0 18 60 18 90 24 180 24 210 18", "-2.000"),
+    ("0 24 60 24 90 30 180 30 210 24", "4.000"),
+    ("0 19.899", "-0.101"),
+    ("0 20.101", "0.101"),
+    ("0 19.9", none),
+    ("0 20.1", none),
+    ("", none),
+  )
+  screen = screen_after("m{measurements}\r")
+  expect screen.contains("base radius") == (lowest is not none)
+  if lowest is some(lift) {
+    expect screen.contains("Cam 1's lowest lift is {lift}. Check")
+  }
+}
+
+test "no cam of the example is in doubt" {
+  expect not saved.decode(example).levers.any(lever => lever.is_in_doubt())
+}
+
+test "the warning can be read in full, with the longest name and every other warning" {
+  name = each("Tens carry ".repeat(18) + "No", "x".repeat(200), "歯".repeat(66))
+  var app = App { shaft: Shaft.new(Settings { name, base: 500 }), save_failure: "it's full" }
+  screen = frame_after(edit app, "m0 1\r\rnB\t{clear}1\rm0 3\r\rnC\t{clear}1\rm0 3\r\rcm").text()
+  warning = "{name}'s lowest lift is -499.000. Check its base radius with e. 2 more in doubt."
+  expect screen.words().list().join("").contains(warning.replace(" ", ""))
+  for text in ["B and C conflict", "Not saved", "then Enter"] { expect screen.contains(text) }
 }
 
 test "a lever in doubt is named, and the timing is called clear only if there's none" (seed: u64) {
