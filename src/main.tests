@@ -197,3 +197,31 @@ test "printing leaves her own spreadsheet alone, though it has the cam's name" w
     expect screen(program).contains("Not printed: Cam 1.csv")
   })
 }
+
+// Returns a window whose measurement at 180° can't be saved, since another has added one at 90°.
+fn second_window() -> HostProcess {
+  var shaft = App.new().shaft
+  shaft.redraw(0, [:place(0, :measured(20))])
+  write_file("work/shaft.json", saved.encode(shaft))
+  (first, second) = (start(), start())
+  first.type_text("m90 22\r\rq")
+  expect first.wait_for_exit(1s) == 0
+  press(second, "m180 25\r\r", "Not saved")
+  second
+}
+
+fn measured_angles(file: Text?) -> List<Int> {
+  lever = saved.decode(file else panic("there's no such file")).levers[0]
+  List.filled_by(360, at => at).filter(at => lever.point(at) is :measured(_))
+}
+
+test "closing a window that can't save keeps its measurements" with scenarios {
+  scenarios.run(main, autostart: false, () => {
+    program = second_window()
+    program.signal(:hup)
+    expect program.wait_for_exit(6s) == 129
+    expect measured_angles(read_file("work/shaft.json")) == [0, 90]
+    expect read_file("work/unsaved-1.json") is not none
+    expect measured_angles(read_file("work/unsaved-1.json")) == [0, 180]
+  })
+}
