@@ -1,8 +1,8 @@
 // These tests run the real main on a simulated machine.
 import extra/tui
 import server/scenarios {
-  HostProcess, becomes_true, power_loss, read_file, run_command, set_disk_fault, start_command,
-  wait, write_file,
+  HostProcess, becomes_true, main_host, power_loss, read_file, run_command, set_disk_fault,
+  start_command, wait, write_file,
 }
 import ./cam { Point }
 import ./helpers { random_shaft }
@@ -223,5 +223,96 @@ test "closing a window that can't save keeps its measurements" with scenarios {
     expect measured_angles(read_file("work/shaft.json")) == [0, 90]
     expect read_file("work/unsaved-1.json") is not none
     expect measured_angles(read_file("work/unsaved-1.json")) == [0, 180]
+  })
+}
+
+// The ways to leave, and their exit codes with the shaft saved and without.
+table Exit     | if_saved: Int | if_not: Int {
+  q            | 0             | 1
+  ctrl_c       | 130           | 1
+  end_of_input | 130           | 1
+  hangup       | 129           | 129
+  interrupt    | 130           | 130
+  terminate    | 143           | 143
+}
+
+fn leave_by(exit: Exit, program: HostProcess) {
+  match exit {
+    :q => program.type_text("q")
+    :ctrl_c => program.type_text("\x03")
+    :end_of_input => program.close_input()
+    :hangup => program.signal(:hup)
+    :interrupt => program.signal(:int)
+    :terminate => program.signal(:term)
+  }
+}
+
+fn files_in_folder() -> Map<Text, List<u8>> {
+  main_host().edit_disk(disk => disk.files.filter((path, _) => path.starts_with("work/")))
+}
+
+type Obstacle = nothing | changed_file | denied_file
+
+test "however it's left, the shaft is in one file or the other, and nothing else is touched" (
+  is_taken: [Bool; 3],
+) with scenarios {
+  set_time_limit(120s)
+  scenarios.run(main, autostart: false, () => {
+    (exit, obstacle) = (each(Exit.all), each(Obstacle.all))
+    var shaft = App.new().shaft
+    write_file("work/shaft.json", saved.encode(shaft))
+    program = start()
+    for index, taken in is_taken {
+      if taken {
+        write_file("work/unsaved-{index + 1}.json", "note ".repeat(index))
+      }
+    }
+
+    match obstacle {
+      :nothing => {}
+      :changed_file => write_file("work/shaft.json", "restored")
+      :denied_file => main_host().edit_disk(disk => disk.denied.push("work/shaft.json"))
+    }
+
+    var expected = files_in_folder()
+    free = (is_taken.find(false) else 3) + 1
+    name = if obstacle is :nothing { "shaft.json" } else { "unsaved-{free}.json" }
+    shaft.redraw(0, [:place(0, :measured(21.5))])
+    expected["work/{name}"] = saved.encode(shaft).into_bytes()
+
+    press(program, "m0 21.5\r\r", "21.500")
+    leave_by(exit, program)
+    expect program.wait_for_exit(6s)
+      == if obstacle is :nothing { exit.if_saved } else { exit.if_not }
+    expect files_in_folder() == expected
+
+    output = program.terminal_output()
+    expect output.contains(name) == (obstacle is not :nothing) and not output.contains("\"cams\"")
+  })
+}
+
+test "a signal that comes while it's leaving doesn't cut the last save short" with scenarios {
+  set_time_limit(120s)
+  scenarios.run(main, autostart: false, () => {
+    program = second_window()
+    set_disk_fault(:slow(100ms))
+    program.type_text("q")
+    expect becomes_true(5s, () => program.terminal_output().contains("\x1b[?1049l"))
+    leave_by(each(Exit.hangup, Exit.interrupt, Exit.terminate), program)
+    expect program.wait_for_exit(6s) is not none
+    expect measured_angles(read_file("work/unsaved-1.json")) == [0, 180]
+  })
+}
+
+test "windows that are closed together each keep their own shaft" with scenarios {
+  scenarios.run(main, autostart: false, () => {
+    programs = [start(), start(), start()]
+    write_file("work/shaft.json", "restored")
+    for index, program in programs { press(program, "m{index} 21\r\r", "Not saved") }
+    set_disk_fault(:slow(10ms))
+    for program in programs { program.signal(:hup) }
+    for program in programs { expect program.wait_for_exit(6s) == 129 }
+    kept = [1, 2, 3].map(number => measured_angles(read_file("work/unsaved-{number}.json")))
+    expect kept.sorted() == [[0], [1], [2]] and files_in_folder().size == 4
   })
 }
