@@ -5,7 +5,6 @@
 - **What is a timing conflict?** The spec doesn't say. Two levers conflict where both are up at once, unless the conservator gives that pair another rule. A new cam is checked against every other, since a false alarm costs less than a jam.
 - **Are whole degrees fine enough for measurements?** Points sit on whole degrees, and lengths are in thousandths of a millimeter. Anything finer is refused, since rounding it would move a measured point.
 - **How does the surviving edge end?** Next to drawn motion, it keeps the slope of its last two points. So the first lift point in a gap can reshape the edge between those two, by 0.3 mm in the README's first cam, and a valley that follows is rounded to below the last point. Measuring closely near the break keeps the reshaping small. The alternative is to level the edge off there, which would flatten a flank that really carried on.
-- **Where should work go that can't be saved?** It's printed to the terminal on leaving, so it's lost if the window is closed while the screen says "Not saved". It could go to a second file in the folder, at the cost of stray files.
 
 ## Rules that must always hold
 1. A point that I marked as measured is never moved, and the outline goes exactly through it.
@@ -16,6 +15,7 @@
 6. What I print is the cam on the screen, at its true size.
 7. My saved work is never lost or overwritten.
 8. I'm never told that the timing is clear while a lever's base radius is in doubt.
+9. Leaving never loses work that the folder has room and permission for, and never overwrites a file to keep it.
 
 ## Other rules
 - A radius is from 1 to 500 mm, and a roller is from 0.1 to 500 mm across. The outline runs straight between whole degrees, and on a larger cam that would stray by more than 0.02 mm.
@@ -36,4 +36,5 @@
 - A cam with trouble can still be printed, and its page says so. The page fits A4 or US Letter if no radius is over 42 mm, and grows for a larger one.
 - Changes are saved within a quarter of a second, and on leaving. Undo goes back to the start of the session.
 - A shaft.json that lists two points at one angle, or two rules for one pair, is refused and left alone.
-- If something else changes shaft.json, it's left alone and the screen says "Not saved". A shaft that still can't be saved on leaving is printed to the terminal, and the exit code is 1.
+- If something else changes shaft.json, it's left alone and the screen says "Not saved".
+- A shaft that still can't be saved on leaving is printed to the terminal only if no unsaved-N.json can be written. Either way the exit code is 1, unless a signal ended the program. A signal doesn't cut the last save short.

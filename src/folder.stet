@@ -60,6 +60,28 @@ pub fn Folder.save(edit self, shaft: Shaft) {
   (@seen, @attempted) = (bytes, none)
 }
 
+// Keeps a shaft that couldn't be saved, under the first name that's free, and returns its path.
+pub fn Folder.save_aside(self, shaft: Shaft) -> Path {
+  // Nothing that's already there is replaced.
+  claim never uses files except [io.make_folders, io.save_new]
+  claim if succeeds { io.save_new returned _ }
+
+  text = saved.encode(shaft)
+  io.make_folders(@path) catch e { fail Failure { reason: e.unquoted() } }
+  var number = 0
+  loop {
+    number += 1
+    path: Path = "{@path}/unsaved-{number}.json"
+    io.save_new(path, text, wait: wait_for_other_copy) catch e {
+      // A name is busy while another copy of the program is saving there.
+      if e.reason is :exists | :busy { continue }
+      fail Failure { reason: e.unquoted() }
+    }
+
+    return path
+  }
+}
+
 // Writes one cam's page and its table, under the cam's name. They replace any that were printed
 // before. If anything else has either name, neither is written.
 pub fn Folder.print(self, shaft: Shaft, index: Size) {

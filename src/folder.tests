@@ -1,3 +1,4 @@
+import file_details
 import system { FakeDisk }
 import ./helpers { random_shaft }
 import ./lever { Settings }
@@ -86,6 +87,31 @@ test "a file that can't be read isn't taken for a new shaft" {
   _ = reopened()
   Fs.denied = ["work/shaft.json"]
   expect Folder.open("work") fails Failure { .. }
+}
+
+test "a shaft is set aside past whatever has the first name" {
+  folder = reopened()
+  io.save("elsewhere", "my note")
+  match each("folder", "link", "broken link", "locked file") {
+    "folder" => io.make_folders("work/unsaved-1.json")
+    "link" => file_details.make_symlink("../elsewhere", "work/unsaved-1.json")
+    "broken link" => file_details.make_symlink("nowhere", "work/unsaved-1.json")
+    else => {
+      io.save("work/unsaved-1.json", "my note")
+      file_details.chmod("work/unsaved-1.json", 0)
+    }
+  }
+
+  expect folder.save_aside(shaft_of(22)).display() == "work/unsaved-2.json"
+  expect io.read_text("work/unsaved-2.json") == saved.encode(shaft_of(22))
+  expect io.list_names("work") == ["shaft.json", "unsaved-1.json", "unsaved-2.json"]
+  expect io.read_text("elsewhere") == "my note"
+}
+
+test "a shaft that's been set aside survives a power cut, even in a new folder" {
+  _ = Folder.open("work").0.save_aside(shaft_of(22))
+  Disk.restart(each(0..10))
+  expect io.read_text("work/unsaved-1.json") == saved.encode(shaft_of(22))
 }
 
 test "printing writes two files in the folder, whatever the cam is called" {

@@ -4,6 +4,7 @@
 import cli
 import io
 import screen_io { ScreenIo }
+import sockets
 import system
 import terminal
 import extra/term_ui as ui
@@ -23,6 +24,9 @@ Options is cli.Cli { folder as "FOLDER" }
 const time_to_stop = 5s
 const save_interval = 250ms
 
+const how_to_open =
+  "To open it, copy it to an empty folder as shaft.json, and start camdraw with that folder."
+
 // `on_disk` is the shaft that the folder holds, or none if a failed save has left that in doubt.
 type State { app: App, folder: Folder, on_disk: Shaft? }
 
@@ -41,6 +45,30 @@ fn State.save(edit self) {
   @on_disk = none
   @folder.save(@app.shaft)
   @on_disk = @app.shaft
+}
+
+// If the shaft can't be saved, this keeps it some other way, and fails with where to find it.
+fn State.leave(edit self) {
+  claim if succeeds {
+    @is_saved()
+  } else {
+    (any Folder.save_aside(_, shaft) returned _ { shaft == @app.shaft }) or Console.print called
+  }
+
+  // There's no second file for a shaft that was saved, and printing is the last resort.
+  claim before Folder.save_aside(_, _) { State.save failed }
+  claim before Console.print(_) { Folder.save_aside failed }
+
+  @save() catch failure {
+    path = @folder.save_aside(@app.shaft) catch _ {
+      Console.print(saved.encode(@app.shaft))
+      fail Failure { reason: "can't save the shaft, so it's printed above: {failure.reason}" }
+    }
+
+    fail Failure {
+      reason: "can't save the shaft, so it's in {path.display()}: {failure.reason}. {how_to_open}",
+    }
+  }
 }
 
 fn State.print(edit self) {
@@ -80,11 +108,8 @@ fn report(failure: Failure) -> u8 {
   io.report(1, "camdraw: {system.unquoted_line(failure.reason)}")
 }
 
-fn main() -> u8 {
-  options = cli.read<Options>("camdraw") catch e { return cli.report(e) }
-  (folder, shaft) = Folder.open(options.folder.path()) catch failure { return report(failure) }
-  app = if shaft is some(found) { App { shaft: found } } else { App.new() }
-  var state = State { on_disk: app.shaft, app, folder }
+// Returns the exit code.
+fn draw_and_leave(edit state: State) -> u8 {
   code: u8 = match run_on_screen(edit state) {
     :quit => 0
     :interrupted => 130  // as a shell reports Ctrl-C
@@ -92,13 +117,18 @@ fn main() -> u8 {
     report(failure)
   }
 
-  // The last changes are saved however the screen ended.
-  state.save() catch failure {
-    Console.print(saved.encode(state.app.shaft))
-    return report(Failure {
-      reason: "can't save the shaft, so it's printed above: {failure.reason}",
-    })
-  }
-
+  // The last changes are kept however the screen ended.
+  state.leave() catch failure { return report(failure) }
   code
+}
+
+fn main() -> u8 {
+  options = cli.read<Options>("camdraw") catch e { return cli.report(e) }
+  (folder, shaft) = Folder.open(options.folder.path()) catch failure { return report(failure) }
+  app = if shaft is some(found) { App { shaft: found } } else { App.new() }
+  var state = State { on_disk: app.shaft, app, folder }
+
+  // The screen still gets these signals while it's up. Ignoring them only once it has ended would
+  // leave an instant in which one could end the program before the last save.
+  sockets.ignore_signals([:hup, :int, :term, :quit], () => draw_and_leave(edit state))
 }

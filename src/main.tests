@@ -78,7 +78,7 @@ test "a failed save is shown, and tried again" with scenarios {
   })
 }
 
-test "of two copies that change one shaft at once, one saves it and the other prints it"
+test "of two copies that change one shaft at once, one saves it and the other sets it aside"
     with scenarios {
   scenarios.run(main, autostart: false, () => {
     (first, second) = (start(), start())
@@ -94,7 +94,9 @@ test "of two copies that change one shaft at once, one saves it and the other pr
       (Point.measured(22), first, 21)
     }
 
-    expect saved_point(0) == kept and loser.terminal_output().contains("\"measured\": {lost}.000")
+    expect saved_point(0) == kept and loser.terminal_output().contains("unsaved-1.json")
+    expect read_file("work/unsaved-1.json") is some(aside)
+      and aside.contains("\"measured\": {lost}.000")
   })
 }
 
@@ -155,7 +157,7 @@ test "a later session adds to the saved shaft, and keys that keep coming don't p
   })
 }
 
-test "a file that's replaced meanwhile is left alone, and the work is printed" with scenarios {
+test "a file that's replaced meanwhile is left alone, and the work is set aside" with scenarios {
   scenarios.run(main, autostart: false, () => {
     write_file("work/shaft.json", saved.encode(App.new().shaft))
     (drawing, looking) = (start(), start())
@@ -165,10 +167,10 @@ test "a file that's replaced meanwhile is left alone, and the work is printed" w
     expect drawing.wait_for_exit(2s) == 1 and looking.wait_for_exit(2s) == 0
     expect read_file("work/shaft.json") == "restored"
 
-    // What's printed can be opened as a shaft.
-    output = drawing.terminal_output()
-    printed = output[(output.find_bytes("\{") else 0)..(output.find_last('}') else 0) + 1]
-    expect saved.decode(printed).levers[0].point(0) == :measured(21.5)
+    // It opens in the way that the message says.
+    expect drawing.terminal_output().contains("copy it to an empty folder as shaft.json")
+    write_file("rescued/shaft.json", read_file("work/unsaved-1.json") else panic("it wasn't kept"))
+    press(start_command("rescued", has_terminal: true), "", "radius 21.500  lift 1.500  ◆ measured")
   })
 }
 
@@ -223,6 +225,30 @@ test "closing a window that can't save keeps its measurements" with scenarios {
     expect measured_angles(read_file("work/shaft.json")) == [0, 90]
     expect read_file("work/unsaved-1.json") is not none
     expect measured_angles(read_file("work/unsaved-1.json")) == [0, 180]
+  })
+}
+
+test "a note of hers that has the first name is passed over" with scenarios {
+  scenarios.run(main, autostart: false, () => {
+    write_file("work/unsaved-1.json", "my note")
+    program = second_window()
+    program.type_text("q")
+    expect program.wait_for_exit(2s) == 1 and read_file("work/unsaved-1.json") == "my note"
+    expect measured_angles(read_file("work/unsaved-2.json")) == [0, 180]
+    expect program.terminal_output().contains("it's in work/unsaved-2.json")
+  })
+}
+
+test "if nothing can be written in the folder, the shaft is printed" with scenarios {
+  scenarios.run(main, autostart: false, () => {
+    program = second_window()
+    set_disk_fault(each(:full, :error))
+    program.type_text("q")
+    expect program.wait_for_exit(2s) == 1 and files_in_folder().keys() == ["work/shaft.json"]
+
+    output = program.terminal_output()
+    printed = output[(output.find_bytes("\{") else 0)..(output.find_last('}') else 0) + 1]
+    expect measured_angles("{printed}") == [0, 180] and output.contains("it's printed above")
   })
 }
 

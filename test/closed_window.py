@@ -12,6 +12,7 @@ import signal
 import struct
 import subprocess
 import termios
+import time
 
 
 class Window:
@@ -59,3 +60,16 @@ assert second.close() == -signal.SIGHUP
 assert sorted(os.listdir("shaft")) == ["shaft.json", "unsaved-1.json"]
 assert angles_in("shaft/shaft.json") == [0, 90]
 assert angles_in("shaft/unsaved-1.json") == [0, 180]
+
+# The window may also be closed at any instant after q, while the program is already leaving.
+for delay in range(100):
+    window = Window(f"leaving-{delay}")
+    os.mkdir(f"leaving-{delay}")
+    with open(f"leaving-{delay}/shaft.json", "w") as file:
+        file.write("restored")
+
+    window.press(b"m180 25\r\r", b"25.000")
+    os.write(window.keyboard, b"q")
+    time.sleep(delay * 20e-6)
+    assert window.close() in (1, -signal.SIGHUP)
+    assert angles_in(f"leaving-{delay}/unsaved-1.json") == [180]
