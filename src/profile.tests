@@ -322,6 +322,19 @@ test "a miss is highlighted as soon as it's more than 0.02 mm" {
   expect peak.lift(90) == given and peak.is_too_tight(90) == is_missed
 }
 
+test "a corner that the roller follows, next to one that it misses, isn't highlighted" {
+  (top, radius, diameter, expected): (Degree, Radius, Diameter, Text) =
+    each((94, 26, 0.5, "90°"), (93, 24, 1, "90°"), (94, 26, 8, "84–91°"))
+  cam = cam_with([
+    (0, :measured(20)),
+    (90, :measured(20)),
+    (top, :measured(radius)),
+    (180, :measured(radius)),
+    (270, :measured(20)),
+  ])
+  expect tight_stretches(with_roller(cam, diameter)) == expected
+}
+
 test "a new base radius or roller recuts the drawn motion, and leaves the edge alone" {
   var cam = cam_with([(0, :measured(20)), (30, :edge(21)), (120, :lift(6)), (200, :lift(6))])
   before = Profile.of(cam)
