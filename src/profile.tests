@@ -267,33 +267,69 @@ fn dropped(profile: Profile, at: F64, reach: Int) -> (F64, F64) {
   (center * at.to_radians().cos(), center * at.to_radians().sin())
 }
 
-// Returns how far the roller stays from each corner up to 60°, placing it 32 times in a degree.
-// The cam's radius has to be 15 mm or more.
+// Returns how far the roller stays from each corner up to 60°. It's placed 32 times in a degree,
+// and then ever more finely wherever it's passing closest.
 fn gaps(profile: Profile) -> List<F64> {
   radius = profile.cam.roller_radius()
-  reach = whole_below(min(radius / 15.0, 1.0).asin().to_degrees()) + 2
-  track = List.filled_by(
-    (60 + 2 * reach) * 32,
-    step => dropped(profile, F64(step - reach * 32) / 32.0, reach),
-  )
+  smallest = F64(profile.outline.radii.min() else panic("there are 360"))
+  reach = if radius < smallest {
+    whole_below((radius / smallest).asin().to_degrees()) + 2
+  } else {
+    180
+  }
+
+  angles = List.filled_by((60 + 2 * reach) * 32, step => F64(step - reach * 32) / 32.0)
+  track = angles.map(at => dropped(profile, at, reach))
   List.filled_by(61, corner => {
-    (x, y) = from_roller(profile, corner, 0.0, 0.0)
-    var nearest = F64.infinity()
-    for step in 1..track.size {
-      (ax, ay) = (track[step - 1].0 - x, track[step - 1].1 - y)
-      (dx, dy) = (track[step].0 - x - ax, track[step].1 - y - ay)
-      along = (-(ax * dx + ay * dy) / (dx * dx + dy * dy)).clamp(0.0, 1.0)
-      nearest = min(nearest, (ax + along * dx).hypot(ay + along * dy))
+    target = from_roller(profile, corner, 0.0, 0.0)
+    distances = track.map(center => apart(center, target))
+    var nearest = distances.min_by(distance => distance) else panic("it was placed")
+    for step in 1..track.size - 1 {
+      is_closest = distances[step] <= min(distances[step - 1], distances[step + 1])
+      if is_closest and nearest > radius + 0.001 {
+        nearest = min(nearest, least_between(angles[step - 1], angles[step + 1], at => {
+          apart(dropped(profile, at, reach), target)
+        }))
+      }
     }
 
     nearest - radius
   })
 }
 
-// These cams are from 20 to 450 mm in radius, and their bumps are from 0.1 to 10 mm high.
-test "every corner that the roller misses by more than 0.02 mm is highlighted" (seed: u64) {
+fn apart(a: (F64, F64), b: (F64, F64)) -> F64 { (a.0 - b.0).hypot(a.1 - b.1) }
+
+// Returns the least value of a function that falls and then rises.
+fn least_between(from: F64, to: F64, value: fn(F64) -> F64) -> F64 {
+  var low = from, high = to
+  for _ in 0..25 {
+    middle = (low + high) / 2.0
+    if value(middle) < value(middle + 1e-10) { high = middle } else { low = middle }
+  }
+
+  value(low)
+}
+
+// Returns how far the roller would be from resting on the edge, if it made the motion that's drawn
+// at this degree.
+fn miss_of_motion(profile: Profile, paths: [List<Spot>], at: Int) -> F64 {
+  var miss = 0.0
+  for center in paths.join([]) {
+    if center.angle.floor_mod(360.0) != F64(at) { continue }
+
+    side = if center.distance > F64(profile.outline.radius(at)) { 1.0 } else { -1.0 }
+    height = side * distance_to_edge(profile, F64(at), center.distance)
+    miss = max(miss, (height - profile.cam.roller_radius()).abs())
+  }
+
+  miss
+}
+
+// These cams are from 1 to 450 mm in radius, and their bumps are from 0.1 to 10 mm high.
+test "a corner is highlighted just where the roller misses by more than 0.02 mm" (seed: u64) {
+  set_time_limit(120s)
   var rng = random.new(seed), at = 1
-  base = [Mm(20), Mm(60), Mm(450)][rng.below(3)]
+  base = [Mm(20), Mm(60), Mm(450), Mm(1)][rng.below(4)]
   highest = [100, 1000, 10_000][rng.below(3)]
   var cam = Cam.new(base, Mm.units(100 + rng.below([500, 4000, 20_000][rng.below(3)])))
   cam.apply(:place(0, :edge(base)))
@@ -307,8 +343,11 @@ test "every corner that the roller misses by more than 0.02 mm is highlighted" (
   }
 
   // The model's own steps may add a thousandth.
-  profile = Profile.of(cam)
-  for corner, gap in gaps(profile) { expect profile.is_too_tight(corner) or gap <= 0.021 }
+  (profile, paths) = (Profile.of(cam), Sketch.of(cam).paths)
+  for corner, gap in gaps(profile) {
+    miss = max(gap, miss_of_motion(profile, paths, corner))
+    expect if profile.is_too_tight(corner) { miss > 0.019 } else { miss <= 0.021 }
+  }
 }
 
 test "a miss is highlighted as soon as it's more than 0.02 mm" {
