@@ -16,6 +16,7 @@
 7. My saved work is never lost or overwritten.
 8. I'm never told that the timing is clear while a lever's base radius is in doubt.
 9. Leaving never loses work that the folder has room and permission for, and never overwrites a file to keep it.
+10. A corner is highlighted just where the roller misses the edge, or the drawn motion, by more than 0.02 mm.
 
 ## Other rules
 - A radius is from 1 to 500 mm, and a roller is from 0.1 to 500 mm across. The outline runs straight between whole degrees, and on a larger cam that would stray by more than 0.02 mm.
@@ -24,7 +25,7 @@
 - Drawn motion carries on from the surviving edge at the same speed, if it has far enough to go. If it stops or turns back there, or the edge is steeper than 60°, the join is a corner.
 - Where motion turns back up from a falling edge, the valley is rounded to suit the roller. That dips below the edge's last point, by at most a third of the rise to the next point.
 - The chart shows the lift that the outline gives. Where that isn't what was drawn, it shows both.
-- The roller can't follow a stretch if it misses the edge, or the drawn motion, by more than 0.02 mm, measured square to the edge. A very violent motion is highlighted even with a small roller, where the outline's straight sides miss it by that much. On a jagged edge, a corner that's missed by less may be highlighted too, since the roller is placed only every quarter of a degree.
+- The roller can't follow a stretch if it misses the edge, or the drawn motion, by more than 0.02 mm, measured square to the edge. A very violent motion is highlighted even with a small roller, where the outline's straight sides miss it by that much. Within 0.002 mm of that limit, either answer will do.
 - Lift is measured from the base radius, and is negative inside it. Changing the base radius or the roller recuts the drawn motion, and moves no point on the edge.
 - A cam's angles run clockwise from its 0° mark, so it turns counterclockwise. Measurements and printed files use those angles, and the rest of the screen uses the shaft's.
 - A lever is up when its lift is more than its own limit, which starts at 0.1 mm. Two levers are never up together, or one is up only while the other is, or they're independent.

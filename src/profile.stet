@@ -37,21 +37,19 @@ pub fn Profile.of(cam: Cam) -> Profile {
 
 fn Motion.of(cam: Cam, sketch: Sketch, outline: Outline) -> Motion {
   corners = outline.corners()
-  path = roller.ride(corners, cam.roller_radius())
-  track = Line.through(path)
+  (edge, centers) = (Line.through(corners), roller.ride(corners, cam.roller_radius()))
   var lifts = [Mm(0); full_turn], is_bridged = [false; full_turn]
   for at in 0..full_turn {
-    lifts[at] = lift_at(cam, path[at * roller.steps_per_degree])
-    is_bridged[at] = track.distance_to(corners[at]) > cam.roller_radius() + tolerance
+    lifts[at] = lift_at(cam, centers[at])
+    is_bridged[at] = not edge.is_reached(at, cam.roller_radius(), tolerance)
   }
 
-  Motion { lifts, missed_lifts: missed_lifts(cam, sketch, corners), is_bridged }
+  Motion { lifts, missed_lifts: missed_lifts(cam, sketch, corners, edge), is_bridged }
 }
 
-fn lift_at(cam: Cam, center: Spot) -> Mm { to_mm(center.distance - cam.roller_radius()) - cam.base }
+fn lift_at(cam: Cam, center: F64) -> Mm { to_mm(center - cam.roller_radius()) - cam.base }
 
-fn missed_lifts(cam: Cam, sketch: Sketch, corners: [Spot]) -> [Mm?; full_turn] {
-  edge = Line.through(corners)
+fn missed_lifts(cam: Cam, sketch: Sketch, corners: [Spot], edge: Line) -> [Mm?; full_turn] {
   var missed: [Mm?; full_turn] = [none; full_turn]
   for path in sketch.paths {
     for center in path {
@@ -60,7 +58,7 @@ fn missed_lifts(cam: Cam, sketch: Sketch, corners: [Spot]) -> [Mm?; full_turn] {
       at = wrap(whole_below(center.angle))
       is_resting = center.distance > corners[at].distance
         and edge.distance_to(center).is_near(cam.roller_radius(), tolerance)
-      if not is_resting { missed[at] = lift_at(cam, center) }
+      if not is_resting { missed[at] = lift_at(cam, center.distance) }
     }
   }
 

@@ -1,6 +1,6 @@
 // The geometry of a roller against an edge. The roller moves along a ray from the shaft's center.
 import vectors { Vec2, vec2 }
-import ./units { full_turn, whole_below }
+import ./units { Degree, full_turn, whole_below, wrap }
 
 // A place on the cam: degrees from its mark, and millimeters from its center.
 pub data Spot { angle: F64, distance: F64 }
@@ -12,25 +12,21 @@ pub fn Spot.position(self) -> Vec2<F64> {
 
 fn direction(angle: F64) -> Vec2<F64> { vec2(angle.to_radians().cos(), angle.to_radians().sin()) }
 
-// The roller is placed this many times in each degree.
-pub const steps_per_degree = 4
-pub const steps_per_turn = steps_per_degree * full_turn
+// A drawn path has this many spots in each degree.
+const steps_per_degree = 4
 
 pub fn angle_of_step(step: Int) -> F64 { F64(step) / F64(steps_per_degree) }
 
 pub fn step_before(angle: F64) -> Int { whole_below(angle * F64(steps_per_degree)) }
 
-const rays: List<Vec2<F64>> = List.filled_by(steps_per_turn, step => direction(angle_of_step(step)))
+const rays: List<Vec2<F64>> = List.filled_by(full_turn, at => direction(F64(at)))
 
-// Returns the path of the roller's center as it rides once round a closed edge, with a spot for
-// each step and one more to close it. The roller rests on whatever it meets first, which on a slope
-// isn't the point straight below it.
-pub fn ride(edge: [Spot], roller_radius: F64) -> List<Spot> {
-  var farthest = [0.0; steps_per_turn]
-  sweep(edge, roller_radius, 1, (step, distance) => farthest[step] = max(farthest[step], distance))
-  List.filled_by(steps_per_turn + 1, step => {
-    Spot { angle: angle_of_step(step), distance: farthest[step % steps_per_turn] }
-  })
+// Returns how far out the roller's center is at each degree, as it rides once round a closed edge.
+// The roller rests on whatever it meets first, which on a slope isn't the point straight below it.
+pub fn ride(edge: [Spot], roller_radius: F64) -> [F64; full_turn] {
+  var farthest = [0.0; full_turn]
+  sweep(edge, roller_radius, (at, distance) => farthest[at] = max(farthest[at], distance))
+  farthest
 }
 
 // Returns the radius that's left at each degree, once a cutter the size of the roller has followed
@@ -38,18 +34,15 @@ pub fn ride(edge: [Spot], roller_radius: F64) -> List<Spot> {
 pub fn cut(paths: [List<Spot>], roller_radius: F64) -> [F64; full_turn] {
   var nearest = [F64.infinity(); full_turn]
   for path in paths {
-    sweep(path, roller_radius, steps_per_degree, (step, distance) => {
-      edit radius = nearest[step / steps_per_degree]
-      radius = min(radius, distance)
-    })
+    sweep(path, roller_radius, (at, distance) => nearest[at] = min(nearest[at], distance))
   }
 
   nearest
 }
 
-// Calls `visit` wherever a ray is exactly one roller's radius from a side of the line. There's a
-// ray at every `stride` steps. The line's angles have to increase.
-fn sweep(line: [Spot], roller_radius: F64, stride: Int, visit: fn(Int, F64)) {
+// Calls `visit` wherever a whole degree's ray is exactly one roller's radius from a side of the
+// line. The line's angles have to increase.
+fn sweep(line: [Spot], roller_radius: F64, visit: fn(Degree, F64)) {
   for index in 1..line.size {
     (from, to) = (line[index - 1], line[index])
     (start, end) = (from.position(), to.position())
@@ -59,15 +52,14 @@ fn sweep(line: [Spot], roller_radius: F64, stride: Int, visit: fn(Int, F64)) {
     // Only the rays within this many degrees of the side can come close enough to it.
     nearest = min(from.distance, to.distance) * ((to.angle - from.angle) / 2.0).to_radians().cos()
     reach = min(roller_radius / nearest, 1.0).asin().to_degrees()
-    first = step_before(from.angle - reach).floor_div(stride) + 1
-    for ray in first..=step_before(to.angle + reach).floor_div(stride) {
-      step = (ray * stride).floor_mod(steps_per_turn)
+    for angle in whole_below(from.angle - reach) + 1..=whole_below(to.angle + reach) {
+      at = wrap(angle)
       for corner in [start, end] {
-        cross_circle(rays[step], corner, roller_radius, distance => visit(step, distance))
+        cross_circle(rays[at], corner, roller_radius, distance => visit(at, distance))
       }
 
       for offset in [sideways, -sideways] {
-        if cross_side(rays[step], start + offset, side) is some(distance) { visit(step, distance) }
+        if cross_side(rays[at], start + offset, side) is some(distance) { visit(at, distance) }
       }
     }
   }
@@ -89,7 +81,7 @@ fn cross_side(ray: Vec2<F64>, start: Vec2<F64>, side: Vec2<F64>) -> F64? {
   if 0.0 <= along <= 1.0 { ray.dot(start + side.scale(along)) } else { none }
 }
 
-// An edge or a path, ready to have many distances measured from it.
+// An edge, ready to have many distances measured from it.
 pub type Line { positions: List<Vec2<F64>> }
 
 pub fn Line.through(spots: [Spot]) -> Line {
@@ -106,4 +98,64 @@ pub fn Line.distance_to(self, spot: Spot) -> F64 {
   }
 
   least_squared.sqrt()
+}
+
+// Returns whether the roller comes within `gap` of one corner of a whole outline. Placing it at
+// steps wouldn't tell, since its path turns sharply in a hollow.
+//
+// Instead, swing it over the corner at just that gap. The edge ahead limits how far forward it can
+// be, and the edge behind how far back. It gets that close if there's room between the two.
+pub fn Line.is_reached(self, at: Degree, roller_radius: F64, gap: F64) -> Bool {
+  (corner, outward, swing) = (@positions[at], rays[at], roller_radius + gap)
+
+  // Only the sides within this many degrees of the corner can be in the way.
+  span = (swing + roller_radius) / corner.length()
+  reach = if span < 1.0 { whole_below(span.asin().to_degrees()) + 1 } else { full_turn / 2 }
+
+  // The center may go this far back and forward, square to the corner's ray.
+  var room = [swing, swing]
+  for away in 0..reach {
+    for index, way in [-1, 1] {
+      start = @positions[wrap(at + away * way)] - corner
+      end = @positions[wrap(at + (away + 1) * way)] - corner
+      swing_against(start, end, swing, roller_radius, center => {
+        if outward.dot(center) > 0.0 {
+          room[index] = min(room[index], outward.cross(center) * F64(way))
+        }
+      })
+    }
+
+    if room[0] + room[1] < 0.0 { return false }
+  }
+
+  true
+}
+
+// Calls `visit` with each center, `swing` from the origin, at which the roller just touches a side
+// or the corner at its end.
+fn swing_against(
+  start: Vec2<F64>,
+  end: Vec2<F64>,
+  swing: F64,
+  roller_radius: F64,
+  visit: fn(Vec2<F64>),
+) {
+  (distance, length) = (end.length(), (end - start).length())
+
+  // Two circles cross on a chord that's square to the line between their centers.
+  if swing - roller_radius <= distance <= swing + roller_radius {
+    toward = end.scale(1.0 / distance)
+    middle =
+      toward.scale((swing.powi(2) - roller_radius.powi(2) + distance.powi(2)) / (2.0 * distance))
+    chord = toward.perpendicular()
+    cross_circle(chord, -middle, swing, aside => visit(middle + chord.scale(aside)))
+  }
+
+  along = (end - start).scale(1.0 / length)
+  sideways = along.perpendicular().scale(roller_radius)
+  for from in [start + sideways, start - sideways] {
+    cross_circle(along, -from, swing, done => {
+      if 0.0 <= done <= length { visit(from + along.scale(done)) }
+    })
+  }
 }
