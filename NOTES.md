@@ -1,10 +1,7 @@
 # Notes
 
 ## Open questions about the spec
-- **How does the lever move?** The spec gives no pivot or arm. The roller is taken to move along a straight line through the shaft's center, and lift is measured at the roller. A short lever swings on an arc, which shifts its timing: by about 1° for a 40 mm arm that lifts 6 mm on a 20 mm base radius.
-- **What is a timing conflict?** The spec doesn't say. Two levers conflict where both are up at once, unless the conservator gives that pair another rule. A new cam is checked against every other, since a false alarm costs less than a jam.
-- **Are whole degrees fine enough for measurements?** Points sit on whole degrees, and lengths are in thousandths of a millimeter. Anything finer is refused, since rounding it would move a measured point.
-- **How does the surviving edge end?** Next to drawn motion, it keeps the slope of its last two points. So the first lift point in a gap can reshape the edge between those two, by 0.3 mm in the README's first cam, and a valley that follows is rounded to below the last point. Measuring closely near the break keeps the reshaping small. The alternative is to level the edge off there, which would flatten a flank that really carried on.
+- **Should starting mention an unsaved-N.json?** A closed window can't show the parting message, so she learns of that file only from README.md or by looking in the folder. The next start could name it, but would go on doing so until she moved it.
 
 ## Rules that must always hold
 1. A point that I marked as measured is never moved, and the outline goes exactly through it.
@@ -20,15 +17,18 @@
 
 ## Other rules
 - A radius is from 1 to 500 mm, and a roller is from 0.1 to 500 mm across. The outline runs straight between whole degrees, and on a larger cam that would stray by more than 0.02 mm.
+- Points sit on whole degrees, and lengths are in thousandths of a millimeter. Anything finer is refused, since rounding it would move a measured point.
+- The roller moves along a straight line through the shaft's center, and lift is measured at the roller.
 - A degree holds one point. Drawing there replaces a point that isn't measured. A measurement may be entered again with the same radius, as at 0° and 360°.
 - Between two points on the edge, the edge is a smooth curve that doesn't overshoot them. Next to a lift point, it's the motion that's the smooth curve, and the edge is cut to give it. Two equal points make a dwell, even if one is on the edge and the other is a lift.
+- Next to drawn motion, the surviving edge keeps the slope of its last two points.
 - Drawn motion carries on from the surviving edge at the same speed, if it has far enough to go. If it stops or turns back there, or the edge is steeper than 60°, the join is a corner.
 - Where motion turns back up from a falling edge, the valley is rounded to suit the roller. That dips below the edge's last point, by at most a third of the rise to the next point.
 - The chart shows the lift that the outline gives. Where that isn't what was drawn, it shows both.
 - The roller can't follow a stretch if it misses the edge, or the drawn motion, by more than 0.02 mm, measured square to the edge. A very violent motion is highlighted even with a small roller, where the outline's straight sides miss it by that much. Within 0.002 mm of that limit, either answer will do.
 - Lift is measured from the base radius, and is negative inside it. Changing the base radius or the roller recuts the drawn motion, and moves no point on the edge.
 - A cam's angles run clockwise from its 0° mark, so it turns counterclockwise. Measurements and printed files use those angles, and the rest of the screen uses the shaft's.
-- A lever is up when its lift is more than its own limit, which starts at 0.1 mm. Two levers are never up together, or one is up only while the other is, or they're independent.
+- A lever is up when its lift is more than its own limit, which starts at 0.1 mm. Two levers must never be up together, unless she says that one is up only while the other is, or that they're independent.
 - The base radius starts at 20 mm, or at that of the cam on the screen, and only she changes it. A lever is in doubt when its lowest lift at any whole degree is further from zero, either way, than its limit.
 - The screen names the selected lever if it's in doubt, or else the first that is, and counts the others. Conflicts that are found still show. The list of rules won't clear a pair that has such a lever, but still says so of two sound levers that keep their rule.
 - Measurements that are entered together are all taken or all refused. A pasted table needs one angle and one radius on each row. To correct one, take its mark off with `M`, or undo it.
