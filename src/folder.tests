@@ -108,6 +108,12 @@ test "a shaft is set aside past whatever has the first name" {
   expect io.read_text("elsewhere") == "my note"
 }
 
+test "a folder that may not be written in is given up on, and not searched for a free name" {
+  folder = reopened()
+  file_details.chmod("work", each(0o555, 0))
+  expect folder.save_aside(shaft_of(22)) fails Failure { .. }
+}
+
 test "a shaft that's been set aside survives a power cut, even in a new folder" {
   _ = Folder.open("work").0.save_aside(shaft_of(22))
   Disk.restart(each(0..10))
