@@ -128,6 +128,9 @@ test "printing writes two files in the folder, whatever the cam is called" {
   expect base_on_disk() == 21
 }
 
+// A file that starts with this counts as a printed table, whatever was done to its rows.
+const table_heading = "degrees,radius_mm,lift_mm,is_measured,roller_can_follow\n"
+
 test "printing writes nothing if either file is one that it didn't make" (other: List<u8>) {
   (folder, shaft) = (reopened(), shaft_of(22))
   (name, printed) =
@@ -137,10 +140,17 @@ test "printing writes nothing if either file is one that it didn't make" (other:
   contents = each(
     other,
     concat([`<svg xmlns="http://www.w3.org/2000/svg" width="9mm">`, other]),
+    concat([table_heading]),
     concat(["<?xml version='1.0'?>\n", printed]),
     concat([printed.replace("\n", "\r\n").replace(" width=", "\r\n width=")]),
   )
   io.save("work/{name}", contents)
+  if name == "Carry.csv" and contents.starts_with(table_heading) {
+    folder.print(shaft, 0)
+    expect io.read_text("work/{name}") == printed
+    return
+  }
+
   expect folder.print(shaft, 0) fails Failure { .. }
   expect io.read("work/{name}") == contents and io.list_names("work") == [name, "shaft.json"]
 }
