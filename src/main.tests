@@ -279,12 +279,12 @@ fn files_in_folder() -> Map<Text, List<u8>> {
 
 type Obstacle = nothing | changed_file | denied_file
 
-test "however it's left, the shaft is in one file or the other, and nothing else is touched" (
-  is_taken: [Bool; 3],
-) with scenarios {
+test "however it's left, the shaft is in one file or the other, and nothing else is touched"
+    with scenarios {
   set_time_limit(120s)
   scenarios.run(main, autostart: false, () => {
     (exit, obstacle) = (each(Exit.all), each(Obstacle.all))
+    is_taken = [each(false, true), each(false, true), each(false, true)]
     var shaft = App.new().shaft
     write_file("work/shaft.json", saved.encode(shaft))
     program = start()
