@@ -82,6 +82,23 @@ pub fn Folder.save_aside(self, shaft: Shaft) -> Path {
   }
 }
 
+// Returns the name of the highest-numbered unsaved-N.json.
+pub fn Folder.last_set_aside(self) -> Text? {
+  claim never uses files except [io.list_names]
+
+  names = io.list_names(@path) catch e {
+    if e.reason is :missing { return none }
+    fail Failure { reason: e.unquoted() }
+  }
+
+  numbered = names.filter_map(name => aside_number(name).map(number => (number, copy name)))
+  numbered.max().map(((_, name)) => name)
+}
+
+fn aside_number(name: Str) -> Int? {
+  (try name.strip_prefix("unsaved-")).strip_suffix(".json")?.parse_digits(10)
+}
+
 // Writes one cam's page and its table, under the cam's name. They replace any that were printed
 // before. If anything else has either name, neither is written.
 pub fn Folder.print(self, shaft: Shaft, index: Size) {

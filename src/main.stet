@@ -71,6 +71,17 @@ fn State.leave(edit self) {
   }
 }
 
+// A window that was closed couldn't say where it left its work.
+fn State.mention_set_aside(edit self) {
+  found = @folder.last_set_aside() catch failure {
+    return @app.notice.add("Can't look for work that wasn't saved: {failure.reason}")
+  }
+
+  if found is some(name) {
+    @app.notice = "Found {name}. To open it, copy it to an empty folder as shaft.json."
+  }
+}
+
 fn State.print(edit self) {
   name = @app.lever().name
   @app.notice = "Wrote {name}.svg to print, and {name}.csv, in the shaft's folder."
@@ -127,6 +138,7 @@ fn main() -> u8 {
   (folder, shaft) = Folder.open(options.folder.path()) catch failure { return report(failure) }
   app = if shaft is some(found) { App { shaft: found } } else { App.new() }
   var state = State { on_disk: app.shaft, app, folder }
+  state.mention_set_aside()
 
   // The screen still gets these signals while it's up. Ignoring them only once it has ended would
   // leave an instant in which one could end the program before the last save.

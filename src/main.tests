@@ -342,3 +342,33 @@ test "windows that are closed together each keep their own shaft" with scenarios
     expect kept.sorted() == [[0], [1], [2]] and files_in_folder().size == 4
   })
 }
+
+test "starting names the highest-numbered unsaved shaft, until the first key" with scenarios {
+  scenarios.run(main, autostart: false, () => {
+    if each(true, false) { write_file("work/shaft.json", saved.encode(App.new().shaft)) }
+    for number in [2, 10] { write_file("work/unsaved-{number}.json", "shaft {number}") }
+    before = files_in_folder()
+    program = start()
+    wait(2s)
+    expect screen(program)
+      .contains("Found unsaved-10.json. To open it, copy it to an empty folder as shaft.json.")
+
+    // The second key does nothing else.
+    program.type_text(each("s", "z"))
+    expect becomes_true(2s, () => not screen(program).contains("unsaved"))
+    program.type_text("q")
+    expect program.wait_for_exit(1s) == 0 and files_in_folder() == before
+  })
+}
+
+test "starting says nothing if no shaft has been set aside" with scenarios {
+  scenarios.run(main, autostart: false, () => {
+    if each(true, false) {
+      for name in ["unsaved-.json", "unsaved--1.json", "unsaved-1.json.bak", "my unsaved-1.json"] {
+        write_file("work/{name}", "my note")
+      }
+    }
+
+    expect screen(start()).lines()[22].is_blank()
+  })
+}
