@@ -1,5 +1,5 @@
 // The state of the interface, and what the conservator can do to it. Nothing here uses a port.
-import ./cam { Change, Point, Refusal }
+import ./cam { Change, Point, cant_ride }
 import ./form { Form }
 import ./history { History, Version }
 import ./lever { Lever, Settings }
@@ -40,7 +40,10 @@ pub data App {
   save_failure: Text? = none,
 }
 
-pub fn App.new() -> App { App { shaft: Shaft.new(Settings { name: "Cam 1" }) } }
+pub fn App.new() -> App {
+  shaft = Shaft.new(Settings { name: "Cam 1" }) catch _ { panic("a sliding lever rides any base") }
+  App { shaft }
+}
 
 pub fn App.lever(self) -> read Lever { @shaft.levers[@selected] }
 
@@ -86,7 +89,7 @@ fn App.change(edit self, changes: [Change]) -> Bool {
   index = @selected
   @update((edit shaft) => shaft.redraw(index, changes)) catch refused {
     @notice = if refused.change is :place(at, :measured(_)) { "{at}°: " } else { "" }
-    @notice.add(refused.reason.message)
+    @notice.add(refused.reason.message())
     return false
   }
 
@@ -117,7 +120,8 @@ fn App.draw(edit self, value: Mm) -> Bool {
   }
 
   if point is some(drawn) { return @change([:place(@cam_angle(), drawn)]) }
-  @notice = Refusal.out_of_range.message
+  cam = @lever().profile.cam
+  @notice = cant_ride(cam.linkage, cam.roller).message()
   false
 }
 
@@ -196,7 +200,7 @@ pub fn App.submit_settings(edit self) {
       @update((edit shaft) => shaft.configure(index, settings))
     }
   } catch problem {
-    return @notice.add(problem.message)
+    return @notice.add(problem.message())
   }
 
   @mode = :drawing
@@ -205,7 +209,10 @@ pub fn App.submit_settings(edit self) {
 pub fn App.remove_cam(edit self) {
   @mode = :drawing
   index = @selected
-  @update((edit shaft) => shaft.remove(index)) catch problem { return @notice.add(problem.message) }
+  @update((edit shaft) => shaft.remove(index)) catch problem {
+    return @notice.add(problem.message())
+  }
+
   @selected = max(@selected - 1, 0)
 }
 

@@ -24,7 +24,7 @@ test "a lift can't ask for an edge that's past the shaft's center" {
   var cam = Cam.new(20, 8)
   expect cam.apply(:place(0, :lift(-19.001))) fails :out_of_range
   cam.apply(:place(0, :lift(-19)))
-  expect cam.apply(:resize(19, 8)) fails :out_of_range
+  expect cam.apply(:resize(19, 8, Linkage {})) fails :out_of_range
 }
 
 test "a point slides to a free degree, but a measured one stays and isn't run over" {

@@ -15,6 +15,10 @@ pub fn settings(edit app: App) {
     field("Roller's diameter, in mm", edit form.roller, edit is_entered)
     field("Shaft's angle at the cam's 0° mark", edit form.phase, edit is_entered)
     field("Lift above which the lever is up, in mm", edit form.clearance, edit is_entered)
+    field("Pivot's distance from the shaft, in mm", edit form.pivot, edit is_entered)
+    field("Arm, from pivot to roller, in mm", edit form.arm, edit is_entered)
+    field("Pivot's side, left or right", edit form.side, edit is_entered)
+    ui.label("With no pivot and no arm, the lever slides.", style: looks.faint)
     ui.label("Tab next  Enter done  Esc cancel", style: looks.faint)
     is_canceled = ui.is_pressed(:escape)
   })

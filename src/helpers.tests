@@ -2,18 +2,23 @@ import random
 import extra/tui { Frame, Style }
 import ./cam { Cam, Change, Point }
 import ./lever { Settings }
+import ./linkage { Arm, Linkage, PivotSide }
 import ./shaft { Shaft }
 import ./units { Degree, Mm, full_turn, wrap }
 
 // Leaves out any point that the cam refuses, as the program would.
-pub fn cam_with(points: [(Degree, Point)]) -> Cam {
+pub fn cam_with(points: [(Degree, Point)], linkage: Linkage = Linkage {}) -> Cam {
   var cam = Cam.new(20, 8)
+  cam.apply(:resize(20, 8, linkage))
   for (at, point) in points {
     cam.apply(:place(at, point)) catch _ {}
   }
 
   cam
 }
+
+// With an 8 mm roller, this lever can ride radii from 12 to 49 mm.
+pub fn pivoted(side: PivotSide) -> Linkage { Linkage { arm: Arm { pivot: 50, length: 35 }, side } }
 
 // Makes cams of an ordinary size, each mounted at its own angle. They have points of every kind,
 // some of them too close together for the roller.

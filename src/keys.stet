@@ -13,7 +13,7 @@ const help = """
   < >  x       Slide the point by 1°, or erase it
   m  M         Type in measured points, or put on or take off the mark
   c C          Go to the next or the previous cam on the shaft
-  n  e  D      Add a cam, edit its name, roller and angle, or remove it
+  n  e  D      Add a cam, edit its name, angle and lever, or remove it
   t            List the timing conflicts, and set each pair's rule
   u  r         Undo, or redo
   p            Print this cam's outline and radii, to files in the folder

@@ -1,5 +1,6 @@
 // One cam on the shaft, and the lever that it pushes. Angles here are the shaft's, unless they say.
 import ./cam { Point }
+import ./linkage { Linkage }
 import ./profile { Profile }
 import ./units { Degree, Diameter, Mm, Radius, full_turn, wrap }
 
@@ -20,11 +21,12 @@ pub data Settings {
   roller: Diameter = 8,
   phase: Degree = 0,
   clearance: Clearance = 0.1,
+  linkage: Linkage = Linkage {},
 }
 
 pub data Lever {
   name: Name,
-  // The shaft's angle when the cam's 0° mark is under the roller.
+  // The shaft's angle when the cam's 0° mark is at the top, where the roller is at zero lift.
   phase: Degree,
   // The lever counts as up when its lift is more than this.
   clearance: Clearance,
@@ -38,6 +40,7 @@ pub fn Lever.settings(self) -> Settings {
     roller: @profile.cam.roller,
     phase: @phase,
     clearance: @clearance,
+    linkage: @profile.cam.linkage,
   }
 }
 

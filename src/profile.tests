@@ -2,6 +2,7 @@ import math { pi }
 import random
 import ./cam { Point }
 import ./helpers { cam_with }
+import ./linkage { Linkage }
 import ./stretches
 import ./units { Degree, Diameter, Lift, Radius }
 
@@ -16,7 +17,7 @@ fn eccentric() -> Cam {
 
 test "an eccentric disk gives the textbook motion, which depends on the roller" {
   var cam = eccentric()
-  cam.apply(:resize(20, each(Diameter(0.5), Diameter(8), Diameter(60))))
+  cam.apply(:resize(20, each(Diameter(0.5), Diameter(8), Diameter(60)), Linkage {}))
   profile = Profile.of(cam)
   apart = 25.0 + cam.roller_radius()
   for at in 0..full_turn {
@@ -57,7 +58,7 @@ test "the roller touches the outline, and never sinks into it" (
   first: Degree,
 ) {
   var cam = cam_with(points)
-  cam.apply(:resize(20, diameter))
+  cam.apply(:resize(20, diameter, Linkage {}))
   profile = Profile.of(cam)
   for at in first..first + full_turn by 15 {
     center = F64(cam.base + profile.lift(at)) + F64(diameter) / 2.0
@@ -118,7 +119,7 @@ test "adjusting the motion doesn't bend the surviving edge" (lift: Lift) {
 fn tight_stretches(profile: Profile) -> Text? { stretches.describe(at => profile.is_too_tight(at)) }
 
 fn with_roller(take cam: Cam, diameter: Diameter) -> Profile {
-  cam.apply(:resize(cam.base, diameter))
+  cam.apply(:resize(cam.base, diameter, cam.linkage))
   Profile.of(cam)
 }
 
@@ -377,7 +378,7 @@ test "a corner that the roller follows, next to one that it misses, isn't highli
 test "a new base radius or roller recuts the drawn motion, and leaves the edge alone" {
   var cam = cam_with([(0, :measured(20)), (30, :edge(21)), (120, :lift(6)), (200, :lift(6))])
   before = Profile.of(cam)
-  cam.apply(:resize(each(Radius(17), Radius(23)), each(Diameter(2), Diameter(12))))
+  cam.apply(:resize(each(Radius(17), Radius(23)), each(Diameter(2), Diameter(12)), cam.linkage))
   after = Profile.of(cam)
   expect after.outline.radii[0..=30] == before.outline.radii[0..=30]
   expect after.lift(160) == 6 and after.outline.radius(160) == cam.base + 6

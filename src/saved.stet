@@ -2,6 +2,7 @@
 import json { Json }
 import ./cam { Change, Point }
 import ./lever { Clearance, Lever, Name, Settings }
+import ./linkage { Arm, Linkage, PivotSide }
 import ./shaft { Rule, Shaft }
 import ./units { Degree, Diameter, Radius }
 
@@ -13,6 +14,9 @@ data SavedCam {
   roller: Diameter,
   phase: Degree,
   clearance: Clearance,
+  // These are left out for a plain sliding lever, so that its file is as it always was.
+  arm: Arm? = none,
+  side: PivotSide? = none,
   points: List<SavedPoint>,
 }
 
@@ -55,6 +59,8 @@ fn saved_cam(lever: Lever) -> SavedCam {
     roller: cam.roller,
     phase: lever.phase,
     clearance: lever.clearance,
+    arm: cam.linkage.arm,
+    side: if cam.linkage == Linkage {} { none } else { cam.linkage.side },
     points,
   }
 }
@@ -64,11 +70,14 @@ fn saved_cam(lever: Lever) -> SavedCam {
 pub fn decode(bytes: [u8]) -> Shaft {
   saved = json.decode_saved<SavedShaft>(bytes) catch e { fail Invalid { reason: "{e}" } }
   first = saved.cams.first() else fail Invalid { reason: "it has no cams" }
-  var shaft = Shaft.new(first.settings())
+  var shaft = Shaft.new(first.settings()) catch problem {
+    fail Invalid { reason: "{first.name}: {problem.message()}" }
+  }
+
   for index, cam in saved.cams {
     if index > 0 {
       shaft.add(cam.settings()) catch problem {
-        fail Invalid { reason: "{cam.name}: {problem.message}" }
+        fail Invalid { reason: "{cam.name}: {problem.message()}" }
       }
     }
 
@@ -77,7 +86,7 @@ pub fn decode(bytes: [u8]) -> Shaft {
     }
 
     shaft.redraw(index, cam.points.map(it => Change.place(it.angle, it.point))) catch refused {
-      fail Invalid { reason: "{cam.name}: {refused.reason.message}" }
+      fail Invalid { reason: "{cam.name}: {refused.reason.message()}" }
     }
   }
 
@@ -96,7 +105,14 @@ pub fn decode(bytes: [u8]) -> Shaft {
 }
 
 fn SavedCam.settings(self) -> Settings {
-  Settings { name: @name, base: @base, roller: @roller, phase: @phase, clearance: @clearance }
+  Settings {
+    name: @name,
+    base: @base,
+    roller: @roller,
+    phase: @phase,
+    clearance: @clearance,
+    linkage: Linkage { arm: @arm, side: @side else :right },
+  }
 }
 
 // Returns the places on the shaft of the two cams that a rule names.

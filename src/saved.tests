@@ -1,4 +1,4 @@
-import ./helpers { random_shaft }
+import ./helpers { pivoted, random_shaft }
 
 test "a shaft reads back as it was" (cams: List<(Settings, List<Change>, Rule)>) {
   var shaft = Shaft.new(Settings { name: "First" })
@@ -57,4 +57,37 @@ test "a file is refused if reading it would change or drop anything" {
   )
   expect decode(sound.replace(part, damaged)) fails Invalid { .. }
   expect decode(`{"cams": []}`) fails Invalid { .. }
+}
+
+const example: [u8] = embed "../example/shaft.json"
+
+test "an older shaft opens with sliding levers, and is saved as it was" {
+  shaft = decode(example)
+  expect shaft.levers.all(lever => lever.settings().linkage == Linkage { arm: none, side: :right })
+  expect encode(shaft).bytes == example
+}
+
+// Gives the cam that has this name a pivot on the left.
+fn with_pivot(name: Str) -> Text {
+  member = `"name": "` + name + `", `
+  sound.replace(member, member + `"arm": {"pivot": 50, "length": 35}, "side": "left", `)
+}
+
+test "a swinging lever is read, and saved again" {
+  shaft = decode(with_pivot("A"))
+  expect shaft.levers.map(lever => lever.settings().linkage) == [pivoted(:left), Linkage {}]
+  expect decode(encode(shaft)) == shaft
+}
+
+test "a file is refused if a lever is incomplete, or can't ride its cam" {
+  (name, part, damaged) = each(
+    ("A", "21.125", "49.001"),
+    ("A", `"lift": 4`, `"lift": -8.001`),
+    ("A", `"base": 20`, `"base": 11.999`),
+    ("B", `"base": 20`, `"base": 11.999`),
+    ("B", `, "length": 35`, ""),
+    ("B", `"pivot": 50`, `"pivot": 2001`),
+    ("B", "left", "above"),
+  )
+  expect decode(with_pivot(name).replace(part, damaged)) fails Invalid { .. }
 }

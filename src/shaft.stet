@@ -2,6 +2,7 @@
 import unicode
 import ./cam { Cam, Change, Drawing, Refusal, after, drawing }
 import ./lever { Lever, Settings }
+import ./linkage { Reach, can_ride }
 import ./profile { Profile }
 import ./units { full_turn }
 
@@ -33,10 +34,15 @@ pub type Shaft {
 // `change` is the one that the cam refused.
 pub data RefusedChange { change: Change, reason: Refusal }
 
-pub table Problem | message: Str {
-  name_taken      | "Another cam has that name."
-  last_cam        | "That's the only cam on the shaft."
-  base_too_far    | "With that base radius, a lift point would need a radius outside 1 to 500 mm."
+pub type Problem = name_taken | last_cam | base_too_far | out_of_reach(Reach)
+
+pub fn Problem.message(self) -> Text {
+  match self {
+    :name_taken => "Another cam has that name."
+    :last_cam => "That's the only cam on the shaft."
+    :base_too_far => "With that base radius, a lift point would need a radius outside 1 to 500 mm."
+    :out_of_reach(reach) => reach.message()
+  }
 }
 
 pub fn Shaft.new(first: Settings) -> Shaft { Shaft { levers: [blank_lever(first)], rules: [[]] } }
@@ -45,7 +51,16 @@ fn blank_lever(settings: Settings) -> Lever {
   mounted(Cam.new(settings.base, settings.roller), settings)
 }
 
-fn mounted(cam: Cam, settings: Settings) -> Lever {
+fn mounted(was: Cam, settings: Settings) -> Lever {
+  var cam = copy was
+  cam.apply(:resize(settings.base, settings.roller, settings.linkage)) catch refusal {
+    fail if refusal is :out_of_reach(reach) {
+      Problem.out_of_reach(reach)
+    } else {
+      Problem.base_too_far
+    }
+  }
+
   Lever {
     name: settings.name,
     phase: settings.phase,
@@ -67,7 +82,9 @@ pub fn Shaft.add(edit self, settings: Settings) {
     every rule in @rules[@levers.size - 1] { rule is :apart }
   }
 
-  claim fails == (old @levers).any(lever => is_same_name(lever.name, settings.name))
+  claim fails
+    == ((old @levers).any(lever => is_same_name(lever.name, settings.name))
+      or not can_ride(settings.linkage, settings.roller, settings.base))
   claim if fails { self == old self }
   claim if succeeds {
     @levers.size == (old @levers).size + 1
@@ -77,8 +94,9 @@ pub fn Shaft.add(edit self, settings: Settings) {
   }
 
   if @find(settings.name) is not none { fail Problem.name_taken }
+  added = blank_lever(settings)
   @rules.push(List.filled(@levers.size, Rule.apart))
-  @levers.push(blank_lever(settings))
+  @levers.push(added)
 }
 
 pub fn Shaft.configure(edit self, index: Size, settings: Settings) {
@@ -86,17 +104,18 @@ pub fn Shaft.configure(edit self, index: Size, settings: Settings) {
   claim if succeeds { @levers[index].settings() == settings } else { self == old self }
   claim @levers == (old @levers).with_item_at(index, @levers[index]) and @rules == old @rules
 
-  // It's refused only for another cam's name, or a base radius that the lift points don't allow.
+  // It's refused only for another cam's name, or a radius that the lever then couldn't ride.
   claim fails == cant_be_set_up(old @levers, index, settings)
 
   if @find(settings.name) is some(other) and other != index { fail Problem.name_taken }
-  var cam = copy @levers[index].profile.cam
-  cam.apply(:resize(settings.base, settings.roller)) catch _ { fail Problem.base_too_far }
-  @levers[index] = mounted(cam, settings)
+  @levers[index] = mounted(@levers[index].profile.cam, settings)
 }
 
 spec fn cant_be_set_up(levers: [Lever], index: Size, settings: Settings) -> Bool {
-  resized = after(drawing(levers[index].profile.cam), :resize(settings.base, settings.roller))
+  resized = after(
+    drawing(levers[index].profile.cam),
+    :resize(settings.base, settings.roller, settings.linkage),
+  )
   resized is none
     or any other, lever in levers { other != index and is_same_name(lever.name, settings.name) }
 }

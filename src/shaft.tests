@@ -1,3 +1,6 @@
+import ./helpers { pivoted }
+import ./linkage { Arm, Linkage }
+
 test "new settings turn the cam on the shaft, and leave its measurements alone" {
   var shaft = Shaft.new(Settings { name: "Carry" })
   shaft.redraw(0, [:place(0, :measured(25)), :place(180, :measured(20))])
@@ -47,5 +50,40 @@ test "a batch is made in order, or not at all" {
     ..,
   }
 
+  expect shaft == before
+}
+
+test "a point is taken just if the lever can ride it" {
+  var shaft = Shaft.new(Settings { name: "Carry", linkage: pivoted(each(:left, :right)) })
+  before = copy shaft
+  for point in [
+    cam.Point.measured(11.999),
+    :measured(49.001),
+    :edge(50),
+    :lift(29.001),
+    :lift(-20),
+  ] {
+    expect shaft.redraw(0, [:place(10, :measured(20)), :place(90, point)]) fails RefusedChange {
+      reason: :out_of_reach(Reach { least: 12, most: 49 }),
+      ..,
+    }
+
+    expect shaft == before
+  }
+
+  shaft.redraw(0, [:place(0, :measured(12)), :place(90, :edge(49)), :place(180, :lift(29))])
+}
+
+test "a lever has to be able to ride the base radius, and the points that are there" {
+  var shaft = Shaft.new(Settings { name: "Carry" })
+  shaft.redraw(0, [:place(90, each(:measured(26), :edge(26), :lift(6)))])
+  before = copy shaft
+  short = Settings { name: "Lock", linkage: Linkage { arm: Arm { pivot: 26.5, length: 20 } } }
+  expect shaft.configure(0, short) fails :out_of_reach(Reach { least: 3.5, most: 25.5 })
+
+  small = Settings { name: "Lock", base: 11, linkage: pivoted(:left) }
+  expect shaft.configure(0, small) fails :out_of_reach(_)
+  expect shaft.add(small) fails :out_of_reach(_)
+  expect Shaft.new(small) fails :out_of_reach(_)
   expect shaft == before
 }

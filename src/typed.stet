@@ -1,4 +1,5 @@
 // Reads what the conservator types. A number that would have to be rounded is refused.
+import ./linkage { Length, PivotSide }
 import ./units { Degree, Mm, Radius, full_turn, wrap }
 
 pub table Mistake | message: Str {
@@ -10,6 +11,9 @@ pub table Mistake | message: Str {
   name            | "A cam needs a short name, with no slashes."
   roller          | "A roller's diameter is from 0.1 to 500 mm."
   clearance       | "The lift above which a lever is up is from 0 to 500 mm."
+  lever_length    | "A pivot's distance or an arm is from 1 to 2,000 mm, with up to three decimals."
+  half_a_lever    | "Give both the pivot's distance and the arm, or leave both blank."
+  side            | "The pivot's side is left or right."
 }
 
 pub fn angle(text: Str) -> Degree {
@@ -23,6 +27,16 @@ pub fn length(text: Str) -> Mm { Mm.read(text.trim()) else fail Mistake.length }
 pub fn radius(text: Str) -> Radius {
   number = Mm.read(text.trim()) else fail Mistake.radius
   Radius.of(number) else fail Mistake.radius
+}
+
+pub fn lever_length(text: Str) -> Length {
+  number = Mm.read(text.trim()) else fail Mistake.lever_length
+  Length.of(number) else fail Mistake.lever_length
+}
+
+pub fn side(text: Str) -> PivotSide {
+  if text.is_blank() { return :right }
+  PivotSide.from_name(text.trim().lower_ascii()) else fail Mistake.side
 }
 
 // Reads a line of pairs, or two columns that have been pasted in.

@@ -1,7 +1,8 @@
 // A Session runs the view with no terminal.
 import extra/tui { Frame }
-import ./helpers { Cell, cam_with, cells_of, random_shaft, shaft_with_doubts }
+import ./helpers { Cell, cam_with, cells_of, pivoted, random_shaft, shaft_with_doubts }
 import ./lever { Settings }
+import ./linkage { Arm, Linkage }
 import ./saved
 import ./shaft { Shaft }
 import ./sheet
@@ -219,7 +220,8 @@ test "an undo goes to the place that changed, and a new change ends the redos" {
 const key_choices: List<Text> = [
   "\x1b[A", "\x1b[B", "\x1b[C", "\x1b[D", "\x1b[6~", "\t", "\r", "\x1b", "[", "]", "<", ">", ".",
   "x", "s", "c", "t", " ", "?", "\r3\r", "\r25\r", "m1 22\r\r", "m10 19\r\r",
-  "e\t\x1512\t\x1530\t\x152\r", "nA\r", "nB\r",
+  "e\t\x1512\t\x1530\t\x152\r", "nA\r", "nB\r", "e\t\t\t\t\t\x1550\t\x1535\r",
+  "e\t\t\t\t\t\t\t\x15left\r",
 ]
 
 test "no key moves a measured point, short of taking its mark off" (choices: List<u8>) {
@@ -391,7 +393,11 @@ test "the keys do the same to a cam wherever it's mounted, and nothing to the ot
   expect mounted.shaft.levers[0] == shaft.levers[0]
 }
 
-test "settings that are opened and accepted stay as they were" (settings: Settings) {
+test "settings that are opened and accepted stay as they were" (generated: Settings) {
+  // A lever that can't ride its base radius is never on a shaft, so that one slides.
+  is_in_reach = generated.linkage.reach(generated.roller).has(generated.base)
+  linkage = if is_in_reach { generated.linkage } else { Linkage { ..generated.linkage, arm: none } }
+  settings = Settings { ..generated, linkage }
   var app = App { shaft: Shaft.new(settings) }
   _ = frame_after(edit app, "e\r", (20, 8))
   expect app.mode is :drawing
@@ -514,4 +520,75 @@ test "the list clears a pair only if neither lever is in doubt" (seed: u64) {
     expect screen.contains("keep their rule") == (is_sure and not pair.has_conflict())
     if pair.conflict_text(shaft) is some(text) { expect screen.contains("│ {text}") }
   }
+}
+
+const lobe = "m0 20 60 20 120 26 180 26 240 20\r\r"
+
+// Returns the keys that set up the lever on the screen.
+fn set_lever(pivot: Str, arm: Str, side: Str = "right") -> Text {
+  "e\t\t\t\t\t{clear}{pivot}\t{clear}{arm}\t{clear}{side}\r"
+}
+
+test "a lever's settings are shown in full, undone, and passed on to a new cam" {
+  var app = App.new()
+  _ = frame_after(edit app, set_lever("1999.125", "1990.5", " Left"))
+  swinging = app.lever().settings().linkage
+  expect swinging == Linkage { arm: Arm { pivot: 1999.125, length: 1990.5 }, side: :left }
+  for key in ["e", "n"] {
+    lines = frame_after(edit app, key).text().lines()
+    for (title, value) in [
+      ("Pivot's distance from the shaft, in mm", " 1999.125 "),
+      ("Arm, from pivot to roller, in mm", " 1990.5 "),
+      ("Pivot's side, left or right", "  left "),
+    ] {
+      expect lines.any(line => line.contains(title) and line.contains(value))
+    }
+
+    _ = frame_after(edit app, "2\r")
+  }
+
+  expect app.shaft.levers.map(lever => lever.settings().linkage) == [swinging, swinging]
+  _ = frame_after(edit app, set_lever("", " ", "left"))
+  expect app.lever().settings().linkage == Linkage { side: :left }
+  _ = frame_after(edit app, set_lever("50", "35", ""))
+  expect app.lever().settings().linkage == pivoted(:right)
+  _ = frame_after(edit app, "uu")
+  expect app.lever().settings().linkage == swinging
+}
+
+test "a point that the lever can't ride is refused, with the range that it can" {
+  var app = App.new()
+  _ = frame_after(edit app, set_lever("50", "35"))
+  before = app.shaft
+  for keys in ["m90 11.999", "m90 49.001", "\t\r29.001", "\r600", "m10 20 90 50"] {
+    expect frame_after(edit app, "{keys}\r").text().contains("radii from 12 to 49 mm.")
+    expect app.shaft == before
+    _ = frame_after(edit app, esc)
+  }
+
+  radius = each(Mm(12), Mm(49))
+  _ = frame_after(edit app, "m90 {radius}\r")
+  expect app.lever().point(90) == :measured(radius)
+}
+
+test "a lever that can't be used is explained, and changes no setting" {
+  var app = App.new()
+  _ = frame_after(edit app, lobe + set_lever("50", "27"))
+  expect app.mode is :drawing and app.lever().profile.cam.reach().least == 20
+
+  before = app.shaft
+  (keys, reason) = each(
+    ("e2\t\t{clear}6\r", "from 21 to 49 mm."),
+    ("nLock\t\t{clear}6\r", "from 21 to 49 mm."),
+    (set_lever("50", "26.999", "left"), "from 20.001 to 49 mm."),
+    (set_lever("26.5", "20"), "from 3.5 to 25.5 mm."),
+    (set_lever("50", "2000"), "can't ride any radius."),
+    (set_lever("50", ""), "or leave both blank."),
+    (set_lever("", "35"), "or leave both blank."),
+    (set_lever("2000.001", "2000"), "from 1 to 2,000 mm, with up to three decimals."),
+    (set_lever("22", "0.999"), "from 1 to 2,000 mm"),
+    (set_lever("50", "35", "top"), "side is left or right."),
+  )
+  screen = frame_after(edit app, keys).text()
+  expect screen.contains(reason) and screen.contains("Esc cancel") and app.shaft == before
 }
