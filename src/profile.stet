@@ -1,8 +1,10 @@
 // A cam together with both views of it. They're only ever made together, so they stay in step.
+import arrays
 import ./cam { Cam }
 import ./outline { Outline }
 import ./roller { Line, Spot }
 import ./sketch { Sketch }
+import ./swing { Arc }
 import ./units { Mm, full_turn, to_mm, whole_below, wrap }
 
 // The roller counts as following if it comes within this many millimeters. That's measured square
@@ -37,7 +39,13 @@ pub fn Profile.of(cam: Cam) -> Profile {
 
 fn Motion.of(cam: Cam, sketch: Sketch, outline: Outline) -> Motion {
   corners = outline.corners()
-  (edge, centers) = (Line.through(corners), roller.ride(corners, cam.roller_radius()))
+  edge = Line.through(corners)
+  centers: [F64; full_turn] = if Arc.of(cam) is some(arc) {
+    arrays.filled_by(at => arc.rest(edge, F64(at)).length())
+  } else {
+    roller.ride(corners, cam.roller_radius())
+  }
+
   var lifts = [Mm(0); full_turn], is_bridged = [false; full_turn]
   for at in 0..full_turn {
     lifts[at] = lift_at(cam, centers[at])

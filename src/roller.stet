@@ -1,4 +1,5 @@
-// The geometry of a roller against an edge. The roller moves along a ray from the shaft's center.
+// The geometry of a roller against an edge. `ride` and `is_reached` are for a roller that slides
+// along a ray from the shaft's center.
 import vectors { Vec2, vec2 }
 import ./units { Degree, full_turn, whole_below, wrap }
 
@@ -88,6 +89,11 @@ pub fn Line.through(spots: [Spot]) -> Line {
   Line { positions: spots.map(spot => spot.position()) }
 }
 
+// Returns the ends of the side of a whole outline that starts at this degree, in any turn.
+pub fn Line.side(self, at: Int) -> (Vec2<F64>, Vec2<F64>) {
+  (@positions[wrap(at)], @positions[wrap(at + 1)])
+}
+
 pub fn Line.distance_to(self, spot: Spot) -> F64 {
   target = spot.position()
   var least_squared = F64.infinity()
@@ -133,7 +139,7 @@ pub fn Line.is_reached(self, at: Degree, roller_radius: F64, gap: F64) -> Bool {
 
 // Calls `visit` with each center, `swing` from the origin, at which the roller just touches a side
 // or the corner at its end.
-fn swing_against(
+pub fn swing_against(
   start: Vec2<F64>,
   end: Vec2<F64>,
   swing: F64,
@@ -143,7 +149,7 @@ fn swing_against(
   (distance, length) = (end.length(), (end - start).length())
 
   // Two circles cross on a chord that's square to the line between their centers.
-  if swing - roller_radius <= distance <= swing + roller_radius {
+  if (swing - roller_radius).abs() <= distance <= swing + roller_radius {
     toward = end.scale(1.0 / distance)
     middle =
       toward.scale((swing.powi(2) - roller_radius.powi(2) + distance.powi(2)) / (2.0 * distance))

@@ -592,3 +592,17 @@ test "a lever that can't be used is explained, and changes no setting" {
   screen = frame_after(edit app, keys).text()
   expect screen.contains(reason) and screen.contains("Esc cancel") and app.shaft == before
 }
+
+test "a conflict comes and goes with the side of a pivot, beside a lever that slides" {
+  var app = App.new()
+  up_above_3 = "e\t\t\t\t{clear}3\r"
+  _ = frame_after(edit app, "{lobe}{up_above_3}nLock\rm0 20 200 20 230 26 260 26 290 20\r\rc")
+  for (keys, line) in [
+    ("", "There are no timing conflicts."),
+    (set_lever("50", "35", "left"), "There are no timing conflicts."),
+    (set_lever("50", "35", "right"), "Cam 1 and Lock conflict at 212–214°"),
+    ("u", "There are no timing conflicts."),
+  ] {
+    expect frame_after(edit app, keys).text().lines().has(line)
+  }
+}
