@@ -40,19 +40,23 @@ pub fn Profile.of(cam: Cam) -> Profile {
 fn Motion.of(cam: Cam, sketch: Sketch, outline: Outline) -> Motion {
   corners = outline.corners()
   edge = Line.through(corners)
-  centers: [F64; full_turn] = if Arc.of(cam) is some(arc) {
-    arrays.filled_by(at => arc.rest(edge, F64(at)).length())
+  (centers, is_reached) = ride(cam, corners, edge)
+  Motion {
+    lifts: arrays.map(centers, center => lift_at(cam, center)),
+    missed_lifts: missed_lifts(cam, sketch, corners, edge),
+    is_bridged: arrays.map(is_reached, it => not it),
+  }
+}
+
+// Returns how far out the roller's center is at each degree, and whether it reaches each corner.
+fn ride(cam: Cam, corners: [Spot], edge: Line) -> ([F64; full_turn], [Bool; full_turn]) {
+  if Arc.of(cam) is some(arc) {
+    rests = arc.ride(edge)
+    (arrays.map(rests, rest => rest.center.length()), arc.reached(edge, rests, tolerance))
   } else {
-    roller.ride(corners, cam.roller_radius())
+    radius = cam.roller_radius()
+    (roller.ride(corners, radius), arrays.filled_by(at => edge.is_reached(at, radius, tolerance)))
   }
-
-  var lifts = [Mm(0); full_turn], is_bridged = [false; full_turn]
-  for at in 0..full_turn {
-    lifts[at] = lift_at(cam, centers[at])
-    is_bridged[at] = not edge.is_reached(at, cam.roller_radius(), tolerance)
-  }
-
-  Motion { lifts, missed_lifts: missed_lifts(cam, sketch, corners, edge), is_bridged }
 }
 
 fn lift_at(cam: Cam, center: F64) -> Mm { to_mm(center - cam.roller_radius()) - cam.base }

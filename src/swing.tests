@@ -5,7 +5,8 @@ import ./cam { Point }
 import ./helpers { cam_with, pivoted }
 import ./linkage { Arm, Linkage, PivotSide }
 import ./profile { Profile }
-import ./units { Degree, Mm, wrap }
+import ./stretches
+import ./units { Degree, Diameter, Mm }
 
 fn measured(points: [(Degree, Mm)]) -> List<(Degree, Point)> {
   points.map(((at, radius)) => (at, Point.measured(radius)))
@@ -45,8 +46,8 @@ fn Machine.of(profile: Profile) -> Machine {
 }
 
 // Turns a place clockwise round the origin.
-fn turned(place: Vec2<F64>, degrees: F64) -> Vec2<F64> {
-  (cos, sin) = (degrees.to_radians().cos(), degrees.to_radians().sin())
+fn turned(place: Vec2<F64>, angle: F64) -> Vec2<F64> {
+  (cos, sin) = (angle.to_radians().cos(), angle.to_radians().sin())
   vec2(place.x * cos + place.y * sin, place.y * cos - place.x * sin)
 }
 
@@ -121,5 +122,68 @@ test "the lift is that of a roller that swings in until it first meets the edge"
   for at in first..first + 360 by 3 {
     lift = machine.rest(F64(at)).length() - machine.roller_radius - F64(profile.cam.base)
     expect F64(profile.lift(at)).is_near(lift, 0.001)
+  }
+}
+
+fn tight_stretches(profile: Profile) -> Text? { stretches.describe(at => profile.is_too_tight(at)) }
+
+fn step(side: PivotSide, roller: Diameter) -> Profile {
+  var cam = cam_with(measured([(0, 20), (90, 20), (94, 26), (180, 26), (270, 20)]))
+  cam.apply(:resize(20, roller, pivoted(side)))
+  Profile.of(cam)
+}
+
+test "a roller whose arc meets the top of a step first misses all that's under it" {
+  expect tight_stretches(step(:right, 1)) == "90°"
+  left = step(:left, 1)
+  expect tight_stretches(left) == "86–92°" and left.lift(85) == 0
+  expect (left.lift(86) - 5.94).abs() <= 0.005
+  expect tight_stretches(step(:right, 8)) == "84–91°"
+    and tight_stretches(step(:left, 8)) == "84–92°"
+}
+
+const degrees: List<Int> = List.filled_by(360, at => at)
+
+// Returns how far the roller stays from each corner, where that's more than 0.019 mm. It's placed
+// four times in a degree, and then between any two places from which it might get nearer to one.
+fn Machine.gaps(self) -> List<F64> {
+  var gaps = List.filled(360, F64.infinity())
+  rests = List.filled_by(1441, index => @rest(F64(index) / 4.0))
+  var spans =
+    List.filled_by(1440, index => (F64(index) / 4.0, 0.25, rests[index], rests[index + 1]))
+  while not spans.is_empty() {
+    for (_, _, from, to) in spans {
+      for at, edit gap in gaps { gap = min(gap, min(@gap(from, at), @gap(to, at))) }
+    }
+
+    spans = spans.flat_map(((at, width, from, to)) => {
+      apart = (to - from).length()
+      is_worth_it = width > 1e-9 and apart > 0.001 and degrees.any(corner => {
+        gaps[corner] > 0.019 and min(@gap(from, corner), @gap(to, corner)) - apart < 0.021
+      })
+
+      if not is_worth_it { return [] }
+
+      middle = @rest(at + width / 2.0)
+      [(at, width / 2.0, from, middle), (at + width / 2.0, width / 2.0, middle, to)]
+    })
+  }
+
+  gaps
+}
+
+fn Machine.gap(self, center: Vec2<F64>, corner: Int) -> F64 {
+  (center - @corners[corner]).length() - @roller_radius
+}
+
+test "a corner is highlighted just where the swinging roller misses by more than 0.02 mm" (
+  seed: u64,
+) {
+  set_time_limit(120s)
+  profile = Profile.of(swinging_cam(seed))
+  for at, gap in Machine.of(profile).gaps() {
+    if profile.missed_lift(at) is none {
+      expect if profile.is_too_tight(at) { gap > 0.019 } else { gap <= 0.021 }
+    }
   }
 }
