@@ -25,7 +25,7 @@
 - At zero lift the roller's center is straight above the shaft's, which places the pivot. The roller rests where it first meets the edge, as it comes in from outside. Lift is how much further its center then is from the shaft's, and swing is how far the arm has turned, negative inward.
 - A swinging lever can ride a radius if its roller could get 1 mm nearer to the shaft's center and 1 mm further from it, and its pivot is at least 1 mm further out than that radius. It must be able to ride the base radius and every point, where a lift point counts as the base radius plus its lift. A change that breaks this is refused whole, with the range that the lever would then have had. A shaft.json that breaks it is refused and left alone.
 - A lift point asks for its lift when the shaft is at its angle, and the edge is cut wherever the roller then is. The edge between two points on the edge always stays, even where the swing carries drawn motion over it.
-- If the swing carries a lift point over the end of the surviving edge, the motion starts or ends at that lift point. If it carries one past a whole stretch of edge, or a lone point, the motion runs from lift point to lift point. Either way the edge stays, and any miss is highlighted.
+- If the swing carries a lift point to within a degree of the surviving edge, or over its end, the motion starts or ends at that lift point. If it carries one past a whole stretch of edge, or a lone point, the motion runs from lift point to lift point. Either way the edge stays, and any miss is highlighted.
 - A degree holds one point. Drawing there replaces a point that isn't measured. A measurement may be entered again with the same radius, as at 0° and 360°.
 - Between two points on the edge, the edge is a smooth curve that doesn't overshoot them. Next to a lift point, it's the motion that's the smooth curve, and the edge is cut to give it. Two equal points make a dwell, even if one is on the edge and the other is a lift.
 - Next to drawn motion, the surviving edge keeps the slope of its last two points.

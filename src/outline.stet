@@ -2,6 +2,7 @@
 import ./cam { Cam }
 import ./roller { Spot }
 import ./sketch { Sketch }
+import ./swing { Arc }
 import ./units { Mm, full_turn, to_mm, wrap }
 
 // A cut may dip a little below the smallest radius that a point can have.
@@ -32,7 +33,9 @@ pub fn Outline.of(cam: Cam, sketch: Sketch) -> Outline {
     if cam.points[at] is :measured(radius) | :edge(radius) { result.radii[at] == radius }
   }
 
-  cut = roller.cut(sketch.paths, cam.roller_radius())
+  arc = Arc.of(cam)
+  paths = sketch.paths.map(path => arc?.path_on_cam(path) else path)
+  cut = roller.cut(paths, cam.roller_radius())
   var radii: [OutlineRadius; full_turn] = [1; full_turn]
   for at in 0..full_turn {
     radii[at] = match cam.points[at] {

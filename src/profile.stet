@@ -43,7 +43,7 @@ fn Motion.of(cam: Cam, sketch: Sketch, outline: Outline) -> Motion {
   (centers, is_reached) = ride(cam, corners, edge)
   Motion {
     lifts: arrays.map(centers, center => lift_at(cam, center)),
-    missed_lifts: missed_lifts(cam, sketch, corners, edge),
+    missed_lifts: missed_lifts(cam, sketch, corners, edge, centers),
     is_bridged: arrays.map(is_reached, it => not it),
   }
 }
@@ -61,15 +61,26 @@ fn ride(cam: Cam, corners: [Spot], edge: Line) -> ([F64; full_turn], [Bool; full
 
 fn lift_at(cam: Cam, center: F64) -> Mm { to_mm(center - cam.roller_radius()) - cam.base }
 
-fn missed_lifts(cam: Cam, sketch: Sketch, corners: [Spot], edge: Line) -> [Mm?; full_turn] {
+fn missed_lifts(
+  cam: Cam,
+  sketch: Sketch,
+  corners: [Spot],
+  edge: Line,
+  centers: [F64; full_turn],
+) -> [Mm?; full_turn] {
   var missed: [Mm?; full_turn] = [none; full_turn]
   for path in sketch.paths {
     for center in path {
       if center.angle != center.angle.floor() { continue }
 
       at = wrap(whole_below(center.angle))
-      is_resting = center.distance > corners[at].distance
-        and edge.distance_to(center).is_near(cam.roller_radius(), tolerance)
+      is_resting = if Arc.of(cam) is some(arc) {
+        arc.rests_at(edge, center, centers[at], tolerance)
+      } else {
+        center.distance > corners[at].distance
+          and edge.distance_to(center).is_near(cam.roller_radius(), tolerance)
+      }
+
       if not is_resting { missed[at] = lift_at(cam, center.distance) }
     }
   }

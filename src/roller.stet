@@ -42,7 +42,7 @@ pub fn cut(paths: [List<Spot>], roller_radius: F64) -> [F64; full_turn] {
 }
 
 // Calls `visit` wherever a whole degree's ray is exactly one roller's radius from a side of the
-// line. The line's angles have to increase.
+// line.
 fn sweep(line: [Spot], roller_radius: F64, visit: fn(Degree, F64)) {
   for index in 1..line.size {
     (from, to) = (line[index - 1], line[index])
@@ -53,7 +53,8 @@ fn sweep(line: [Spot], roller_radius: F64, visit: fn(Degree, F64)) {
     // Only the rays within this many degrees of the side can come close enough to it.
     nearest = min(from.distance, to.distance) * ((to.angle - from.angle) / 2.0).to_radians().cos()
     reach = min(roller_radius / nearest, 1.0).asin().to_degrees()
-    for angle in whole_below(from.angle - reach) + 1..=whole_below(to.angle + reach) {
+    (first, last) = (min(from.angle, to.angle), max(from.angle, to.angle))
+    for angle in whole_below(first - reach) + 1..=whole_below(last + reach) {
       at = wrap(angle)
       for corner in [start, end] {
         cross_circle(rays[at], corner, roller_radius, distance => visit(at, distance))

@@ -1,14 +1,17 @@
 // Joins up a cam's points. A gap between two points on the edge is filled with more edge. A gap
 // with a lift point at either end is filled with motion, which the edge is then cut to give.
+//
+// Edge is drawn at the cam's angles, and motion at the chart's. They differ if the lever swings.
 import ./cam { Cam }
 import ./curve { Knot }
 import ./roller { Spot }
+import ./swing { Arc }
 import ./units { full_turn, whole_below, wrap }
 
 pub data Sketch {
   // The radius at each degree that's in a gap between two points on the edge.
   edge: [F64?; full_turn],
-  // Where the roller's center should go, for each of the other gaps.
+  // Where the roller's center should go on the chart, for each of the other gaps.
   paths: List<List<Spot>>,
 }
 
@@ -22,8 +25,13 @@ pub fn Sketch.of(cam: Cam) -> Sketch {
   for index in 0..ring.marks.size {
     if ring.is_on_edge(index) and ring.is_on_edge(index + 1) {
       sketch.add_edge(ring.edge_knot(index), ring.edge_knot(index + 1))
-    } else {
-      sketch.add_path(ring.path_knot(index, index + 1), ring.path_knot(index + 1, index))
+    }
+  }
+
+  motion = ring.without_overrun_edge()
+  for index in 0..motion.marks.size {
+    if not (motion.is_on_edge(index) and motion.is_on_edge(index + 1)) {
+      sketch.add_path(motion.path_knot(index, index + 1), motion.path_knot(index + 1, index))
     }
   }
 
@@ -51,7 +59,7 @@ fn Sketch.add_path(edit self, from: Knot, to: Knot) {
 
 // A cam's points in order of angle, repeated for every turn, so that the gap across 0° is like any
 // other.
-type Ring { marks: List<Mark>, roller_radius: F64 }
+type Ring { marks: List<Mark>, roller_radius: F64, arc: Arc? }
 
 // A lift point's radius is the one that a dwell at that lift would have.
 type Mark { at: Int, radius: F64, is_on_edge: Bool }
@@ -67,7 +75,34 @@ fn Ring.of(cam: Cam) -> Ring {
     }
   }
 
-  Ring { marks, roller_radius: cam.roller_radius() }
+  Ring { marks, roller_radius: cam.roller_radius(), arc: Arc.of(cam) }
+}
+
+// A degree holds one point, so only the swing can bring two any closer than that on the chart.
+fn is_clear_of(from: Knot, to: Knot, toward: F64) -> Bool {
+  (to.angle - from.angle) * toward >= 1.0
+}
+
+// The swing can carry a lift point right past a short stretch of edge. Motion to that stretch would
+// then overlap the motion beyond it, so the lift points on either side are joined instead.
+fn Ring.without_overrun_edge(self) -> Ring {
+  var is_kept = List.filled(@marks.size, true)
+  for before in 0..@marks.size {
+    if @is_on_edge(before) or not @is_on_edge(before + 1) { continue }
+
+    var after = before + 1
+    while @is_on_edge(after) { after += 1 }
+    is_in_order = is_clear_of(@above(before + 1), @above(after), 1.0)
+      and is_clear_of(@above(before), @above(after - 1), 1.0)
+    for index in before + 1..after { is_kept[index % @marks.size] = is_in_order }
+  }
+
+  var marks = List<Mark>()
+  for index, mark in @marks {
+    if is_kept[index] { marks.push(mark) }
+  }
+
+  Ring { ..self, marks }
 }
 
 fn Ring.is_on_edge(self, index: Int) -> Bool { @marks[index.floor_mod(@marks.size)].is_on_edge }
@@ -84,7 +119,9 @@ fn Ring.edge_knot(self, index: Int) -> Knot {
   slope = match (@is_on_edge(index - 1), @is_on_edge(index + 1)) {
     (true, false) => curve.secant(before, here)
     (false, true) => curve.secant(here, after)
-    else => curve.slope_through(before, here, after)
+    (true, true) => curve.slope_through(before, here, after)
+    (false, false) =>
+      curve.slope_through(before, Knot { ..here, angle: @above(index).angle }, after)
   }
 
   Knot { ..here, slope }
@@ -95,42 +132,77 @@ fn Ring.path_knot(self, index: Int, neighbor: Int) -> Knot {
   if @is_on_edge(index) { return @handover(index, @above(neighbor)) }
 
   here = @above(index)
-  before = if @is_on_edge(index - 1) { @handover(index - 1, here) } else { @above(index - 1) }
-  after = if @is_on_edge(index + 1) { @handover(index + 1, here) } else { @above(index + 1) }
-  Knot { ..here, slope: curve.slope_through(before, here, after) }
+  Knot { ..here, slope: curve.slope_through(@beside(index, -1), here, @beside(index, 1)) }
+}
+
+// Returns where the motion through a lift point is heading, on one side of it.
+fn Ring.beside(self, index: Int, way: Int) -> Knot {
+  if not @is_on_edge(index + way) { return @above(index + way) }
+
+  here = @above(index)
+  start = @handover(index + way, here)
+  if start.angle != here.angle { return start }
+
+  // The lift point is over the surviving edge, so the motion there follows that edge's slope.
+  rise = @edge_knot(index + way).slope * F64(way)
+  Knot { angle: here.angle + F64(way), height: here.height + rise }
 }
 
 // Returns the center of a roller that sits squarely on top of a point.
 fn Ring.above(self, index: Int) -> Knot {
   knot = @knot(index)
-  Knot { ..knot, height: knot.height + @roller_radius }
+  center = Knot { ..knot, height: knot.height + @roller_radius }
+  if @is_on_edge(index) { @on_chart(center) } else { center }
+}
+
+// Takes a center from the cam to the chart, apart from its slope.
+fn Ring.on_chart(self, center: Knot) -> Knot {
+  Knot { ..center, angle: center.angle - (@arc?.shift(center.height) else 0.0) }
 }
 
 // An edge that's steeper than this, in degrees, is a step and not a slope to carry on from.
 const steepest_handover = 60.0
 
-// Returns where the roller passes from a stretch of edge to the motion that leads to `target`. If
-// it can, it carries on at the same speed from where it touches the last point, so that the join
-// has no bump. If that's too low for the target, it starts from further round that point.
+// Returns where the roller passes from a stretch of edge to the motion that leads to `target`.
 fn Ring.handover(self, index: Int, target: Knot) -> Knot {
   (end, top) = (@edge_knot(index), @above(index))
   toward = (target.angle - end.angle).sign()
+  if @run_on(end, top, target, toward) is some(start) { return start }
+  if is_clear_of(top, target, toward) { return top }
+
+  // The swing has carried the target back over the edge. The motion still has to cut all of the
+  // gap, so it stays level until it's over the last point.
+  level = @on_chart(Knot { angle: end.angle, height: target.height })
+  if is_clear_of(level, target, toward) { level } else { target }
+}
+
+// If it can, the motion carries on at the same speed from where the roller touches the last point,
+// so that the join has no bump. If that's too low for the target, it starts from further round that
+// point. Returns none if the join has to be a corner.
+fn Ring.run_on(self, end: Knot, top: Knot, target: Knot, toward: F64) -> Knot? {
   tilt = (end.slope.to_degrees() / end.height).atan()
 
   // From more than a third of its rise below the top of the point, a motion would have to level off
   // more sharply than the roller can get round that point. A fall mustn't start below its target.
   rise = target.height - top.height
-  lowest = if rise > 0.0 { top.height - rise / 3.0 } else { target.height }
+  deepest = max(top.height - rise / 3.0, @arc?.innermost else -F64.infinity())
+  lowest = if rise > 0.0 { deepest } else { target.height }
   is_over_the_top = rise <= 0.0 and end.slope * toward > 0.0
-  if is_over_the_top or tilt.abs().to_degrees() > steepest_handover { return top }
+  if is_over_the_top or tilt.abs().to_degrees() > steepest_handover { return none }
 
   var start = @touching(end, tilt)
   if start.height < lowest {
     start = Knot { ..@touching(end, tilt.sign() * @tilt_at_height(end, lowest)), height: lowest }
   }
 
+  // This is how far the shaft turns for each degree that the roller gets round the cam. It would
+  // have to turn backward where the edge overhangs the roller's arc.
+  pace = 1.0 - start.slope * (@arc?.lean(start.height) else 0.0)
+  if pace <= 0.0 { return none }
+
+  start = Knot { ..@on_chart(start), slope: start.slope / pace }
   has_room = (target.angle - start.angle) * toward >= 0.5
-  if not has_room { return top }
+  if not has_room { return none }
 
   // Where the motion turns back, or stops, the roller leaves the edge at once.
   if start.slope * curve.secant(start, target) > 0.0 { start } else { Knot { ..start, slope: 0.0 } }

@@ -4,10 +4,18 @@ import arrays
 import vectors { Vec2 }
 import ./cam { Cam }
 import ./roller { Line, Spot }
-import ./units { full_turn, wrap }
+import ./units { full_turn, whole_below, wrap }
 
 // The way that the roller's center goes. `sense` is 1 if the pivot is clockwise of it, or else -1.
-pub type Arc { pivot: F64, arm: F64, sense: F64, roller_radius: F64, zero_lift: F64 }
+pub type Arc {
+  pivot: F64,
+  arm: F64,
+  sense: F64,
+  roller_radius: F64,
+  zero_lift: F64,
+  // The nearest that the roller's center may be asked to come to the shaft's.
+  pub readonly innermost: F64,
+}
 
 // A lever that slides has none.
 pub fn Arc.of(cam: Cam) -> Arc? {
@@ -18,6 +26,7 @@ pub fn Arc.of(cam: Cam) -> Arc? {
     sense: if cam.linkage.side is :right { 1.0 } else { -1.0 },
     roller_radius: cam.roller_radius(),
     zero_lift: F64(cam.base) + cam.roller_radius(),
+    innermost: F64(cam.reach().least) + cam.roller_radius(),
   }
 }
 
@@ -29,8 +38,46 @@ fn angle_between(a: F64, b: F64, opposite: F64) -> F64 {
 // Returns how many degrees clockwise the pivot is from a center at this distance from the shaft's.
 fn Arc.to_pivot(self, distance: F64) -> F64 { @sense * angle_between(@pivot, distance, @arm) }
 
+// Returns the angle at the pivot between the shaft's center and the roller's.
+fn Arc.at_pivot(self, distance: F64) -> F64 { angle_between(@pivot, @arm, distance) }
+
 pub fn Arc.pivot_at(self, on_chart: F64) -> Spot {
   Spot { angle: on_chart + @to_pivot(@zero_lift), distance: @pivot }
+}
+
+// Returns how many degrees clockwise of the top the roller's center is, when it's this far out.
+pub fn Arc.shift(self, distance: F64) -> F64 { @to_pivot(@zero_lift) - @to_pivot(distance) }
+
+// Returns how fast that shift grows, in degrees per millimeter.
+pub fn Arc.lean(self, distance: F64) -> F64 {
+  change = (distance.powi(2) + @arm.powi(2) - @pivot.powi(2)) / (2.0 * @pivot * distance.powi(2))
+  (change / @to_pivot(distance).to_radians().sin()).to_degrees()
+}
+
+// Takes a center from the chart to the cam.
+pub fn Arc.on_cam(self, center: Spot) -> Spot {
+  Spot { ..center, angle: center.angle + @shift(center.distance) }
+}
+
+// Takes a path from the chart to the cam, where it may double back.
+pub fn Arc.path_on_cam(self, path: [Spot]) -> List<Spot> {
+  var spots: List<Spot> = [@on_cam(path[0])]
+  for index in 1..path.size { @add_step(edit spots, path[index - 1], path[index]) }
+  spots
+}
+
+// A sudden rise swings a long way round the cam, and one straight step would cut across its arc.
+fn Arc.add_step(self, edit spots: List<Spot>, from: Spot, to: Spot) {
+  end = @on_cam(to)
+  if (end.angle - spots[spots.size - 1].angle).abs() <= 1.0 { return spots.push(end) }
+
+  middle = Spot {
+    angle: (from.angle + to.angle) / 2.0,
+    distance: (from.distance + to.distance) / 2.0,
+  }
+
+  @add_step(edit spots, from, middle)
+  @add_step(edit spots, middle, to)
 }
 
 // Where the roller comes to rest. It touches the side of the outline that starts at the degree
@@ -73,6 +120,22 @@ pub fn Arc.reached(self, edge: Line, rests: [Rest; full_turn], gap: F64) -> [Boo
   }
 
   is_reached
+}
+
+// Returns whether the roller rests at a center that's drawn on the chart, to within `gap`. One in a
+// pocket may fit the edge, though the roller is stopped on its way there. So the roller has to be
+// that close to resting at every step, from there to where it really is.
+pub fn Arc.rests_at(self, edge: Line, drawn: Spot, real: F64, gap: F64) -> Bool {
+  (from, to) = (@at_pivot(drawn.distance).to_radians(), @at_pivot(real).to_radians())
+  steps = whole_below((to - from).abs() * @arm / gap) + 1
+  for step in 0..steps {
+    cos = (from + (to - from) * F64(step) / F64(steps)).cos()
+    distance = (@pivot.powi(2) + @arm.powi(2) - 2.0 * @pivot * @arm * cos).sqrt()
+    center = @on_cam(Spot { ..drawn, distance })
+    if not edge.distance_to(center).is_near(@roller_radius, gap) { return false }
+  }
+
+  true
 }
 
 // Two angles that are this many degrees apart count as one.

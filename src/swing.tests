@@ -5,8 +5,9 @@ import ./cam { Point }
 import ./helpers { cam_with, pivoted }
 import ./linkage { Arm, Linkage, PivotSide }
 import ./profile { Profile }
+import ./sketch { Sketch }
 import ./stretches
-import ./units { Degree, Diameter, Mm }
+import ./units { Degree, Diameter, Mm, to_mm }
 
 fn measured(points: [(Degree, Mm)]) -> List<(Degree, Point)> {
   points.map(((at, radius)) => (at, Point.measured(radius)))
@@ -176,14 +177,195 @@ fn Machine.gap(self, center: Vec2<F64>, corner: Int) -> F64 {
   (center - @corners[corner]).length() - @roller_radius
 }
 
+// Returns how far the roller gets from resting on the edge, if it's moved along its arc from where
+// it does rest to this distance from the shaft's center.
+fn Machine.miss_of_motion(self, at: F64, distance: F64) -> F64 {
+  var outside = 0.0, inside = @arm * math.pi
+  for _ in 0..50 {
+    middle = (outside + inside) / 2.0
+    if @center(at, middle).length() > distance { outside = middle } else { inside = middle }
+  }
+
+  resting = @travel(at)
+  steps = ((inside - resting).abs() / 0.005).ceil().to_int_clamped(low: 1)
+  var miss = 0.0
+  for step in 0..steps {
+    traveled = inside + (resting - inside) * F64(step) / F64(steps)
+    miss = max(miss, @clearance(@center(at, traveled)).abs())
+    if miss > 0.021 { break }
+  }
+
+  miss
+}
+
 test "a corner is highlighted just where the swinging roller misses by more than 0.02 mm" (
   seed: u64,
 ) {
   set_time_limit(120s)
   profile = Profile.of(swinging_cam(seed))
-  for at, gap in Machine.of(profile).gaps() {
-    if profile.missed_lift(at) is none {
-      expect if profile.is_too_tight(at) { gap > 0.019 } else { gap <= 0.021 }
+  (machine, drawn) = (Machine.of(profile), Sketch.of(profile.cam).paths.join([]))
+  for at, gap in machine.gaps() {
+    var miss = 0.0
+    for center in drawn {
+      if center.angle.floor_mod(360.0) == F64(at) {
+        miss = max(miss, machine.miss_of_motion(F64(at), center.distance))
+      }
+    }
+
+    expect if profile.missed_lift(at) is none { miss <= 0.021 } else { miss > 0.019 }
+    expect if profile.is_too_tight(at) { max(gap, miss) > 0.019 } else { gap <= 0.021 }
+  }
+}
+
+fn is_about(length: Mm, expected: Mm) -> Bool { (length - expected).abs() <= 0.005 }
+
+test "one drawn motion is cut differently for each kind of lever" {
+  (linkage, rising, falling): (Linkage, Mm, Mm) = each(
+    (Linkage {}, 22.592, 22.592),
+    (pivoted(:right), 23.055, 22.248),
+    (pivoted(:left), 22.248, 23.055),
+  )
+  profile = Profile.of(
+    cam_with([(60, :lift(0)), (120, :lift(6)), (180, :lift(6)), (240, :lift(0))], linkage)
+  )
+  expect is_about(profile.outline.radius(90), rising)
+    and is_about(profile.outline.radius(210), falling)
+  expect is_about(profile.lift(90), 3)
+    and is_about(profile.lift(150), 6)
+    and is_about(profile.lift(210), 3)
+  expect tight_stretches(profile) is none
+}
+
+test "the edge is cut where the roller is when it has the lift" {
+  (side, peak): (PivotSide, Int) = each((:right, 146), (:left, 154))
+  edge = measured([(0, 20), (40, 20), (60, 22), (240, 22), (260, 20)])
+  profile = Profile.of(cam_with(edge + [(150, :lift(6))], pivoted(side)))
+  expect is_about(profile.lift(150), 6) and profile.outline.radius(peak) == 26
+  expect profile.outline.largest_radius() == 26 and profile.outline.radius(150) < 26
+  for (at, point) in edge { expect point == :measured(profile.outline.radius(at)) }
+  expect tight_stretches(profile) is none
+}
+
+// The roller is over the cam's 98° when the shaft is at 102°.
+fn over_the_edge(lift: Mm) -> Profile {
+  edge = measured([(0, 26), (100, 26)])
+  Profile.of(cam_with(edge + [(102, :lift(lift)), (200, :lift(0))], pivoted(:right)))
+}
+
+test "the edge stays where the swing carries drawn motion over it" {
+  level = over_the_edge(6)
+  expect is_about(level.lift(102), 6) and is_about(level.lift(200), 0)
+  expect tight_stretches(level) is none
+
+  (lower, lowest) = (over_the_edge(5), over_the_edge(0))
+  expect is_about(lower.lift(102), 6) and lower.missed_lift(102) == 5 and lower.is_too_tight(102)
+  expect is_about(lower.lift(151), 2.5)
+  expect lowest.missed_lift(102) == 0 and lowest.outline.radii[101..=200].all(it => it == 20)
+  for profile in [level, lower, lowest] {
+    expect profile.outline.radii[0..=100].all(radius => radius == 26)
+  }
+}
+
+test "a lift point is met, though the swing carries it past a lone measurement" {
+  (side, way): (PivotSide, Int) = each((:right, 1), (:left, -1))
+  lifts: List<(Int, Mm)> = [(-30, 0), (2, 6), (50, 6), (120, 0)]
+  points = lifts.map(((from, lift)) => (units.wrap(180 + from * way), Point.lift(lift)))
+  profile = Profile.of(cam_with(points + measured([(180, 26)]), pivoted(side)))
+  expect is_about(profile.lift(180 + 2 * way), 6) and tight_stretches(profile) is none
+}
+
+test "a lift in a pocket that the roller can't swing into is highlighted" {
+  edge = measured([(90, 20), (94, 26), (180, 26), (270, 20)])
+  var cam = cam_with(edge + [(88, :lift(0))])
+  cam.apply(:resize(20, 1, pivoted(:left)))
+  profile = Profile.of(cam)
+  expect profile.outline.radius(88) == 20 and profile.lift(88) > 5 and profile.missed_lift(88) == 0
+}
+
+// A disk of radius 25 whose center is 5 mm off the shaft's, measured at every degree.
+fn eccentric(side: PivotSide) -> Profile {
+  Profile.of(
+    cam_with(
+      measured(List.filled_by(360, at => {
+        angle = F64(at).to_radians()
+        (at, to_mm(5.0 * angle.cos() + (625.0 - 25.0 * angle.sin().powi(2)).sqrt()))
+      })),
+      pivoted(side),
+    )
+  )
+}
+
+test "motion that's drawn across a break carries on from the edge at the same speed" {
+  whole = eccentric(each(PivotSide.all))
+  peak = degrees.max_by(at => whole.lift(at)) else panic("there are 360")
+  var points: List<(Degree, Point)> = [(peak, :lift(10))]
+  for at in 70..=290 by 5 { points.push((at, whole.cam.points[at])) }
+  mended = Profile.of(cam_with(points, whole.cam.linkage))
+  for at in 0..360 {
+    expect (mended.lift(at + 1) - mended.lift(at) * 2 + mended.lift(at - 1)).abs() <= 0.01
+    expect (mended.outline.radius(at) - whole.outline.radius(at)).abs() <= 0.1
+  }
+
+  expect tight_stretches(mended) is none
+}
+
+// A measurement that's too near a lift point makes a corner. For a sliding lever, that takes up to
+// 0.111 mm off this cam, and a swinging one mustn't lose more.
+test "a cam's own motion, pinned among its measurements, gives that cam back" {
+  (whole, offset) = (eccentric(each(PivotSide.all)), each(1..10))
+  var points = List<(Degree, Point)>()
+  for at in 0..360 by 10 {
+    points.append([(at, :lift(whole.lift(at))), (at + offset, whole.cam.points[at + offset])])
+  }
+
+  redrawn = Profile.of(cam_with(points, whole.cam.linkage))
+  for at in 0..360 {
+    expect (redrawn.outline.radius(at) - whole.outline.radius(at)).abs() <= 0.111
+    if at % 10 == 0 { expect redrawn.missed_lift(at) is none }
+  }
+}
+
+test "a valley is rounded no deeper than the lever can ride" {
+  points = measured([(0, 26), (20, 20)]) + [(120, :lift(9))]
+  lowest = [Mm(35), Mm(27)].map(length => {
+    linkage = Linkage { arm: Arm { pivot: 50, length } }
+    Profile.of(cam_with(points, linkage)).outline.radii.min()
+  })
+
+  expect lowest[0] is some(radius) and radius < 19.5 and lowest[1] == 20
+}
+
+test "the lever can ride the whole outline, which clears its pivot" (seed: u64) {
+  cam = swinging_cam(seed)
+  Arm { pivot, length } = cam.linkage.arm else panic("it swings")
+  for radius in Profile.of(cam).outline.radii {
+    center = F64(radius) + F64(cam.roller) / 2.0
+    expect radius <= pivot - 1 and center <= F64(pivot + length) - 0.999
+
+    // The straight steps of a cut may take it a little inside its path.
+    expect center >= F64((pivot - length).abs()) + 0.97
+  }
+}
+
+test "a new lever leaves the points, and the edge between those on the edge" (seed: u64) {
+  cam = swinging_cam(seed)
+  var sliding = copy cam
+  sliding.apply(:resize(cam.base, cam.roller, Linkage {}))
+  (before, after) = (Profile.of(sliding), Profile.of(cam))
+  for at, radius in Sketch.of(sliding).edge {
+    if radius is not none or cam.points[at] is :measured(_) {
+      expect after.outline.radius(at) == before.outline.radius(at)
+    }
+  }
+}
+
+test "a lift point is met or else highlighted" (seed: u64) {
+  profile = Profile.of(swinging_cam(seed))
+  machine = Machine.of(profile)
+  for at, point in profile.cam.points {
+    if point is :lift(lift) and profile.missed_lift(at) is none {
+      center = F64(profile.cam.base + lift) + machine.roller_radius
+      expect machine.miss_of_motion(F64(at), center) <= 0.021
     }
   }
 }
