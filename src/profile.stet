@@ -90,6 +90,11 @@ fn missed_lifts(
 
 pub fn Profile.lift(self, angle: Int) -> Mm { @motion.lifts[wrap(angle)] }
 
+// Returns how far the roller's center is from the shaft's.
+pub fn Profile.center(self, angle: Int) -> F64 {
+  F64(@cam.base + @lift(angle)) + @cam.roller_radius()
+}
+
 pub fn Profile.lowest_lift(self) -> Mm {
   claim every at in 0..full_turn { result <= @lift(at) }
   claim any at in 0..full_turn { result == @lift(at) }

@@ -41,6 +41,9 @@ fn Arc.to_pivot(self, distance: F64) -> F64 { @sense * angle_between(@pivot, dis
 // Returns the angle at the pivot between the shaft's center and the roller's.
 fn Arc.at_pivot(self, distance: F64) -> F64 { angle_between(@pivot, @arm, distance) }
 
+// Returns how many degrees the arm has swung out from zero lift, with its roller this far out.
+pub fn Arc.swing(self, distance: F64) -> F64 { @at_pivot(distance) - @at_pivot(@zero_lift) }
+
 pub fn Arc.pivot_at(self, on_chart: F64) -> Spot {
   Spot { angle: on_chart + @to_pivot(@zero_lift), distance: @pivot }
 }

@@ -10,6 +10,7 @@ import ./keys
 import ./looks
 import ./stretches
 import ./strips
+import ./swing { Arc }
 import ./timing { Pair }
 import ./units { brief }
 
@@ -68,14 +69,25 @@ fn reading(app: App) {
   if lever.phase != 0 { line.add(" ({lever.cam_angle(app.cursor)}° on the cam)") }
   line.add("  radius {lever.radius(app.cursor)}  lift {lever.lift(app.cursor)}")
   if lever.missed_lift(app.cursor) is some(drawn) { line.add(", drawn as {drawn}") }
+  line.add("  {looks.symbol(point)} {point_name(point)}")
+
+  // The swing has a row of its own, since the first can be full.
+  swung = swing_reading(app)
+  if swung is not none { ui.label(line, style: Style { bold: true }) }
   ui.row(() => {
-    ui.label(
-      "{line}  {looks.symbol(point)} {point_name(point)}",
-      style: Style { bold: true },
-      width: :fill,
-    )
+    ui.label(swung else line, style: Style { bold: true }, width: :fill)
     ui.label("step {brief(app.step)} mm", style: looks.faint)
   })
+}
+
+type Tenths = Decimal(1)
+
+fn swing_reading(app: App) -> Text? {
+  profile = app.lever().profile
+  (arm, side) = (try profile.cam.linkage.arm, profile.cam.linkage.side)
+  degrees = (try Arc.of(profile.cam)).swing(profile.center(app.lever().cam_angle(app.cursor)))
+  rounded = Tenths.from_float(degrees, :half_even) else panic("the roller is on its arc")
+  "swing {rounded}°  pivot {brief(arm.pivot)} mm on the {side.name}  arm {brief(arm.length)} mm"
 }
 
 fn roller_warning(app: App) {

@@ -606,3 +606,34 @@ test "a conflict comes and goes with the side of a pivot, beside a lever that sl
     expect frame_after(edit app, keys).text().lines().has(line)
   }
 }
+
+test "the reading has the arm's swing, just if the lever swings" {
+  var app = App.new()
+  expect not frame_after(edit app, lobe).text().contains("swing")
+  _ = frame_after(edit app, set_lever("50", "35") + "e\t\t\t{clear}40\r")
+  for (on_cam, lift, swing) in [
+    (30, "0.000", "0.0"),
+    (90, "2.902", "5.1"),
+    (150, "6.000", "10.3"),
+    (210, "3.931", "6.8"),
+  ] {
+    lines = frame_after(edit app, "g{on_cam + 40}\r").text().lines()
+    expect lines[18].contains("lift {lift}")
+    expect lines[19].starts_with("swing {swing}°  pivot 50 mm on the right  arm 35 mm ")
+  }
+}
+
+test "a swing is negative inward, on either side, unless it rounds to nothing" {
+  (radius, swing) = each(("17", "-5.6"), ("19.999", "0.0"))
+  screen = screen_after(set_lever("50", "35", each("left", "right")) + "m0 {radius}\r")
+  expect screen.contains("swing {swing}°")
+}
+
+test "the longest swing and settings can be read at 80 by 24, beside a lift that's missed" {
+  var app = App.new()
+  keys = "e\t{clear}400\t\t{clear}200\rm100 400 101 1 102 400\r\rg301\rM\t\r-399\rss"
+  screen = frame_after(edit app, set_lever("1999.125", "1998.125") + keys).text()
+  expect screen.contains("301° (101° on the cam)  radius ") and screen.contains("drawn as -399.000")
+  expect screen.contains("°  pivot 1999.125 mm on the right  arm 1998.125 mm ")
+  expect screen.contains("step 0.01 mm")
+}
