@@ -1,9 +1,11 @@
-// The cam as it stands at the cursor, with the roller on top. Its angles run clockwise.
+// The cam as it stands at the cursor, with the roller on it. Its angles run clockwise.
 import vectors { Vec2, vec2 }
 import extra/tui { Frame }
 import ./dots { Dots }
 import ./looks
 import ./profile { Profile }
+import ./roller { Spot }
+import ./swing { Arc }
 import ./units { Degree, full_turn, wrap }
 
 // `scale` is in dots per millimeter.
@@ -13,25 +15,42 @@ type Camera { shaft: Vec2<F64>, scale: F64, top_angle: Degree }
 fn Camera.fit(profile: Profile, top_angle: Degree, frame: Frame) -> Camera {
   (right, bottom) = (F64(frame.columns * 2 - 1), F64(frame.rows * 4 - 1))
   radius = F64(profile.outline.largest_radius())
-  height = 2.0 * radius + min(F64(profile.cam.roller), radius)
-  scale = min(right / (2.0 * radius), bottom / height)
+  shown = min(F64(profile.cam.roller), radius)
+
+  // A roller may swing out past the cam's side, or even below it.
+  var beside = radius, below = radius
+  for at in 0..full_turn {
+    center = roller_center(profile, at)
+    distance = center.distance - profile.cam.roller_radius() + shown / 2.0
+    middle = clockwise_from_top(center.angle - F64(at)).scale(distance)
+    (beside, below) =
+      (max(beside, middle.x.abs() + shown / 2.0), max(below, middle.y + shown / 2.0))
+  }
+
+  height = below + radius + shown
+  scale = min(right / (2.0 * beside), bottom / height)
   Camera {
-    shaft: vec2(right / 2.0, (bottom + height * scale) / 2.0 - radius * scale),
+    shaft: vec2(right / 2.0, (bottom + height * scale) / 2.0 - below * scale),
     scale,
     top_angle,
   }
 }
 
-fn Camera.place(self, angle: Int, distance: F64) -> Vec2<F64> {
-  @shaft + clockwise_from_top(angle - @top_angle).scale(distance * @scale)
+fn roller_center(profile: Profile, top_angle: Degree) -> Spot {
+  on_chart = Spot { angle: F64(top_angle), distance: profile.center(top_angle) }
+  Arc.of(profile.cam)?.on_cam(on_chart) else on_chart
 }
 
-fn clockwise_from_top(angle: Int) -> Vec2<F64> {
-  vec2(F64(angle).to_radians().sin(), -F64(angle).to_radians().cos())
+fn Camera.place(self, spot: Spot) -> Vec2<F64> {
+  @shaft + clockwise_from_top(spot.angle - F64(@top_angle)).scale(spot.distance * @scale)
+}
+
+fn clockwise_from_top(angle: F64) -> Vec2<F64> {
+  vec2(angle.to_radians().sin(), -angle.to_radians().cos())
 }
 
 fn Camera.corner(self, profile: Profile, at: Int) -> Vec2<F64> {
-  @place(at, F64(profile.outline.radius(at)))
+  @place(Spot { angle: F64(at), distance: F64(profile.outline.radius(at)) })
 }
 
 pub fn draw(edit frame: Frame, profile: Profile, top_angle: Degree) {
@@ -68,12 +87,17 @@ pub fn draw(edit frame: Frame, profile: Profile, top_angle: Degree) {
 
 fn draw_roller(edit lines: Dots, camera: Camera, profile: Profile) {
   radius = profile.cam.roller_radius()
-  center =
-    camera.place(camera.top_angle, F64(profile.cam.base + profile.lift(camera.top_angle)) + radius)
-  lines.line(center, vec2(center.x, min(center.y, 0.0)), looks.cursor)
+  center = camera.place(roller_center(profile, camera.top_angle))
+  far_end = if Arc.of(profile.cam) is some(arc) {
+    camera.place(arc.pivot_at(F64(camera.top_angle)))
+  } else {
+    vec2(center.x, min(center.y, 0.0))
+  }
+
+  lines.line(center, far_end, looks.cursor)
   for angle in 0..full_turn by 5 {
-    from = center + clockwise_from_top(angle).scale(radius * camera.scale)
-    to = center + clockwise_from_top(angle + 5).scale(radius * camera.scale)
+    from = center + clockwise_from_top(F64(angle)).scale(radius * camera.scale)
+    to = center + clockwise_from_top(F64(angle + 5)).scale(radius * camera.scale)
     lines.line(from, to, looks.cursor)
   }
 }

@@ -1,6 +1,10 @@
 // These lay the printed page over the screen, and compare the two.
 import ./cam { Cam }
-import ./helpers { Cell, between, cells_of, dots_of, number, random_shaft }
+import ./helpers {
+  Cell, between, cells_of, cam_with, dots_of, number, pivoted, random_shaft, with_pivot,
+}
+import ./linkage { Arm, Linkage, PivotSide }
+import ./shaft { Shaft }
 import ./sheet
 import ./units { Radius }
 
@@ -19,8 +23,7 @@ const columns = 60
 const rows = 34
 const degrees: List<Degree> = List.filled_by(full_turn, wrap)
 
-fn overlay(seed: u64, top_angle: Degree) -> Overlay {
-  shaft = random_shaft(seed)
+fn overlay(shaft: Shaft, top_angle: Degree) -> Overlay {
   profile = shaft.levers[0].profile.value
   var frame = Frame.new((columns, rows))
   draw(edit frame, profile, top_angle)
@@ -62,7 +65,7 @@ test "the screen shows the cam that's printed, with the roller on top, and nothi
   seed: u64,
   top_angle: Degree,
 ) {
-  view = overlay(seed, top_angle)
+  view = overlay(random_shaft(seed), top_angle)
   dots = dots_of(view.cells).map(((x, y)) => vec2(F64(x), F64(y)))
   points = view.cells.filter(is_point)
   radius = view.profile.cam.roller_radius() * view.scale
@@ -85,7 +88,7 @@ test "the cam's points and highlights are where they are on the page" (
   seed: u64,
   top_angle: Degree,
 ) {
-  view = overlay(seed, top_angle)
+  view = overlay(each(random_shaft(seed), with_pivot(random_shaft(seed), seed)), top_angle)
   tight = degrees.filter(at => view.profile.is_too_tight(at))
   on_edge = degrees.filter(at => view.profile.cam.points[at] is :measured(_) | :edge(_))
   highlighted = view.cells.filter(cell => cell.style == looks.highlight)
@@ -110,4 +113,64 @@ test "the cam is drawn as large as the picture allows" {
   draw(edit frame, Profile.of(Cam.new(each(Radius(1), Radius(500)), 0.1)), 0)
   across = dots_of(cells_of(frame)).map(((x, _)) => x)
   expect across.min() == 0 and across.max() == 59
+}
+
+// Returns where a circle round the origin crosses another, on the clockwise side of that one's
+// center if `way` is 1. As on the screen, y runs downward.
+fn crossing(radius: F64, center: Vec2<F64>, other: F64, way: F64) -> Vec2<F64> {
+  along = (radius * radius - other * other + center.length_squared()) / (2.0 * center.length())
+  aside = (radius * radius - along * along).sqrt() * way
+  (center.scale(along) + vec2(-center.y, center.x).scale(aside)).scale(1.0 / center.length())
+}
+
+test "a swinging roller is drawn where it is, on an arm that runs toward its pivot" (
+  seed: u64,
+  top_angle: Degree,
+) {
+  view = overlay(with_pivot(random_shaft(seed), seed), top_angle)
+  cam = view.profile.cam
+  arm = cam.linkage.arm else panic("it swings")
+  way = if cam.linkage.side is :right { 1.0 } else { -1.0 }
+  top = F64(cam.base) + cam.roller_radius()
+  pivot = crossing(F64(arm.pivot), vec2(0.0, -top), F64(arm.length), way)
+  center = crossing(top + F64(view.profile.lift(top_angle)), pivot, F64(arm.length), -way)
+  (roller, far_end) = (view.shaft + center.scale(view.scale), view.shaft + pivot.scale(view.scale))
+  radius = cam.roller_radius() * view.scale
+
+  dots = dots_of(view.cells).map(((x, y)) => vec2(F64(x), F64(y)))
+  points = view.cells.filter(is_point)
+  inner_rim = roller - center.normalize_or_zero().scale(radius)
+  for place in view.printed + [roller, roller.mix(far_end, 0.1), inner_rim] {
+    expect dots.any(dot => is_within_a_dot(dot, place)) or points.any(cell => holds(cell, place))
+  }
+
+  for dot in dots {
+    expect is_on_line(dot, view.shaft, view.printed[0])
+      or ((dot - roller).length() - radius).abs() < 1.0
+      or is_on_line(dot, roller, far_end)
+      or degrees.any(at => is_on_line(dot, view.printed[at], view.printed[at + 1]))
+  }
+}
+
+test "6 mm up, the roller is 2.1 mm from the top, on the side away from its pivot" {
+  (side, expected): (PivotSide, F64) = each((:right, -2.1), (:left, 2.1))
+  profile = Profile.of(cam_with([(0, :measured(26))], pivoted(side)))
+  camera = Camera.fit(profile, 150, Frame.new((columns, rows)))
+  offset = camera.place(roller_center(profile, 150)) - camera.shaft
+  expect (offset.x / camera.scale).is_near(expected, 0.05)
+}
+
+test "a roller that swings right round to the cam's side stays in the picture" {
+  var cam = Cam.new(1, 2)
+  cam.apply(:place(0, :edge(40)))
+  cam.apply(:resize(1, 2, Linkage {
+    arm: Arm { pivot: 41, length: 42 },
+    side: each(PivotSide.all),
+  }))
+
+  profile = Profile.of(cam)
+  camera = Camera.fit(profile, 0, Frame.new((30, 17)))
+  center = camera.place(roller_center(profile, 0))
+  expect (center.x - camera.shaft.x).abs() > 30.0 * camera.scale
+  expect camera.scale <= center.x <= 59.0 - camera.scale and 0.0 < center.y < 67.0
 }

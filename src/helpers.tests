@@ -33,6 +33,16 @@ pub fn random_shaft(seed: u64, cams: Int = 1) -> Shaft {
   shaft
 }
 
+// Gives a shaft's first cam a lever that swings, and that reaches all of `random_shaft`'s radii.
+pub fn with_pivot(take shaft: Shaft, seed: u64) -> Shaft {
+  var rng = random.new(seed)
+  pivot = Mm(40) + Mm.units(rng.below(30_000))
+  arm = Arm { pivot, length: pivot + Mm.units(rng.below(14_000) - 7000) }
+  linkage = Linkage { arm, side: PivotSide.all[rng.below(2)] }
+  shaft.configure(0, Settings { ..shaft.levers[0].settings(), linkage })
+  shaft
+}
+
 fn random_settings(edit rng: random.Rng, index: Int) -> Settings {
   Settings {
     name: "Cam {index}",
