@@ -5,7 +5,7 @@ import server/scenarios {
   start_command, wait, write_file,
 }
 import ./cam { Point }
-import ./helpers { random_shaft }
+import ./helpers { pivoted, random_shaft }
 import ./lever { Settings }
 import ./sheet
 
@@ -370,5 +370,34 @@ test "starting says nothing if no shaft has been set aside" with scenarios {
     }
 
     expect screen(start()).lines()[22].is_blank()
+  })
+}
+
+test "a swinging lever is there next time, and on its page and in its table" with scenarios {
+  scenarios.run(main, autostart: false, () => {
+    first = start()
+    first.type_text("m0 20 60 20 120 26 180 26 240 20\r\re\t\t\t\x1540\t\t50\t35\t\x15left\rq")
+    expect first.wait_for_exit(1s) == 0
+
+    program = start()
+    press(program, "g130\r", "130° (90° on the cam)  radius 23.000  lift 3.931")
+    press(program, "p", "Wrote Cam 1.svg")
+    expect read_file("work/Cam 1.svg") is some(page)
+      and page.contains("Pivot 50 mm from the center, on the left. Arm 35 mm.")
+    expect read_file("work/Cam 1.csv") is some(radii)
+      and radii.contains("\n90,23.000,3.931,false,true\n")
+    press(program, "e\t\t\t\t\t\x15\t\x15\r", "radius 23.000  lift 3.374")
+  })
+}
+
+test "a saved shaft whose lever can't reach is refused, and left alone" with scenarios {
+  scenarios.run(main, autostart: false, () => {
+    var shaft = Shaft.new(Settings { name: "Carry", linkage: pivoted(:right) })
+    shaft.redraw(0, [:place(90, :measured(49))])
+    file = saved.encode(shaft).replace("49.000", "49.001")
+    write_file("work/shaft.json", file)
+    result = run_command("work")
+    expect result.exit_code == 1 and result.stderr.contains("radii from 12 to 49 mm")
+    expect read_file("work/shaft.json") == file
   })
 }

@@ -84,9 +84,15 @@ fn heading(shaft: Shaft, index: Size) -> Html {
     ""
   }
 
+  // The page has no height to spare, so a second line of settings moves the title up.
+  lines = settings_lines(lever)
+  top = 11 - 3 * lines.size
+  var settings = List<Html>()
+  for row, line in lines { settings.push(heading_line(top + 3 * row, line)) }
+
   """
-    <text y="3" font-size="5" font-weight="bold">{lever.name}</text>
-    <text y="8">{settings_text(lever)}</text>
+    <text y="{top - 5}" font-size="5" font-weight="bold">{lever.name}</text>
+    {settings}
     <text y="11" fill="#c00" font-weight="bold">{warnings.join(" ")}</text>
     <text y="14" fill="#c00" font-weight="bold">{doubt}</text>
     <path d="M0 15v2h50v-2" fill="none" stroke="black" stroke-width="0.15"></path>
@@ -94,9 +100,22 @@ fn heading(shaft: Shaft, index: Size) -> Html {
     """
 }
 
-fn settings_text(lever: Lever) -> Text {
+fn heading_line(y: Int, text: Str) -> Html {
+  """
+    <text y="{y}">{text}</text>
+    """
+}
+
+fn settings_lines(lever: Lever) -> List<Text> {
   cam = lever.profile.cam
-  "Base radius {brief(cam.base)} mm. Roller {brief(cam.roller)} mm across. 0° is under the roller with the shaft at {lever.phase}°."
+  sizes = "Base radius {brief(cam.base)} mm. Roller {brief(cam.roller)} mm across."
+  arm = cam.linkage.arm
+    else return ["{sizes} 0° is under the roller with the shaft at {lever.phase}°."]
+
+  [
+    "{sizes} 0° is at the top with the shaft at {lever.phase}°.",
+    "Pivot {brief(arm.pivot)} mm from the center, on the {cam.linkage.side.name}. Arm {brief(arm.length)} mm. At zero lift the roller is at the top.",
+  ]
 }
 
 // The page's y runs downward, and the cam's mark is at the top.

@@ -1,6 +1,7 @@
 import ./cam { Point }
 import ./helpers { between, number, random_shaft, shaft_with_doubts }
 import ./lever { Settings }
+import ./linkage { Arm, Linkage }
 import ./units { Degree, Radius }
 
 fn shaft_with(points: [(Degree, Point)]) -> Shaft {
@@ -206,7 +207,8 @@ test "a cam's page warns just if its own lever is in doubt" (seed: u64) {
 
 test "all three warnings fit on the page, clear of the other lines and the bar" {
   var shaft = shaft_with([(0, :edge(21)), (1, :edge(19)), (2, :edge(21))])
-  shaft.configure(0, Settings { name: "Carry", base: 500 })
+  arm: Arm? = each(none, Arm { pivot: 1999.125, length: 1998.125 })
+  shaft.configure(0, Settings { name: "Carry", base: 500, linkage: Linkage { arm } })
   shaft.add(Settings { name: "Lock" })
   shaft.redraw(1, [:place(0, :lift(1))])
   shaft.set_rule(0, 1, :second_within_first)
@@ -218,6 +220,8 @@ test "all three warnings fit on the page, clear of the other lines and the bar" 
   // A letter of a monospace font is a little over 0.6 of its size wide.
   (above_bar, bar) = heading.cut_text(`<path d="M0 `)
   lines = pieces(above_bar, "<text")
+  expect heading.contains("Pivot") == (arm is not none)
+  expect 14.0 + attribute(lines[0], "y") - 5.0 >= 9.0
   for index in 1..lines.size {
     expect F64(between(lines[index], ">", "<").char_count()) * 2.8 * 0.61 <= 210.0 - 2.0 * 14.0
     expect attribute(lines[index], "y") - attribute(lines[index - 1], "y") >= 2.8
