@@ -2,7 +2,8 @@
 """Runs the built program on a large shaft, in a large terminal, and reads back what it prints.
 
 There are 40 cams, each with a point at every degree. They swing between the smallest and the
-largest radius, and have the largest roller.
+largest radius, and have the largest roller. Every other lever swings, on an arm that only just
+reaches, so that its roller goes a long way round the cam.
 """
 import csv
 import fcntl
@@ -26,7 +27,10 @@ def cam(number):
         {"angle": angle, "point": {"lift": radius(angle) - 20} if angle % 2 else {"measured": radius(angle)}}
         for angle in range(360)
     ]
-    return {"name": f"Cam {number}", "base": 20, "roller": 500, "phase": number, "clearance": 0.1, "points": points}
+    settings = {"name": f"Cam {number}", "base": 20, "roller": 500, "phase": number, "clearance": 0.1}
+    if number % 2 == 0:
+        settings.update(arm={"pivot": 501, "length": 751}, side="left" if number % 4 else "right")
+    return {**settings, "points": points}
 
 
 os.mkdir("shaft")
