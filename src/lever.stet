@@ -89,3 +89,14 @@ pub proof fn turns_with_its_cam(lever: Lever, on_cam: Degree, on_shaft: Degree) 
   claim lever.missed_lift(on_shaft) == lever.profile.missed_lift(on_cam)
   claim lever.is_too_tight(on_shaft) == lever.profile.is_too_tight(on_cam)
 }
+
+// A point on the edge never strikes the pivot as it comes round, and the arm never has to fold flat
+// or lie straight to put the roller on top of it.
+pub proof fn no_point_jams(lever: Lever, at: Degree) {
+  claim if lever.settings().linkage.arm is some(arm)
+      and lever.point(at) is :measured(radius) | :edge(radius) {
+    across = radius * 2 + lever.settings().roller
+    radius < arm.pivot
+      and (arm.pivot - arm.length).abs() * 2 < across < (arm.pivot + arm.length) * 2
+  }
+}
