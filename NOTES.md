@@ -26,7 +26,7 @@
 - A swinging roller may rest on one of the outline's straight sides, and not on a corner. So a dwell can read low, by 0.001 mm on a 26 mm radius and 0.019 mm on the largest.
 - A swinging lever can ride a radius if its roller could get 1 mm nearer to the shaft's center and 1 mm further from it, and its pivot is at least 1 mm further out than that radius. It must be able to ride the base radius and every point, where a lift point counts as the base radius plus its lift. A change that breaks this is refused whole, with the range that the lever would then have had. A shaft.json that breaks it is refused and left alone.
 - A lift point asks for its lift when the shaft is at its angle, and the edge is cut wherever the roller then is. The edge between two points on the edge always stays, even where the swing carries drawn motion over it.
-- If the swing carries a lift point to within a degree of the surviving edge, or over its end, the motion starts or ends at that lift point. If it carries one past a whole stretch of edge, or a lone point, the motion runs from lift point to lift point. Either way the edge stays, and any miss is highlighted.
+- If the swing carries a lift point to within a degree of the surviving edge, or over its end, the motion starts or ends at that lift point. If it carries one past a whole stretch of edge or a lone point, both on the chart and on the cam, the motion runs from lift point to lift point. Either way the edge stays, and any miss is highlighted.
 - A degree holds one point. Drawing there replaces a point that isn't measured. A measurement may be entered again with the same radius, as at 0° and 360°.
 - Between two points on the edge, the edge is a smooth curve that doesn't overshoot them. Next to a lift point, it's the motion that's the smooth curve, and the edge is cut to give it. Two equal points make a dwell, even if one is on the edge and the other is a lift.
 - Next to drawn motion, the surviving edge keeps the slope of its last two points.

@@ -92,9 +92,9 @@ fn Ring.without_overrun_edge(self) -> Ring {
 
     var after = before + 1
     while @is_on_edge(after) { after += 1 }
-    is_in_order = is_clear_of(@above(before + 1), @above(after), 1.0)
-      and is_clear_of(@above(before), @above(after - 1), 1.0)
-    for index in before + 1..after { is_kept[index % @marks.size] = is_in_order }
+    if @is_overrun(before + 1, after) or @is_overrun(after - 1, before) {
+      for index in before + 1..after { is_kept[index % @marks.size] = false }
+    }
   }
 
   var marks = List<Mark>()
@@ -103,6 +103,13 @@ fn Ring.without_overrun_edge(self) -> Ring {
   }
 
   Ring { ..self, marks }
+}
+
+// Returns whether a lift point is carried as far as a point on the edge, both on the chart and on
+// the cam. If it's only on the chart, the edge holds the roller up whatever motion is drawn.
+fn Ring.is_overrun(self, index: Int, lift_index: Int) -> Bool {
+  (lift, toward) = (@above(lift_index), F64(lift_index - index).sign())
+  not [@above(index), @level_with(index, lift)].any(from => is_clear_of(from, lift, toward))
 }
 
 fn Ring.is_on_edge(self, index: Int) -> Bool { @marks[index.floor_mod(@marks.size)].is_on_edge }
@@ -120,8 +127,11 @@ fn Ring.edge_knot(self, index: Int) -> Knot {
     (true, false) => curve.secant(before, here)
     (false, true) => curve.secant(here, after)
     (true, true) => curve.slope_through(before, here, after)
-    (false, false) =>
-      curve.slope_through(before, Knot { ..here, angle: @above(index).angle }, after)
+    (false, false) => {
+      charted = Knot { ..here, angle: @above(index).angle }
+      is_between = is_clear_of(before, charted, 1.0) and is_clear_of(charted, after, 1.0)
+      if is_between { curve.slope_through(before, charted, after) } else { 0.0 }
+    }
   }
 
   Knot { ..here, slope }
@@ -155,6 +165,11 @@ fn Ring.above(self, index: Int) -> Knot {
   if @is_on_edge(index) { @on_chart(center) } else { center }
 }
 
+// Returns the center of a roller that's over a point on the edge, but as high as the target.
+fn Ring.level_with(self, index: Int, target: Knot) -> Knot {
+  @on_chart(Knot { angle: @knot(index).angle, height: target.height })
+}
+
 // Takes a center from the cam to the chart, apart from its slope.
 fn Ring.on_chart(self, center: Knot) -> Knot {
   Knot { ..center, angle: center.angle - (@arc?.shift(center.height) else 0.0) }
@@ -172,7 +187,7 @@ fn Ring.handover(self, index: Int, target: Knot) -> Knot {
 
   // The swing has carried the target back over the edge. The motion still has to cut all of the
   // gap, so it stays level until it's over the last point.
-  level = @on_chart(Knot { angle: end.angle, height: target.height })
+  level = @level_with(index, target)
   if is_clear_of(level, target, toward) { level } else { target }
 }
 

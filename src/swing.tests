@@ -369,3 +369,11 @@ test "a lift point is met or else highlighted" (seed: u64) {
     }
   }
 }
+
+test "a ramp still rises to a lone measured peak that's followed by a sudden drop" {
+  (side, way): (PivotSide, Int) = each((:right, 1), (:left, -1))
+  foot = [-100, 2].map(from => (units.wrap(180 + from * way), Point.lift(0)))
+  profile = Profile.of(cam_with(foot + measured([(180, 26)]), pivoted(side)))
+  expect is_about(profile.lift(180 - 48 * way), 3) and profile.outline.radius(180 - 20 * way) > 25
+  expect profile.missed_lift(180 + 2 * way) == 0
+}
