@@ -1,5 +1,4 @@
 // A cam together with both views of it. They're only ever made together, so they stay in step.
-import arrays
 import ./cam { Cam }
 import ./outline { Outline }
 import ./roller { Line, Spot }
@@ -41,22 +40,25 @@ fn Motion.of(cam: Cam, sketch: Sketch, outline: Outline) -> Motion {
   corners = outline.corners()
   edge = Line.through(corners)
   (centers, is_reached) = ride(cam, corners, edge)
-  Motion {
-    lifts: arrays.map(centers, center => lift_at(cam, center)),
-    missed_lifts: missed_lifts(cam, sketch, corners, edge, centers),
-    is_bridged: arrays.map(is_reached, it => not it),
+  var lifts = [Mm(0); full_turn], is_bridged = [false; full_turn]
+  for at in 0..full_turn {
+    lifts[at] = lift_at(cam, centers[at])
+    is_bridged[at] = not is_reached[at]
   }
+
+  Motion { lifts, missed_lifts: missed_lifts(cam, sketch, corners, edge, centers), is_bridged }
 }
 
 // Returns how far out the roller's center is at each degree, and whether it reaches each corner.
 fn ride(cam: Cam, corners: [Spot], edge: Line) -> ([F64; full_turn], [Bool; full_turn]) {
-  if Arc.of(cam) is some(arc) {
-    rests = arc.ride(edge)
-    (arrays.map(rests, rest => rest.center.length()), arc.reached(edge, rests, tolerance))
-  } else {
-    radius = cam.roller_radius()
-    (roller.ride(corners, radius), arrays.filled_by(at => edge.is_reached(at, radius, tolerance)))
+  if Arc.of(cam) is some(arc) { return arc.ride(edge, tolerance) }
+
+  var is_reached = [false; full_turn]
+  for at in 0..full_turn {
+    is_reached[at] = edge.is_reached(at, cam.roller_radius(), tolerance)
   }
+
+  (roller.ride(corners, cam.roller_radius()), is_reached)
 }
 
 fn lift_at(cam: Cam, center: F64) -> Mm { to_mm(center - cam.roller_radius()) - cam.base }

@@ -1,6 +1,5 @@
 // The geometry of a roller that swings on a pivot. An angle "on the chart" is the cam's angle at
 // the top, which is where the roller would be at zero lift.
-import arrays
 import vectors { Vec2 }
 import ./cam { Cam }
 import ./roller { Line, Spot }
@@ -85,7 +84,7 @@ fn Arc.add_step(self, edit spots: List<Spot>, from: Spot, to: Spot) {
 
 // Where the roller comes to rest. It touches the side of the outline that starts at the degree
 // `side`, or else the corner at that side's end.
-pub data Rest { on_chart: F64, center: Vec2<F64>, side: Int }
+data Rest { on_chart: F64, center: Vec2<F64>, side: Int }
 
 // Swings the roller in from outside, until it meets one of the sides from `first` to `last`.
 fn Arc.rest(self, edge: Line, on_chart: F64, first: Int, last: Int) -> Rest {
@@ -107,22 +106,19 @@ fn Arc.rest(self, edge: Line, on_chart: F64, first: Int, last: Int) -> Rest {
   rest
 }
 
-// Returns where the roller rests at each whole degree of the chart.
-pub fn Arc.ride(self, edge: Line) -> [Rest; full_turn] {
-  arrays.filled_by(at => @rest(edge, F64(at), 0, full_turn - 1))
-}
-
-// Returns whether the roller ever rests within `gap` of each corner. It may miss one in a hollow,
-// or jump over one that's behind a step.
-pub fn Arc.reached(self, edge: Line, rests: [Rest; full_turn], gap: F64) -> [Bool; full_turn] {
-  var is_reached = [false; full_turn]
+// Returns how far out the roller's center is at each degree of the chart, and whether it ever rests
+// within `gap` of each corner. It may miss one in a hollow, or jump over one that's behind a step.
+pub fn Arc.ride(self, edge: Line, gap: F64) -> ([F64; full_turn], [Bool; full_turn]) {
+  rests = List.filled_by(full_turn, at => @rest(edge, F64(at), 0, full_turn - 1))
+  var distances = [0.0; full_turn], is_reached = [false; full_turn]
   for at, from in rests {
+    distances[at] = from.center.length()
     next = rests[wrap(at + 1)]
     to = Rest { ..next, on_chart: F64(at + 1), side: from.side + wrap(next.side - from.side) }
     @close_in(edge, from, to, gap, edit is_reached)
   }
 
-  is_reached
+  (distances, is_reached)
 }
 
 // Returns whether the roller rests at a center that's drawn on the chart, to within `gap`. One in a
