@@ -70,15 +70,24 @@ fn Machine.clearance(self, center: Vec2<F64>) -> F64 {
   least.sqrt() - @roller_radius
 }
 
-// Returns how far the roller gets along its arc. Each step is only as long as the way is clear.
+// Returns how far the roller gets along its arc. Each step is only as long as the way is clear, or
+// else too short to pass through a corner by more than 0.0000002 mm.
 fn Machine.travel(self, at: F64) -> F64 {
-  var traveled = 0.0
+  shortest = (8e-7 * min(@roller_radius, @arm)).sqrt()
+  var clear = 0.0, blocked = 0.0
   loop {
-    clearance = @clearance(@center(at, traveled))
-    if clearance < 1e-7 { return traveled }
-    traveled += clearance
-    if traveled > @arm * math.pi { panic("the roller never met the cam") }
+    clearance = @clearance(@center(at, blocked))
+    if clearance <= 0.0 { break }
+    (clear, blocked) = (blocked, blocked + max(clearance, shortest))
+    if clear > @arm * math.pi { panic("the roller never met the cam") }
   }
+
+  while blocked - clear > 1e-6 {
+    middle = (clear + blocked) / 2.0
+    if @clearance(@center(at, middle)) > 0.0 { clear = middle } else { blocked = middle }
+  }
+
+  blocked
 }
 
 fn Machine.rest(self, at: F64) -> Vec2<F64> { @center(at, @travel(at)) }
