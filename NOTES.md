@@ -21,7 +21,7 @@
 ## Other rules
 - A radius is from 1 to 500 mm, and a roller is from 0.1 to 500 mm across. The outline runs straight between whole degrees, and on a larger cam that would stray by more than 0.02 mm.
 - Points sit on whole degrees, and lengths are in thousandths of a millimeter. Anything finer is refused, since rounding it would move a measured point.
-- A lever slides along a straight line through the shaft's center, unless it has both a pivot's distance and an arm, each from 1 to 2,000 mm. Only one of the two is refused. The pivot's side is right if it's left blank, and is kept while the lever slides. A new cam starts with the lever on the screen.
+- A lever slides along a straight line through the shaft's center, unless it has both a pivot's distance and an arm, each from 1 to 2,000 mm. Giving only one is refused. The pivot's side is right if it's left blank, and is kept while the lever slides. A new cam starts with the lever on the screen.
 - At zero lift the roller's center is straight above the shaft's, which places the pivot. The roller rests where it first meets the edge, as it comes in from outside. Lift is how much further its center then is from the shaft's, and swing is how far the arm has turned, negative inward.
 - A swinging roller may rest on one of the outline's straight sides, and not on a corner. So a dwell can read low, by 0.001 mm on a 26 mm radius and 0.019 mm on the largest.
 - A swinging lever can ride a radius if its roller could get 1 mm nearer to the shaft's center and 1 mm further from it, and its pivot is at least 1 mm further out than that radius. It must be able to ride the base radius and every point, where a lift point counts as the base radius plus its lift. A change that breaks this is refused whole, with the range that the lever would then have had. A shaft.json that breaks it is refused and left alone.
