@@ -1,8 +1,7 @@
 # Notes
 
 ## Open questions about the spec
-- **Should a swinging lever's highlights move with the swing?** A degree is highlighted in both views if the roller misses the cam's corner there, or the lift that's drawn there. So a missed corner is exact on the cam, a missed lift is exact on the chart, and each is off by the swing in the other view.
-- **Should the arm have to clear the cam?** Only the roller and the pivot are checked, since a real arm may be bent, or lie beside the cam.
+- **What should a copy do to a measured point in the stretch that it goes to?** The ticket has the copies replace every point there, but rule 1 outranks that. So a measured point stays, with its mark, if its copy would have the same radius. Otherwise the whole copy is refused, and names that point by the shaft's angle. Taking the mark off with `M` lets the copy through.
 
 ## Rules that must always hold
 1. A point that I marked as measured is never moved, and the outline goes exactly through it.
@@ -17,6 +16,8 @@
 10. A corner is highlighted just where the roller misses the edge, or the drawn motion, by more than 0.02 mm.
 11. My lever always reaches its cam: at every degree the roller rests on the edge, and the edge clears the pivot.
 12. Changing a lever never moves a measured point.
+13. A copy changes no point outside the stretch that it goes to, and no other cam.
+14. A copy is made whole or not at all, and one undo takes it back.
 
 ## Other rules
 - A radius is from 1 to 500 mm, and a roller is from 0.1 to 500 mm across. The outline runs straight between whole degrees, and on a larger cam that would stray by more than 0.02 mm.
@@ -25,6 +26,7 @@
 - At zero lift the roller's center is straight above the shaft's, which places the pivot. The roller rests where it first meets the edge, as it comes in from outside. Lift is how much further its center then is from the shaft's, and swing is how far the arm has turned, negative inward.
 - A swinging roller may rest on one of the outline's straight sides, and not on a corner. So a dwell can read low, by 0.001 mm on a 26 mm radius and 0.019 mm on the largest.
 - A swinging lever can ride a radius if its roller could get 1 mm nearer to the shaft's center and 1 mm further from it, and its pivot is at least 1 mm further out than that radius. It must be able to ride the base radius and every point, where a lift point counts as the base radius plus its lift. A change that breaks this is refused whole, with the range that the lever would then have had. A shaft.json that breaks it is refused and left alone.
+- Only the roller and the pivot have to clear the cam, since a real arm may be bent, or lie beside it.
 - A lift point asks for its lift when the shaft is at its angle, and the edge is cut wherever the roller then is. The edge between two points on the edge always stays, even where the swing carries drawn motion over it.
 - If the swing carries a lift point to within a degree of the surviving edge, or over its end, the motion starts or ends at that lift point. If it carries one past a whole stretch of edge or a lone point, both on the chart and on the cam, the motion runs from lift point to lift point. Either way the edge stays, and any miss is highlighted.
 - A degree holds one point. Drawing there replaces a point that isn't measured. A measurement may be entered again with the same radius, as at 0° and 360°.
@@ -35,12 +37,15 @@
 - The chart shows the lift that the outline gives. Where that isn't what was drawn, it shows both.
 - The roller can't follow a stretch if it misses the edge, or the drawn motion, by more than 0.02 mm, measured square to the edge. A very violent motion is highlighted even with a small roller, where the outline's straight sides miss it by that much. Within 0.002 mm of that limit, either answer will do.
 - A swinging roller also misses the corners that it jumps over, and a drawn lift that the edge keeps it from swinging in to. Only the places where it rests count.
+- A degree is highlighted in both views if the roller misses the cam's corner there, or the lift that's drawn there. Highlights don't move with the swing.
 - Lift is measured from the base radius, and is negative inside it. Changing the base radius, the roller or the lever recuts the drawn motion. Points on the edge keep their place on the cam, and lift points keep theirs on the chart.
 - A cam's angles run clockwise from its 0° mark, so it turns counterclockwise. Measurements and printed files use those angles, and the rest of the screen uses the shaft's. A printed row's lift is that with the shaft at the row's angle plus the mounting angle.
 - A lever is up when its lift is more than its own limit, which starts at 0.1 mm. Two levers must never be up together, unless she says that one is up only while the other is, or that they're independent.
 - The base radius starts at 20 mm, or at that of the cam on the screen, and only she changes it. A lever is in doubt when its lowest lift at any whole degree is further from zero, either way, than its limit.
 - The screen names the selected lever if it's in doubt, or else the first that is, and counts the others. Conflicts that are found still show. The list of rules won't clear a pair that has such a lever, but still says so of two sound levers that keep their rule.
 - Measurements that are entered together are all taken or all refused. A pasted table needs one angle and one radius on each row. To correct one, take its mark off with `M`, or undo it.
+- A stretch that's copied runs up from its first angle to its last, through 0° if need be, and includes both. 360° is 0°, so `0 360` is one degree, and `0 359` is the whole cam. Points are copied from the cam as it was, so the two stretches may overlap. The word `back` may be in any case.
+- A copy of a stretch with no points is refused. One that changes no point still turns the shaft, and leaves nothing to undo. Undoing a copy turns the shaft back too.
 - A cam's name is also that of its printed files. So it has no slashes, has at most 200 bytes, and differs from the others by more than case.
 - Printing replaces the files that were printed under that name before. They're known by their headings, so edits further down are lost. If some other file has either name, nothing is printed.
 - A cam with trouble can still be printed, and its page says so. The page fits A4 or US Letter if no radius is over 42 mm, and grows for a larger one.
