@@ -1,6 +1,6 @@
 // The points that the conservator has put on one cam, and the only ways to change them.
 import ./linkage { Linkage, Reach, can_ride }
-import ./units { Degree, Diameter, Lift, Mm, Radius, full_turn }
+import ./units { Degree, Diameter, Lift, Mm, Radius, full_turn, wrap }
 
 // What has been said about one whole degree of the cam.
 pub type Point =
@@ -9,13 +9,26 @@ pub type Point =
   | edge(Radius)      // drawn on the cam
   | lift(Lift)        // drawn on the chart
 
+// The stretch runs up from `first` to `last`, through 0° if need be. Its first degree goes to `to`,
+// and the rest follow it upward, or downward if the copy runs back.
+pub data StretchCopy { first: Degree, last: Degree, to: Degree, is_back: Bool = false }
+
 pub type Change =
   | place(Degree, Point)
   | slide(from: Degree, to: Degree)
   | unmark(Degree)  // turns a measured point into a drawn one
   | resize(base: Radius, roller: Diameter, linkage: Linkage)
+  | copy_stretch(StretchCopy)
 
-pub type Refusal = measured | not_measured | no_point | taken | out_of_range | out_of_reach(Reach)
+pub type Refusal =
+  | measured
+  | not_measured
+  | no_point
+  | taken
+  | out_of_range
+  | out_of_reach(Reach)
+  | nothing_to_copy
+  | copy_over_measured(Degree)
 
 pub fn Refusal.message(self) -> Text {
   match self {
@@ -25,6 +38,8 @@ pub fn Refusal.message(self) -> Text {
     :taken => "Another point is in the way."
     :out_of_range => "That would need a radius outside 1 to 500 mm."
     :out_of_reach(reach) => reach.message()
+    :nothing_to_copy => "That stretch has no points to copy."
+    :copy_over_measured(_) => "That point is measured, and the copy would change it."
   }
 }
 
@@ -108,7 +123,47 @@ pub spec fn after(was: Drawing, change: Change) -> Drawing? {
       if not points.all(point => is_in_range(point, base, roller, linkage)) { return none }
       Drawing { points, base, roller, linkage }
     }
+    :copy_stretch(stretch) => {
+      if not can_copy(points, stretch) { return none }
+      Drawing { ..was, points: List.filled_by(full_turn, at => after_copy(points, stretch, at)) }
+    }
   }
+}
+
+// Returns whether a degree is passed in going up from `first` to `last`.
+spec fn is_between(first: Int, at: Int, last: Int) -> Bool {
+  if first <= last { first <= at <= last } else { at >= first or at <= last }
+}
+
+// Returns how far a degree is from the start of the copy, in the way that the copy runs.
+spec fn steps_to(stretch: StretchCopy, at: Int) -> Int {
+  (if stretch.is_back { stretch.to - at } else { at - stretch.to }).floor_mod(full_turn)
+}
+
+// Returns the degree that's copied to this one, or none if the copy doesn't go here.
+spec fn source(stretch: StretchCopy, at: Int) -> Int? {
+  from = (stretch.first + steps_to(stretch, at)).floor_mod(full_turn)
+  if is_between(stretch.first, from, stretch.last) { from } else { none }
+}
+
+spec fn after_copy(points: [Point], stretch: StretchCopy, at: Int) -> Point {
+  from = source(stretch, at) else return points[at]
+  match points[from] {
+    :measured(radius) | :edge(radius) if points[at] == :measured(radius) => points[at]
+    :measured(radius) | :edge(radius) => :edge(radius)
+    :lift(lift) => :lift(lift)
+    :free => :free
+  }
+}
+
+// There has to be a point to copy, and no measured point may change.
+spec fn can_copy(points: [Point], stretch: StretchCopy) -> Bool {
+  (any at in 0..full_turn {
+    is_between(stretch.first, at, stretch.last) and points[at] is not :free
+  })
+    and every at in 0..full_turn {
+      if points[at] is :measured(_) { after_copy(points, stretch, at) == points[at] }
+    }
 }
 
 pub fn Cam.apply(edit self, change: Change) {
@@ -121,6 +176,21 @@ pub fn Cam.apply(edit self, change: Change) {
 
   // Saying again what's already there disturbs nothing, so it's never refused.
   claim if change is :place(at, point) and (old @points)[at] == point { succeeds }
+
+  // A copy changes nothing beyond the ends of where it goes, and never passes for a measurement.
+  claim if change is :copy_stretch(StretchCopy { first, last, to, is_back }) {
+    (low, high) = if is_back {
+      (wrap(to + first - last), to)
+    } else {
+      (to, wrap(to + last - first))
+    }
+
+    every at in 0..full_turn {
+      if not is_between(low, at, high) or @points[at] is :measured(_) {
+        @points[at] == (old @points)[at]
+      }
+    }
+  }
 
   match change {
     :place(at, point) => {
@@ -146,5 +216,51 @@ pub fn Cam.apply(edit self, change: Change) {
 
       (@base, @roller, @linkage) = (base, roller, linkage)
     }
+    :copy_stretch(stretch) => @points = with_copy(@points, stretch)
   }
+}
+
+// Returns the points with the copy made. It reads only `was`, so the two stretches may overlap.
+fn with_copy(was: [Point; full_turn], stretch: StretchCopy) -> [Point; full_turn] {
+  claim succeeds == can_copy(was, stretch)
+  claim if succeeds {
+    every at in 0..full_turn { result[at] == after_copy(was, stretch, at) }
+  }
+
+  degrees = wrap(stretch.last - stretch.first) + 1
+  copies = List.filled_by(degrees, step => without_mark(was[wrap(stretch.first + step)]))
+  prove every at in 0..full_turn {
+    if is_between(stretch.first, at, stretch.last) {
+      copies[(at - stretch.first).floor_mod(full_turn)] == without_mark(was[at])
+    }
+  }
+
+  if copies.all(point => point is :free) { fail Refusal.nothing_to_copy }
+
+  var points = was
+  for step, point in copies {
+    invariant every at in 0..full_turn {
+      points[at]
+        == if steps_to(stretch, at) < step { after_copy(was, stretch, at) } else { was[at] }
+    }
+
+    invariant every at in 0..full_turn {
+      if was[at] is :measured(_) { points[at] == was[at] }
+    }
+
+    at = wrap(if stretch.is_back { stretch.to - step } else { stretch.to + step })
+
+    // A measured point that agrees with its copy stays, as where a rise is mirrored about its peak.
+    if was[at] is not :measured(_) {
+      points[at] = point
+    } else if point != without_mark(was[at]) {
+      fail Refusal.copy_over_measured(at)
+    }
+  }
+
+  points
+}
+
+fn without_mark(point: Point) -> Point {
+  if point is :measured(radius) { :edge(radius) } else { point }
 }

@@ -1,3 +1,5 @@
+import ./helpers { cam_with }
+
 fn measured_at_90() -> Cam {
   var cam = Cam.new(20, 8)
   cam.apply(:place(90, :measured(24.125)))
@@ -35,4 +37,35 @@ test "a point slides to a free degree, but a measured one stays and isn't run ov
   expect cam.apply(:slide(89, 90)) fails :taken
   expect cam.apply(:slide(90, 91)) fails :measured
   expect cam.apply(:slide(0, 1)) fails :no_point
+}
+
+test "a copy draws the same radii and lifts, and leaves the same gaps" {
+  var cam = cam_with([(359, :measured(21)), (0, :lift(2)), (2, :edge(23)), (102, :lift(9))])
+  cam.apply(:copy_stretch(StretchCopy { first: 359, last: 2, to: 100 }))
+  expect cam.points[99..105] == [:free, :edge(21), :lift(2), :free, :edge(23), :free]
+  cam.apply(:copy_stretch(StretchCopy { first: 359, last: 2, to: 103, is_back: true }))
+  expect cam.points[99..105] == [:free, :edge(23), :free, :lift(2), :edge(21), :free]
+}
+
+test "a copy that would move or erase a measured point is refused whole" {
+  point = each(Point.free, :edge(24.126), :measured(24.124), :lift(4.125))
+  var cam = cam_with([(10, :edge(22)), (20, point), (90, :measured(24.125))])
+  before = copy cam
+  stretch = StretchCopy { first: 10, last: 20, to: 80 }
+  expect cam.apply(:copy_stretch(stretch)) fails :copy_over_measured(90)
+  expect cam == before
+}
+
+test "a measured point that agrees with its copy keeps its mark" {
+  point = each(Point.edge(24.125), :measured(24.125))
+  var cam = cam_with([(10, :edge(22)), (20, point), (90, :measured(24.125))])
+  cam.apply(:copy_stretch(StretchCopy { first: 10, last: 20, to: 80 }))
+  expect cam.points[80] == :edge(22) and cam.points[90] == :measured(24.125)
+}
+
+test "a stretch with no points isn't copied, wherever it would go" {
+  var cam = measured_at_90()
+  stretch = StretchCopy { first: 91, last: 89, to: each(0, 90, 91) }
+  expect cam.apply(:copy_stretch(stretch)) fails :nothing_to_copy
+  expect cam == measured_at_90()
 }
