@@ -1,5 +1,5 @@
 // The state of the interface, and what the conservator can do to it. Nothing here uses a port.
-import ./cam { Change, Point, cant_ride }
+import ./cam { Change, Point, StretchCopy, cant_ride }
 import ./form { Form }
 import ./history { History, Version }
 import ./lever { Lever, Settings }
@@ -11,7 +11,7 @@ import ./units { Degree, Lift, Mm, Radius, full_turn, wrap }
 // The view that the keys draw on.
 pub type Side = edge | motion
 
-pub type Question = angle | value | measurements
+pub type Question = angle | value | measurements | stretch_copy
 
 // What the keys are going to.
 pub type Mode =
@@ -88,7 +88,13 @@ fn App.restore(edit self, version: Version) {
 fn App.change(edit self, changes: [Change]) -> Bool {
   index = @selected
   @update((edit shaft) => shaft.redraw(index, changes)) catch refused {
-    @notice = if refused.change is :place(at, :measured(_)) { "{at}°: " } else { "" }
+    // A measurement is typed in the cam's angles, and a copy in the shaft's.
+    @notice = match (refused.change, refused.reason) {
+      (:place(at, :measured(_)), _) => "{at}°: "
+      (_, :copy_over_measured(at)) => "{wrap(at + @lever().phase)}°: "
+      else => ""
+    }
+
     @notice.add(refused.reason.message())
     return false
   }
@@ -164,6 +170,7 @@ pub fn App.answer(edit self) {
       :angle => (@cursor, @mode) = (typed.angle(text), :drawing)
       :value => if @draw(typed.length(text)) { @mode = :drawing }
       :measurements => @measure(typed.measurements(text))
+      :stretch_copy => @copy_stretch(typed.stretch_copy(text))
     }
   } catch mistake {
     @notice = mistake.message
@@ -175,6 +182,18 @@ fn App.measure(edit self, measurements: [(Degree, Radius)]) {
   if not @change(measurements.map(((at, radius)) => Change.place(at, :measured(radius)))) { return }
   if measurements.last() is some((at, _)) { @cursor = wrap(at + @lever().phase) }
   @ask(:measurements)
+}
+
+fn App.copy_stretch(edit self, on_shaft: StretchCopy) {
+  lever = @lever()
+  on_cam = StretchCopy {
+    ..on_shaft,
+    first: lever.cam_angle(on_shaft.first),
+    last: lever.cam_angle(on_shaft.last),
+    to: lever.cam_angle(on_shaft.to),
+  }
+
+  if @change([:copy_stretch(on_cam)]) { (@cursor, @mode) = (on_shaft.to, :drawing) }
 }
 
 pub fn App.switch_cam(edit self, direction: Int) {

@@ -4,13 +4,14 @@ import ./app { App }
 
 pub const summary = "←→ turn  ↑↓ draw  Tab view  m measure  u undo  p print  ? all keys  q quit"
 
-const help = """
+pub const help = """
   ← →          Turn the shaft by 1°, or by 10° with Shift or PgUp and PgDn
   [ ]  g       Go to the previous or the next point, or to an angle
   Tab          Draw on the other view: the cam, or the chart of lift
   ↑ ↓  s       Raise or lower the point here, or change the size of the step
   Enter  .     Type a radius or a lift here, or pin the one that's here now
   < >  x       Slide the point by 1°, or erase it
+  y            Copy a stretch to another angle, the same way round or back
   m  M         Type in measured points, or put on or take off the mark
   c C          Go to the next or the previous cam on the shaft
   n  e  D      Add a cam, edit its name, angle and lever, or remove it
@@ -41,6 +42,7 @@ pub fn handle(edit app: App) {
   if ui.is_pressed(:char('<')) { app.slide(-1) }
   if ui.is_pressed(:char('>')) { app.slide(1) }
   if ui.is_pressed(:char('x')) or ui.is_pressed(:delete) { app.erase() }
+  if ui.is_pressed(:char('y')) { app.ask(:stretch_copy) }
   if ui.is_pressed(:char('m')) { app.ask(:measurements) }
   if ui.is_pressed(:char('M')) { app.toggle_measured() }
 

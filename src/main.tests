@@ -401,3 +401,20 @@ test "a saved shaft whose lever can't reach is refused, and left alone" with sce
     expect read_file("work/shaft.json") == file
   })
 }
+
+test "a copy on a mounted cam is saved, and is printed as drawn and not as measured"
+    with scenarios {
+  scenarios.run(main, autostart: false, () => {
+    program = start()
+    press(program, "e\t\t\t\x1540\rm60 20 90 23\r\ry100 130 300\r", "300° (260° on the cam)")
+    program.type_text("q")
+    expect program.wait_for_exit(1s) == 0
+
+    press(start(), "p", "Wrote Cam 1.svg")
+    radii = read_file("work/Cam 1.csv") else panic("nothing was printed")
+    expect radii.contains("\n260,20.000,") and radii.contains("\n290,23.000,")
+    rows = radii.lines().map(row => row.split(',').list())
+    expect rows.filter(row => row[3] == "true").map(row => row[0]) == ["60", "90"]
+    expect read_file("work/Cam 1.svg") is some(page) and page.count("0*<") == 2
+  })
+}

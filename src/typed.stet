@@ -1,4 +1,5 @@
 // Reads what the conservator types. A number that would have to be rounded is refused.
+import ./cam { StretchCopy }
 import ./linkage { Length, PivotSide }
 import ./units { Degree, Mm, Radius, full_turn, wrap }
 
@@ -14,6 +15,8 @@ pub table Mistake | message: Str {
   lever_length    | "A pivot's distance or an arm is from 1 to 2,000 mm, with up to three decimals."
   half_a_lever    | "Give both the pivot's distance and the arm, or leave both blank."
   side            | "The pivot's side is left or right."
+  three_angles    | "Type three angles: the stretch's start, its end, and where its start goes."
+  direction       | "Only the word back may follow the three angles."
 }
 
 pub fn angle(text: Str) -> Degree {
@@ -51,6 +54,17 @@ pub fn measurements(text: Str) -> List<(Degree, Radius)> {
   List.filled_by(words.size / 2, pair => (angle(words[pair * 2]), radius(words[pair * 2 + 1])))
 }
 
+// Reads three angles, and then the word "back" if the copy runs the other way.
+pub fn stretch_copy(text: Str) -> StretchCopy {
+  words = text.words().list()
+  is_back = words.last()?.lower_ascii() == "back"
+  count = if is_back { words.size - 1 } else { words.size }
+  if count < 3 { fail Mistake.three_angles }
+  if count > 3 { fail Mistake.direction }
+
+  StretchCopy { first: angle(words[0]), last: angle(words[1]), to: angle(words[2]), is_back }
+}
+
 expect measurements("90 24.125") == [(90, 24.125)]
 expect measurements(" 360° 20\t10 21.5 ") == [(0, 20), (10, 21.5)]
 expect measurements("0\t20\n\n10\t21.5\n") == [(0, 20), (10, 21.5)]
@@ -62,3 +76,9 @@ expect measurements("90 20.0005") fails :radius
 expect measurements("90 20,5") fails :radius
 expect measurements("90 0") fails :radius
 expect length("-1.5") == -1.5
+expect stretch_copy("60 120 240") == StretchCopy { first: 60, last: 120, to: 240 }
+expect stretch_copy(" 360° 5°\t7 Back ") == StretchCopy { first: 0, last: 5, to: 7, is_back: true }
+expect stretch_copy("60 120 back") fails :three_angles
+expect stretch_copy("60 120 240 300") fails :direction
+expect stretch_copy("60 120 240 back back") fails :direction
+expect stretch_copy("-1 120 240") fails :angle

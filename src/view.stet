@@ -179,4 +179,5 @@ table prompt(question: Question, side: Side) -> Str {
   :value        | :edge   => "Radius in mm:"
   :value        | :motion => "Lift in mm:"
   :measurements | _       => "Angle on the cam and radius, then Enter:"
+  :stretch_copy | _       => "Copy: start, end, new start (add back to reverse):"
 }
