@@ -1,7 +1,7 @@
 // A Session runs the view with no terminal.
 import extra/tui { Frame }
-import ./helpers { Cell, cam_with, cells_of, pivoted, random_shaft, shaft_with_doubts }
-import ./lever { Settings }
+import ./helpers { Cell, cam_with, cells_of, pivoted, random_shaft, shaft_with_doubts, with_pivot }
+import ./lever { Lever, Settings }
 import ./linkage { Arm, Linkage }
 import ./saved
 import ./shaft { Shaft }
@@ -221,7 +221,7 @@ const key_choices: List<Text> = [
   "\x1b[A", "\x1b[B", "\x1b[C", "\x1b[D", "\x1b[6~", "\t", "\r", "\x1b", "[", "]", "<", ">", ".",
   "x", "s", "c", "t", " ", "?", "\r3\r", "\r25\r", "m1 22\r\r", "m10 19\r\r",
   "e\t\x1512\t\x1530\t\x152\r", "nA\r", "nB\r", "e\t\t\t\t\t\x1550\t\x1535\r",
-  "e\t\t\t\t\t\t\t\x15left\r",
+  "e\t\t\t\t\t\t\t\x15left\r", "y0 10 1\r", "y0 10 20 back\r", "y350 20 100\r",
 ]
 
 test "no key moves a measured point, short of taking its mark off" (choices: List<u8>) {
@@ -775,4 +775,58 @@ test "the list of keys has the copy, and fits at 80 by 24" {
   screen = screen_after("?")
   expect screen.contains("y            Copy a stretch")
   for line in keys.help.lines() { expect screen.contains(line) }
+}
+
+// Retypes a stretch a degree at a time, as she used to. Returns none if the copy has to be refused.
+fn retyped(lever: Lever, first: Int, last: Int, to: Int, way: Int) -> List<Point>? {
+  var points = List.filled_by(full_turn, at => lever.point(at))
+  var from = first, at = to, has_point = false
+  loop {
+    point = match lever.point(from) {
+      :measured(radius) => Point.edge(radius)
+      other => other
+    }
+
+    if point is not :free { has_point = true }
+    if lever.point(at) is :measured(radius) {
+      if point != :edge(radius) { return none }
+    } else {
+      points[at] = point
+    }
+
+    if from == last {
+      return if has_point { points } else { none }
+    }
+
+    (from, at) = ((from + 1) % 360, (at + way + 360) % 360)
+  }
+}
+
+test "a copy on any cam is the same as retyping it, changes nothing else, and is one undo" (
+  seed: u64,
+  first: Degree,
+  length: Degree,
+  to: Degree,
+  is_back: Bool,
+  swings: Bool,
+) {
+  sliding = random_shaft(seed, cams: 2)
+  shaft = if swings { with_pivot(sliding, seed) } else { sliding }
+
+  // A long stretch nearly always meets a measured point, so a shorter one is tried too.
+  for (selected, last) in [(0, wrap(first + length / 4)), (1, wrap(first + length))] {
+    var app = App { shaft, selected }
+    _ = frame_after(edit app, "y{first} {last} {to}{if is_back { " back" } else { "" }}\r", (20, 8))
+    expected = retyped(shaft.levers[selected], first, last, to, if is_back { -1 } else { 1 })
+    if expected is some(points) {
+      expect List.filled_by(full_turn, at => app.lever().point(at)) == points
+      expect app.mode is :drawing and app.cursor == to
+      expect app.shaft.levers[1 - selected] == shaft.levers[1 - selected]
+      _ = frame_after(edit app, "u", (20, 8))
+    } else {
+      expect app.mode is :asking(_, _) and app.cursor == 0
+    }
+
+    expect app.shaft == shaft
+  }
 }
