@@ -48,8 +48,9 @@ while b"780 pairs conflict" not in screen:
     screen += os.read(keyboard, 65536)
 opened = time.monotonic()
 
-# Try to raise the measured point at 0°, lower the lift at 1° by 5 mm, print, and quit.
-os.write(keyboard, b"\t\x1b[A\x1b[C" + b"\x1b[B" * 50 + b"pq")
+# Try to raise the measured point at 0°, and lower the lift at 1° by 5 mm. Copy the whole turn 6° on,
+# where the measured points agree, so that the lowered lift goes to 7°. Then print, and quit.
+os.write(keyboard, b"\t\x1b[A\x1b[C" + b"\x1b[B" * 50 + b"y0 359 6\rpq")
 try:
     while os.read(keyboard, 65536):
         pass
@@ -57,11 +58,11 @@ except OSError:
     pass  # On Linux, this is how a read says that the program has closed the terminal.
 
 assert program.wait() == 0
-print(f"opened in {opened - started:.2f} s, and took 55 keys in {time.monotonic() - opened:.2f} s")
+print(f"opened in {opened - started:.2f} s, and took 64 keys in {time.monotonic() - opened:.2f} s")
 
 with open("shaft/shaft.json") as file:
     expected = [cam(number) for number in range(40)]
-    expected[0]["points"][1]["point"]["lift"] -= 5
+    expected[0]["points"][7]["point"]["lift"] -= 5
     assert json.load(file)["cams"] == expected
 
 with open("shaft/Cam 0.csv") as file:
