@@ -418,3 +418,74 @@ test "a copy on a mounted cam is saved, and is printed as drawn and not as measu
     expect read_file("work/Cam 1.svg") is some(page) and page.count("0*<") == 2
   })
 }
+
+const example: [u8] = embed "../example/shaft.json"
+
+// Returns a window that has saved measurements at 0° and 90°, in a new folder.
+fn window_that_saved() -> HostProcess {
+  program = start()
+  press(program, "m0 20 90 24\r\r", "24.000")
+  wait(500ms)
+  expect measured_angles(read_file("work/shaft.json")) == [0, 90]
+  program
+}
+
+test "measurements that were saved are set aside if the file is then replaced or cut short"
+    with scenarios {
+  scenarios.run(main, autostart: false, () => {
+    program = window_that_saved()
+    own = files_in_folder()["work/shaft.json"]
+    other = each(concat([example]), concat([own[..50]]))
+    write_file("work/shaft.json", other)
+    if each(true, false) { press(program, "", "Not saved") }
+
+    exit = each(Exit.q, Exit.hangup)
+    leave_by(exit, program)
+    expect program.wait_for_exit(6s) == exit.if_not
+    expect files_in_folder()
+      == Map.of_pairs([("work/shaft.json", other), ("work/unsaved-1.json", own)])
+  })
+}
+
+test "measurements that were saved are saved again if the file is deleted" with scenarios {
+  scenarios.run(main, autostart: false, () => {
+    program = window_that_saved()
+    before = files_in_folder()
+    scenarios.remove_file("work/shaft.json")
+    program.type_text("q")
+    expect program.wait_for_exit(1s) == 0 and files_in_folder() == before
+  })
+}
+
+test "putting her own file back ends the warning" with scenarios {
+  scenarios.run(main, autostart: false, () => {
+    program = window_that_saved()
+    before = files_in_folder()
+    write_file("work/shaft.json", example)
+    press(program, "", "Not saved")
+    write_file("work/shaft.json", before["work/shaft.json"])
+    expect becomes_true(2s, () => not screen(program).contains("Not saved"))
+    program.type_text("q")
+    expect program.wait_for_exit(1s) == 0 and files_in_folder() == before
+  })
+}
+
+test "a window that only turns the shaft leaves quietly, whatever becomes of the file"
+    with scenarios {
+  scenarios.run(main, autostart: false, () => {
+    write_file("work/shaft.json", example)
+    program = start()
+    press(program, "g77\r", "77°")
+    if each(true, false) {
+      write_file("work/shaft.json", saved.encode(App.new().shaft))
+    } else {
+      scenarios.remove_file("work/shaft.json")
+    }
+
+    before = files_in_folder()
+    wait(3s)
+    program.type_text("q")
+    expect program.wait_for_exit(1s) == 0 and files_in_folder() == before
+    expect not program.terminal_output().contains("saved")
+  })
+}
