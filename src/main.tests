@@ -8,6 +8,7 @@ import ./cam { Point }
 import ./helpers { pivoted, random_shaft }
 import ./lever { Settings }
 import ./sheet
+import ./units { Radius }
 
 fn screen(program: HostProcess) -> Text {
   var pane = tui.Pane.new(80, 24, 0)
@@ -487,5 +488,74 @@ test "a window that only turns the shaft leaves quietly, whatever becomes of the
     program.type_text("q")
     expect program.wait_for_exit(1s) == 0 and files_in_folder() == before
     expect not program.terminal_output().contains("saved")
+  })
+}
+
+// What she does in the window, and what something else does to its file.
+type Happening = measure | pause | replace | cut_short | delete | put_back
+
+test "whatever happens to the file and whenever, her work and the other's are both kept" (
+  happenings: [Happening; 6],
+  starts_empty: Bool,
+  exit: Exit,
+) with scenarios {
+  set_time_limit(120s)
+  scenarios.run(main, autostart: false, () => {
+    var shaft = App.new().shaft, has_worked = false
+    if not starts_empty { write_file("work/shaft.json", saved.encode(shaft)) }
+    program = start()
+
+    // `other` is what something else has left in the file, and `own` is what it had before that.
+    var other: Text? = none, own: Text? = none
+    for at, happening in happenings {
+      if other is none { own = read_file("work/shaft.json") else own }
+      match happening {
+        :measure => {
+          press(program, "m{at} {21 + at}\r\r", "radius {21 + at}.000")
+          shaft.redraw(0, [:place(at, :measured(Radius(21 + at)))])
+          has_worked = true
+        }
+        :pause => {
+          wait(2s)
+          expect screen(program).contains("Not saved") == (has_worked and other is not none)
+        }
+        :replace | :cut_short => {
+          text = saved.encode(if happening is :replace { random_shaft(1) } else { shaft })
+          left = if happening is :replace { text } else { "{text.first_bytes(at * 10)}" }
+          write_file("work/shaft.json", left)
+          other = left
+        }
+        :delete => {
+          scenarios.remove_file("work/shaft.json")
+          other = none
+        }
+        :put_back => if other is not none and own is some(text) {
+          write_file("work/shaft.json", text)
+          other = none
+        }
+      }
+    }
+
+    var expected = files_in_folder()
+    if other is some(text) { expected["work/shaft.json"] = copy text.bytes }
+    name = if other is none { "shaft.json" } else { "unsaved-1.json" }
+    if has_worked { expected["work/{name}"] = saved.encode(shaft).into_bytes() }
+
+    leave_by(exit, program)
+    is_set_aside = has_worked and other is not none
+    expect program.wait_for_exit(6s) == if is_set_aside { exit.if_not } else { exit.if_saved }
+    expect files_in_folder() == expected and files_in_folder().size <= 2
+  })
+}
+
+test "a window keeps what it saved when another window saves over it" with scenarios {
+  scenarios.run(main, autostart: false, () => {
+    (first, second) = (window_that_saved(), start())
+    press(second, "g90\rMx", "90°")
+    press(first, "", "Not saved: something else has changed shaft.json")
+    for program in each([first, second], [second, first]) { program.type_text("q") }
+    expect first.wait_for_exit(3s) == 1 and second.wait_for_exit(3s) == 0
+    expect measured_angles(read_file("work/shaft.json")) == [0]
+    expect measured_angles(read_file("work/unsaved-1.json")) == [0, 90]
   })
 }
