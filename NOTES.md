@@ -12,7 +12,7 @@
 6. What I print is the cam on the screen, at its true size.
 7. My saved work is never lost or overwritten.
 8. I'm never told that the timing is clear while a lever's base radius is in doubt.
-9. Leaving never loses work that the folder has room and permission for, and never overwrites a file to keep it.
+9. Leaving never loses work that I did in that window, if the folder has room and permission for it, and never overwrites a file to keep it.
 10. A corner is highlighted just where the roller misses the edge, or the drawn motion, by more than 0.02 mm.
 11. My lever always reaches its cam: at every degree the roller rests on the edge, and the edge clears the pivot.
 12. Changing a lever never moves a measured point.
@@ -51,6 +51,7 @@
 - A cam with trouble can still be printed, and its page says so. The page fits A4 or US Letter if no radius is over 42 mm, and grows for a larger one.
 - Changes are saved within a quarter of a second, and on leaving. Undo goes back to the start of the session.
 - A shaft.json that lists two points at one angle, or two rules for one pair, is refused and left alone.
-- If something else changes shaft.json, it's left alone and the screen says "Not saved".
+- If something else changes shaft.json, another window included, it's left alone. A window that has changed the shaft says "Not saved" within two seconds, even if its changes were all saved before. That ends if its own file is put back byte for byte.
+- Once a window has saved a change, it saves again if shaft.json goes missing, within two seconds or on leaving. A window that only looked says nothing, and writes nothing.
 - A shaft that still can't be saved on leaving is printed to the terminal only if no unsaved-N.json can be written. Either way the exit code is 1, unless a signal ended the program. A signal doesn't cut the last save short.
 - If the folder has any unsaved-N.json, starting names the highest-numbered one, until the first key. If the folder can't be listed, it says that instead.

@@ -32,6 +32,17 @@ pub fn Folder.open(path: Path) -> (Folder, Shaft?) {
   (Folder { path, seen: bytes }, shaft)
 }
 
+// Returns whether the file is still what this copy of the program last saw. If it's missing or
+// can't be read, it isn't, and a save will either mend that or say why not.
+pub fn Folder.is_unchanged(self) -> Bool {
+  claim never uses files except [io.stat, io.read]
+  claim result == any io.read(_, _) returned found { found == @seen }
+
+  // Reading a pipe would wait for ever.
+  path: Path = "{@path}/shaft.json"
+  (io.stat(path)?.kind == :file and io.read(path) == @seen) catch _ { false }
+}
+
 // Fails, and leaves the file alone, if anything else has changed it.
 pub fn Folder.save(edit self, shaft: Shaft) {
   // The file is only ever replaced whole, and a save that didn't happen is never passed over.

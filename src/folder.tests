@@ -83,6 +83,27 @@ test "a backup that's put back counts as someone else's change" {
   expect base_on_disk() == 21
 }
 
+test "a saved file counts as changed if it's gone or can't be read" {
+  var folder = Folder.open("work").0
+  folder.save(shaft_of(22))
+  expect folder.is_unchanged()
+
+  match each("denied", "folder", "broken link", "no folder") {
+    "denied" => Fs.denied = ["work/shaft.json"]
+    "folder" => {
+      io.remove("work/shaft.json")
+      io.make_folders("work/shaft.json")
+    }
+    "broken link" => {
+      io.remove("work/shaft.json")
+      file_details.make_symlink("nowhere", "work/shaft.json")
+    }
+    else => io.remove_tree("work")
+  }
+
+  expect not folder.is_unchanged()
+}
+
 test "a file that can't be read isn't taken for a new shaft" {
   _ = reopened()
   Fs.denied = ["work/shaft.json"]

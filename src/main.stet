@@ -23,14 +23,26 @@ Options is cli.Cli { folder as "FOLDER" }
 // How long the program has to finish after a signal such as SIGTERM.
 const time_to_stop = 5s
 const save_interval = 250ms
+const check_interval = 1s
 
 const how_to_open =
   "To open it, copy it to an empty folder as shaft.json, and start camdraw with that folder."
 
-// `on_disk` is the shaft that the folder holds, or none if a failed save has left that in doubt.
-type State { app: App, folder: Folder, on_disk: Shaft? }
+type State {
+  app: App,
+  folder: Folder,
+  // The shaft that the folder holds, or none if a failed save or a check has left that in doubt.
+  on_disk: Shaft?,
+  // Until this window has saved a change, the file has none of its work to lose.
+  has_saved: Bool = false,
+}
 
 fn State.is_saved(self) -> Bool { @on_disk == @app.shaft }
+
+// Something else can replace or delete the file at any time, and then the shaft isn't saved.
+fn State.check_file(edit self) {
+  if @has_saved and not @folder.is_unchanged() { @on_disk = none }
+}
 
 fn State.save(edit self) {
   // A shaft counts as saved only once its save has succeeded. After a failure, even the shaft that
@@ -40,11 +52,13 @@ fn State.save(edit self) {
     any Folder.save(_, shaft) returned _ { shaft == @app.shaft }
   }
 
+  claim @has_saved == (old @has_saved or Folder.save returned _)
+
   if @is_saved() { return }
 
   @on_disk = none
   @folder.save(@app.shaft)
-  @on_disk = @app.shaft
+  (@on_disk, @has_saved) = (@app.shaft, true)
 }
 
 // If the shaft can't be saved, this keeps it some other way, and fails with where to find it.
@@ -55,10 +69,16 @@ fn State.leave(edit self) {
     (any Folder.save_aside(_, shaft) returned _ { shaft == @app.shaft }) or Console.print called
   }
 
+  // An earlier save isn't trusted: the file is saved now, or is seen to be as that save left it.
+  claim if succeeds and old @has_saved {
+    Folder.save returned _ or Folder.is_unchanged returned true
+  }
+
   // There's no second file for a shaft that was saved, and printing is the last resort.
   claim before Folder.save_aside(_, _) { State.save failed }
   claim before Console.print(_) { Folder.save_aside failed }
 
+  @check_file()
   @save() catch failure {
     path = @folder.save_aside(@app.shaft) catch _ {
       Console.print(saved.encode(@app.shaft))
@@ -92,6 +112,7 @@ fn State.print(edit self) {
 
 // Drawing goes on after a failure, and the save is tried again.
 fn autosave(edit state: State) {
+  if state.has_saved and ui.every("check", check_interval) { state.check_file() }
   if not state.is_saved() and ui.every("save", save_interval) {
     state.app.save_failure = none
     state.save() catch failure { state.app.save_failure = failure.reason }

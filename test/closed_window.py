@@ -61,6 +61,18 @@ assert sorted(os.listdir("shaft")) == ["shaft.json", "unsaved-1.json"]
 assert angles_in("shaft/shaft.json") == [0, 90]
 assert angles_in("shaft/unsaved-1.json") == [0, 180]
 
+# Work that was saved is kept too, if the file is then replaced, even by a pipe that nobody writes to.
+for kind, put in [("file", lambda path: open(path, "w").close()), ("pipe", os.mkfifo)]:
+    window = Window(kind)
+    window.press(b"m0 20 90 24\r\r", b"24.000")
+    while not os.path.exists(f"{kind}/shaft.json"):
+        time.sleep(0.01)
+
+    put(f"{kind}/other")
+    os.rename(f"{kind}/other", f"{kind}/shaft.json")
+    assert window.close() == -signal.SIGHUP
+    assert angles_in(f"{kind}/unsaved-1.json") == [0, 90]
+
 # The window may also be closed at any instant after q, while the program is already leaving.
 for delay in range(100):
     window = Window(f"leaving-{delay}")
