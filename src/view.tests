@@ -1,6 +1,8 @@
 // A Session runs the view with no terminal.
 import extra/tui { Frame }
-import ./helpers { Cell, cam_with, cells_of, pivoted, random_shaft, shaft_with_doubts, with_pivot }
+import ./helpers {
+  Cell, between, cam_with, cells_of, pivoted, random_shaft, shaft_with_doubts, with_pivot,
+}
 import ./lever { Lever, Settings }
 import ./linkage { Arm, Linkage }
 import ./saved
@@ -829,4 +831,48 @@ test "a copy on any cam is the same as retyping it, changes nothing else, and is
 
     expect app.shaft == shaft
   }
+}
+
+// Returns the keys that draw a lever that's up from 10° after `start` to 110° after it.
+fn hump(start: Int) -> Text { drawing([(start, 0), (start + 60, 3), (start + 120, 0)]) }
+
+// Returns the lines inside the list's dialog, on a screen that's 80 columns wide.
+fn dialog_lines(frame: Frame) -> List<Text> {
+  inside = between(frame.text(), "Timing rules", "╯").lines()
+  inside[1..inside.size - 1].map(line => {
+    border = line.char_list()[..3].find_last_where(char => char == '│') else panic("it's cut off")
+    rest = line.char_list()[border + 1..].map(char => "{char}").join("")
+    "{rest.cut_text("│").0.trim()}"
+  })
+}
+
+// Returns whether these lines have all of the text, wherever it's wrapped.
+fn spells(lines: [Text], text: Str) -> Bool {
+  lines.join("").replace(" ", "").contains(text.replace(" ", ""))
+}
+
+test "each rule of two cams with long names can be read, with its verdict" {
+  (a, b): (Text, Text) = each(
+    ("Tens carry lever, left carriage", "Tens carry lever, right carriage"),
+    ("x".repeat(199) + "A", "x".repeat(199) + "B"),
+  )
+  var app = app_after("e{clear}{a}\r\t{hump(20)}n{b}\r{hump(160)}")
+  for (key, in_row, rule, verdict) in [
+    ("t", "are never up together", "{a} and {b} are never up together", "keep their rule"),
+    (" ", "is up only while", "{a} is up only while {b} is", "conflict at 30–130°"),
+    (" ", "is up only while", "{b} is up only while {a} is", "conflict at 170–270°"),
+    (" ", "are independent", "{a} and {b} are independent", "keep their rule"),
+  ] {
+    lines = dialog_lines(frame_after(edit app, key))
+    expect lines[0].contains(in_row) and spells(lines, rule) and spells(lines, verdict)
+  }
+}
+
+test "a conflict between two cams with long names is warned of, though they're out of sight" {
+  (a, b): (Text, Text) = each(
+    ("Counter register carry (Brunsviga 13)", "Result register carry (Brunsviga 13)"),
+    ("x".repeat(199) + "A", "x".repeat(199) + "B"),
+  )
+  var app = app_after("nB\rnC\rnD\r\tn{a}\r{hump(20)}n{b}\r{hump(20)}c")
+  expect app.selected == 0 and frame_after(edit app, "").text().contains("conflict at 30–130°")
 }
