@@ -1,12 +1,14 @@
 // A Session runs the view with no terminal.
+import unicode
 import extra/tui { Frame }
+import ./cam { Change }
 import ./helpers {
   Cell, between, cam_with, cells_of, pivoted, random_shaft, shaft_with_doubts, with_pivot,
 }
 import ./lever { Lever, Settings }
 import ./linkage { Arm, Linkage }
 import ./saved
-import ./shaft { Shaft }
+import ./shaft { Rule, Shaft }
 import ./sheet
 import ./units { Degree, Mm, full_turn, wrap }
 
@@ -836,14 +838,21 @@ test "a copy on any cam is the same as retyping it, changes nothing else, and is
 // Returns the keys that draw a lever that's up from 10° after `start` to 110° after it.
 fn hump(start: Int) -> Text { drawing([(start, 0), (start + 60, 3), (start + 120, 0)]) }
 
-// Returns the lines inside the list's dialog, on a screen that's 80 columns wide.
+// Returns the lines inside the list's dialog, which is 76 columns wide and in the middle.
 fn dialog_lines(frame: Frame) -> List<Text> {
-  inside = between(frame.text(), "Timing rules", "╯").lines()
-  inside[1..inside.size - 1].map(line => {
-    border = line.char_list()[..3].find_last_where(char => char == '│') else panic("it's cut off")
-    rest = line.char_list()[border + 1..].map(char => "{char}").join("")
-    "{rest.cut_text("│").0.trim()}"
-  })
+  var lines = List<Text>()
+  for line in frame.text().cut_text("Timing rules").1?.lines() else panic("it isn't open") {
+    var inside = "", column = -(frame.columns - 76) / 2
+    for char in line.chars {
+      if column == 0 and char == '╰' and not lines.is_empty() { return lines[1..] }
+      if 2 <= column < 74 { inside.push_char(char) }
+      column += unicode.char_width(char)
+    }
+
+    lines.push(inside.trim())
+  }
+
+  panic("it has no bottom")
 }
 
 // Returns whether these lines have all of the text, wherever it's wrapped.
@@ -875,4 +884,74 @@ test "a conflict between two cams with long names is warned of, though they're o
   )
   var app = app_after("nB\rnC\rnD\r\tn{a}\r{hump(20)}n{b}\r{hump(20)}c")
   expect app.selected == 0 and frame_after(edit app, "").text().contains("conflict at 30–130°")
+}
+
+// A name of any length, made of words of any length. Some of those wrap very badly.
+data LongName { bytes: u8, word: u8, is_wide: Bool }
+
+fn LongName.ending_in(self, last: Int) -> Text {
+  word = (if @is_wide { "歯" } else { "x" }).repeat(80 - Int(@word) % 80)
+  "{"{word} ".repeat(100).first_bytes(199 - Int(@bytes) % 200)}{last}"
+}
+
+// Makes a shaft whose levers all have these many lobes, each 3° after the one before it.
+fn shaft_of_lobes(names: [Text], lobes: Int, rule: Rule) -> Shaft {
+  var shaft = Shaft.new(Settings { name: names[0] })
+  lifts = List.filled_by(lobes * 2, step => {
+    Change.place(step * 180 / lobes, :lift(if step % 2 == 0 { 0 } else { 0.2 }))
+  })
+
+  for index, name in names {
+    settings = Settings { name, roller: 0.1, phase: index * 3 }
+    if index == 0 { shaft.configure(0, settings) } else { shaft.add(settings) }
+    shaft.redraw(index, lifts)
+    for first in 0..index { shaft.set_rule(first, index, rule) }
+  }
+
+  shaft
+}
+
+// Returns the words that tell a rule from the others, and the whole of it.
+fn wording(rule: Rule, a: Str, b: Str) -> (Text, Text) {
+  match rule {
+    :apart => ("are never up together", "{a} and {b} are never up together")
+    :first_within_second => ("is up only while", "{a} is up only while {b} is")
+    :second_within_first => ("is up only while", "{b} is up only while {a} is")
+    :independent => ("are independent", "{a} and {b} are independent")
+  }
+}
+
+test "no names hide a rule, a verdict or a conflict, in any window from 80 by 24 up" (
+  drawn: [LongName; 6],
+  cams: u8,
+  lobes: u8,
+  rule: Rule,
+  row: u8,
+  extra: (u8, u8),
+) {
+  names = List.filled_by(6 - Int(cams) % 5, index => drawn[index].ending_in(index))
+  shaft = shaft_of_lobes(names, 1 + Int(lobes) % 4, rule)
+  pairs = timing.pairs(shaft)
+  conflicting = pairs.filter(pair => pair.has_conflict())
+  for size in [(80, 24), (80 + Int(extra.0), 24 + Int(extra.1) % 16)] {
+    var app = App { shaft, save_failure: "it's full" }
+    screen = frame_after(edit app, "", size).text()
+    if conflicting.first() is some(pair) {
+      places = stretches.describe(at => pair.conflicts[at]) else panic("it has a conflict")
+      expect screen.contains(" conflict at {places.cut(',').0}")
+      expect screen.contains("{conflicting.size} pairs conflict") == (conflicting.size > 1)
+    }
+
+    selected = Int(row) % pairs.size
+    frame = frame_after(edit app, "t{down.repeat(selected)}", size)
+    (lines, pair) = (dialog_lines(frame), pairs[selected])
+    rows = lines[..lines.find("") else panic("there's a gap below the list")]
+    (phrase, sentence) = wording(rule, names[pair.first], names[pair.second])
+    expect not rows.is_empty() and rows.all(line => line.contains(phrase))
+    expect spells(lines, sentence)
+
+    places = stretches.describe(at => pair.conflicts[at])
+    expect spells(lines, places.map(text => "conflict at {text}") else "keep their rule")
+    expect frame.text().contains("Not saved") and spells(lines, "close")
+  }
 }
