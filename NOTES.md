@@ -18,6 +18,7 @@
 12. Changing a lever never moves a measured point.
 13. A copy changes no point outside the stretch that it goes to, and no other cam.
 14. A copy is made whole or not at all, and one undo takes it back.
+15. No name can hide a timing rule or a conflict from me, at 80 by 24 or larger.
 
 ## Other rules
 - A radius is from 1 to 500 mm, and a roller is from 0.1 to 500 mm across. The outline runs straight between whole degrees, and on a larger cam that would stray by more than 0.02 mm.
@@ -43,6 +44,7 @@
 - A lever is up when its lift is more than its own limit, which starts at 0.1 mm. Two levers must never be up together, unless she says that one is up only while the other is, or that they're independent.
 - The base radius starts at 20 mm, or at that of the cam on the screen, and only she changes it. A lever is in doubt when its lowest lift at any whole degree is further from zero, either way, than its limit.
 - The screen names the selected lever if it's in doubt, or else the first that is, and counts the others. Conflicts that are found still show. The list of rules won't clear a pair that has such a lever, but still says so of two sound levers that keep their rule.
+- In the list of rules and the warning of a conflict, names are cut short at their ends, as far as is needed to show the rule, or the count of pairs and the first stretch. If the selected row's names are cut, its rule is given whole below the list, which shrinks to make room.
 - Measurements that are entered together are all taken or all refused. A pasted table needs one angle and one radius on each row. To correct one, take its mark off with `M`, or undo it.
 - A stretch that's copied runs up from its first angle to its last, through 0° if need be, and includes both. 360° is 0°, so `0 360` is one degree, and `0 359` is the whole cam. Points are copied from the cam as it was, so the two stretches may overlap. The word `back` may be in any case.
 - A copy of a stretch with no points is refused. One that changes no point still turns the shaft, and leaves nothing to undo. Undoing a copy turns the shaft back too.

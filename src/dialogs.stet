@@ -43,14 +43,34 @@ pub fn removal(edit app: App) {
   })
 }
 
+pub fn save_warning(app: App) {
+  if app.save_failure is some(reason) { ui.label("Not saved: {reason}", style: looks.highlight) }
+}
+
+const rules_width = 76
+
+// This is inside the dialog's border and padding.
+const text_width = rules_width - 4
+
+// A row of the list also has a mark for a conflict, and may have a scrollbar.
+const rule_width = text_width - 3
+
+// The list and the details share this many rows. With more, the dialog would cover "Not saved" on a
+// screen of 24.
+const shared_rows = 14
+
 pub fn rules(edit app: App, pairs: [Pair]) {
   :rules(was_selected) = app.mode else return
-  ui.dialog("rules", "Timing rules", width: :fixed(76), gap: 1, () => {
+  ui.dialog("rules", "Timing rules", width: :fixed(rules_width), gap: 1, () => {
+    details = pair_details(pairs[was_selected], app.shaft)
+    spare_rows = shared_rows - tui.wrap([tui.Run { text: details }], text_width).size
+    if spare_rows < 1 { save_warning(app) }
+
     selected = ui.list(
       "pairs",
       pairs.size,
       was_selected,
-      height: :fixed(min(pairs.size, 10)),
+      height: :fixed(min(pairs.size, spare_rows.clamp(1, 10))),
       index => {
         (mark, style) = if pairs[index].has_conflict() {
           ("×", looks.trouble)
@@ -58,21 +78,29 @@ pub fn rules(edit app: App, pairs: [Pair]) {
           (" ", Style {})
         }
 
-        ui.label("{mark} {pairs[index].rule_text(app.shaft)}", style: style)
+        ui.label("{mark} {pairs[index].rule_text(app.shaft, rule_width)}", style: style)
       },
     )
 
     app.mode = :rules(selected)
-    ui.text(verdict(pairs[selected], app.shaft))
+    ui.text(details)
     if ui.is_pressed(:char(' '), help: "change the rule") { app.switch_rule(pairs[selected]) }
     if ui.is_pressed(:escape, help: "close") { app.mode = :drawing }
     ui.key_help()
   })
 }
 
+// Returns what's shown below the list. If the pair's row has shortened its names, they're whole
+// here.
+fn pair_details(pair: Pair, shaft: Shaft) -> Text {
+  rule = pair.rule_text(shaft)
+  if rule != pair.rule_text(shaft, rule_width) { return "{rule}.\n{verdict(pair, shaft)}" }
+  pair.conflict_text(shaft) else verdict(pair, shaft)
+}
+
 fn verdict(pair: Pair, shaft: Shaft) -> Text {
-  if pair.conflict_text(shaft) is some(text) {
-    text
+  if pair.conflict_places() is some(places) {
+    "These two conflict at {places}"
   } else if pair.is_in_doubt(shaft) {
     "These two can't be checked while a base radius is in doubt."
   } else {

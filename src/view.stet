@@ -29,7 +29,7 @@ pub fn show(edit app: App) {
   roller_warning(app)
   timing_warning(app, pairs)
   base_warning(app)
-  if app.save_failure is some(reason) { ui.label("Not saved: {reason}", style: looks.highlight) }
+  dialogs.save_warning(app)
   ui.label(app.notice, style: Style { bold: true })
   footer(edit app, pairs)
 }
@@ -105,14 +105,18 @@ fn roller_warning(app: App) {
 fn timing_warning(app: App, pairs: [Pair]) {
   conflicting = pairs.filter(pair => pair.has_conflict())
   shown = conflicting.min_by(pair => not pair.involves(app.selected))
-  if shown?.conflict_text(app.shaft) is some(text) {
+  if shown is some(named) {
     count = if conflicting.size > 1 {
       "{conflicting.size} pairs conflict (t lists them). "
     } else {
       ""
     }
 
-    ui.label("{count}{text}", style: looks.trouble)
+    ui.with_size(height: :fixed(1), (columns, _) => {
+      text =
+        named.conflict_text(app.shaft, max(columns - count.size, 0)) else panic("it has a conflict")
+      ui.label("{count}{text}", style: looks.trouble)
+    })
   } else if pairs.is_empty() {
     ui.label("Press n to add another cam, and compare their timing.", style: looks.faint)
   } else if not pairs.any(pair => pair.is_in_doubt(app.shaft)) {

@@ -955,3 +955,55 @@ test "no names hide a rule, a verdict or a conflict, in any window from 80 by 24
     expect frame.text().contains("Not saved") and spells(lines, "close")
   }
 }
+
+test "the longest names can be read however they wrap, even above dozens of conflicts" {
+  (word, lobes) = each((1, 60), (35, 1), (36, 1), (37, 12), (71, 12), (72, 1), (80, 60))
+  names = List.filled_by(6, index => {
+    LongName { bytes: 0, word: u8(80 - word), is_wide: false }.ending_in(index)
+  })
+
+  var app = App { shaft: shaft_of_lobes(names, lobes, :first_within_second), save_failure: "full" }
+  frame = frame_after(edit app, "t")
+  places = timing.pairs(app.shaft)[0].conflict_places() else panic("it has a conflict")
+  expect places.count("°") == lobes and frame.text().contains("Not saved")
+  expect spells(
+    dialog_lines(frame),
+    "{names[0]} is up only while {names[1]} is. These two conflict at {places}",
+  )
+}
+
+test "a name is shortened only as far as it has to be" {
+  long = "Counter register carry (Brunsviga 13), second from the left"
+  var app = app_after("\t{hump(20)}n{long}\r{hump(20)}")
+  expect frame_after(edit app, "", (100, 24))
+    .text()
+    .contains("Cam 1 and {long} conflict at 30–130°")
+  expect frame_after(edit app, "").text().contains("Cam 1 and {long[..49]}… conflict at 30–130°")
+  expect dialog_lines(frame_after(edit app, "t"))[0]
+    == "× Cam 1 and {long[..36]}… are never up together"
+}
+
+test "letters that join, or take no room, don't hide a rule or a conflict either" {
+  letter = each(
+    "e\u{301}",
+    "\u{301}e",
+    "❤\u{fe0f}",
+    "\u{fe0f}❤",
+    "👩\u{200d}🔧",
+    "🇩",
+    "\u{600}",
+    "x\u{200b}",
+    "\u{1f3fb}",
+    "\u{93f}",
+    "x\u{ad}",
+    "x\u{a0}",
+  )
+  names = List.filled_by(6, index => letter.repeat(200 / letter.size - index))
+  var app = App { shaft: shaft_of_lobes(names, 2, :apart) }
+  expect frame_after(edit app, "").text().contains("conflict at 49–134°")
+
+  list = between(frame_after(edit app, "t").text(), "Timing rules", "escape close")
+  rows = list.lines().filter(line => line.contains("│ × "))
+  expect not rows.is_empty() and rows.all(row => row.contains("are never up together"))
+  expect list.contains("conflict at 49–134°")
+}
