@@ -1,4 +1,5 @@
-import ./cam { Point }
+import vectors { Vec2, vec2 }
+import ./cam { Change, Point }
 import ./helpers { between, number, random_shaft, shaft_with_doubts }
 import ./lever { Settings }
 import ./linkage { Arm, Linkage }
@@ -227,4 +228,65 @@ test "all three warnings fit on the page, clear of the other lines and the bar" 
     expect attribute(lines[index], "y") - attribute(lines[index - 1], "y") >= 2.8
     expect attribute(lines[index], "y") + 0.7 < number(bar?.cut('v').0)
   }
+}
+
+// All the ink of a mark is within `spread` of the line from `start` to `end`.
+data Mark { start: Vec2<F64>, end: Vec2<F64>, spread: F64 }
+
+fn place(element: Str, x: Str, y: Str) -> Vec2<F64> {
+  vec2(attribute(element, x), attribute(element, y))
+}
+
+// Returns whatever is drawn after the outline.
+fn marks_on(page: Str) -> List<Mark> {
+  elements = pieces(between(page, "</polygon>", "<g transform"), "<")
+  elements.filter(element => not element.starts_with("/")).map(element => {
+    center = place(element, "cx", "cy")
+    Mark { start: center, end: center, spread: attribute(element, "r") + 0.05 }
+  })
+}
+
+fn distance_to_side(point: Vec2<F64>, start: Vec2<F64>, end: Vec2<F64>) -> F64 {
+  along = ((point - start).dot(end - start) / (end - start).length_squared()).clamp(0.0, 1.0)
+  (point - start - (end - start).scale(along)).length()
+}
+
+// Checks that the page has one mark on each of these angles, well clear of the outline's ink.
+fn expect_clear_marks(page: Str, angles: [Int]) {
+  corners = between(page, `<polygon points="`, `"`)
+    .words()
+    .map(corner => { vec2(number(corner.cut(',').0), number(corner.cut(',').1)) })
+
+  marks = marks_on(page)
+  expect marks.size == angles.size
+  for index, mark in marks {
+    // No part of the mark is more than an eighth of its length from one of these five places.
+    slack = (mark.end - mark.start).length() / 8.0
+    for step in 0..=4 {
+      point = mark.start + (mark.end - mark.start).scale(F64(step) / 4.0)
+      expect point.length() > 0.0 and is_at(point.x, point.y, angles[index], point.length())
+      nearest =
+        List.filled_by(360, at => distance_to_side(point, corners[at], corners[at + 1])).min()
+      expect (nearest else panic("there are 360")) - slack - mark.spread - 0.05 >= 0.5
+    }
+  }
+}
+
+fn measured_shaft(measurements: [(Degree, Radius)]) -> Shaft {
+  var shaft = Shaft.new(Settings { name: "Cam 1" })
+  shaft.redraw(0, measurements.map(((at, radius)) => Change.place(at, :measured(radius))))
+  shaft
+}
+
+test "close measurements, and those beside a wall, are marked clear of the line to cut to" {
+  measurements: List<(Degree, Radius)> = each(List.filled_by(91, at => (Degree(at), Radius(20))), [
+    (0, 20),
+    (90, 20),
+    (91, 30),
+    (180, 30),
+    (270, 20),
+  ])
+  page = svg(measured_shaft(measurements), 0)
+  expect_clear_marks(page, measurements.map(((at, _)) => Int(at)))
+  expect page.count("0*") == measurements.size
 }
