@@ -3,7 +3,7 @@ import ./cam { Change, Point }
 import ./helpers { between, number, random_shaft, shaft_with_doubts }
 import ./lever { Settings }
 import ./linkage { Arm, Linkage }
-import ./units { Degree, Radius }
+import ./units { Degree, Radius, wrap }
 
 fn shaft_with(points: [(Degree, Point)]) -> Shaft {
   var shaft = Shaft.new(Settings { name: "Tens & <carry>", phase: 40 })
@@ -289,4 +289,29 @@ test "close measurements, and those beside a wall, are marked clear of the line 
   page = svg(measured_shaft(measurements), 0)
   expect_clear_marks(page, measurements.map(((at, _)) => Int(at)))
   expect page.count("0*") == measurements.size
+}
+
+test "on any cam, each measurement is marked on its angle, clear of the outline and on the page" (
+  points: List<(Degree, Point)>,
+  run: List<Radius>,
+  first: Degree,
+) {
+  // Measurements on neighboring degrees give the closest marks, and the steepest walls.
+  var shaft = shaft_with(points)
+  for step, radius in run.first_items(8) {
+    shaft.redraw(0, [:place(wrap(first + step), :measured(radius))]) catch _ {}
+  }
+
+  (page, lever) = (svg(shaft, 0), shaft.levers[0])
+  expect_clear_marks(page, measured_angles(lever.profile))
+
+  // The angles around the drawing are on the page, and start further out than this.
+  for mark in marks_on(page) {
+    farthest = max(mark.start.length(), mark.end.length()) + mark.spread
+    expect farthest <= F64(lever.profile.outline.largest_radius()) + 3.5
+  }
+}
+
+fn measured_angles(profile: Profile) -> List<Int> {
+  List.filled_by(360, at => at).filter(at => profile.cam.points[at] is :measured(_))
 }
