@@ -19,6 +19,7 @@
 13. A copy changes no point outside the stretch that it goes to, and no other cam.
 14. A copy is made whole or not at all, and one undo takes it back.
 15. No name can hide a timing rule or a conflict from me, at 80 by 24 or larger.
+16. No mark of a measurement can be taken for the line to cut to: each is at least 0.5 mm clear of the whole outline.
 
 ## Other rules
 - A radius is from 1 to 500 mm, and a roller is from 0.1 to 500 mm across. The outline runs straight between whole degrees, and on a larger cam that would stray by more than 0.02 mm.
@@ -50,6 +51,7 @@
 - A copy of a stretch with no points is refused. One that changes no point still turns the shaft, and leaves nothing to undo. Undoing a copy turns the shaft back too.
 - A cam's name is also that of its printed files. So it has no slashes, has at most 200 bytes, and differs from the others by more than case.
 - Printing replaces the files that were printed under that name before. They're known by their headings, so edits further down are lost. If some other file has either name, nothing is printed.
+- The page marks a measured point with a blue tick on its angle, from 1 to 3 mm outside the cam's largest radius.
 - A cam with trouble can still be printed, and its page says so. The page fits A4 or US Letter if no radius is over 42 mm, and grows for a larger one.
 - Changes are saved within a quarter of a second, and on leaving. Undo goes back to the start of the session.
 - A shaft.json that lists two points at one angle, or two rules for one pair, is refused and left alone.

@@ -124,23 +124,34 @@ fn on_page(spot: Spot) -> (Text, Text) { (mm(spot.position().y), mm(-spot.positi
 fn drawing(profile: Profile) -> Html {
   corners = profile.outline.corners()
   points = corners.map(on_page).map(((x, y)) => "{x},{y}").join(" ")
+  largest = F64(profile.outline.largest_radius())
   var highlights = List<Html>(), measured = List<Html>()
   for at in 0..full_turn {
     (x, y) = on_page(corners[at])
-    circle: Html = "<circle cx='{x}' cy='{y}' r='0.6'></circle>"
-    if profile.is_too_tight(at) { highlights.push(circle) }
-    if profile.cam.points[at] is :measured(_) { measured.push(circle) }
+    if profile.is_too_tight(at) {
+      highlights.push("<circle cx='{x}' cy='{y}' r='0.6'></circle>")
+    }
+
+    if profile.cam.points[at] is :measured(_) { measured.push(measured_tick(at, largest)) }
   }
 
   """
     <g fill="#f99">{highlights}</g>
-    {protractor(F64(profile.outline.largest_radius()))}
+    {protractor(largest)}
     <g fill="none" stroke="black" stroke-width="0.1">
     <path d="M-3 0h6M0 -3v6"></path>
     <polygon points="{points}"></polygon>
     {measured}
     </g>
     """
+}
+
+// It's outside the cam's largest radius, so it clears even a wall beside its point. It points at
+// the center, so a run of them makes a comb, and not a second line along the edge.
+fn measured_tick(at: Int, largest: F64) -> Html {
+  (x1, y1) = on_page(Spot { angle: F64(at), distance: largest + 1.0 })
+  (x2, y2) = on_page(Spot { angle: F64(at), distance: largest + 3.0 })
+  "<line x1='{x1}' y1='{y1}' x2='{x2}' y2='{y2}' stroke='blue' stroke-width='0.2'></line>"
 }
 
 fn protractor(radius: F64) -> List<Html> {
@@ -173,7 +184,7 @@ fn radii_table(profile: Profile) -> Html {
   }
 
   """
-    <text font-weight="bold">Radii in mm, clockwise from 0°. Measured points are ringed above, and marked * below.</text>
+    <text font-weight="bold">Radii in mm, clockwise from 0°. Measured points have a bold blue tick outside the cam, and a * below.</text>
     {cells}
     """
 }

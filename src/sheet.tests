@@ -144,11 +144,7 @@ test "the page and the spreadsheet mark what's measured and what's too tight" (s
     profile,
     at => profile.is_too_tight(at),
   )
-  expect are_circled(
-    between(page, "</polygon>", "</g>"),
-    profile,
-    at => profile.cam.points[at] is :measured(_),
-  )
+  expect_clear_marks(page, measured_angles(profile))
 
   rows = csv(profile).lines().map(line => "{line}")
   expect rows[0] == "degrees,radius_mm,lift_mm,is_measured,roller_can_follow"
@@ -241,8 +237,8 @@ fn place(element: Str, x: Str, y: Str) -> Vec2<F64> {
 fn marks_on(page: Str) -> List<Mark> {
   elements = pieces(between(page, "</polygon>", "<g transform"), "<")
   elements.filter(element => not element.starts_with("/")).map(element => {
-    center = place(element, "cx", "cy")
-    Mark { start: center, end: center, spread: attribute(element, "r") + 0.05 }
+    (start, end) = (place(element, "x1", "y1"), place(element, "x2", "y2"))
+    Mark { start, end, spread: attribute(element, "stroke-width") / 2.0 }
   })
 }
 
@@ -314,4 +310,11 @@ test "on any cam, each measurement is marked on its angle, clear of the outline 
 
 fn measured_angles(profile: Profile) -> List<Int> {
   List.filled_by(360, at => at).filter(at => profile.cam.points[at] is :measured(_))
+}
+
+test "the page says how measurements are marked, within its width" {
+  page = svg(measured_shaft([(0, 20)]), 0)
+  caption = between(pieces(pieces(page, "<g transform")[2], "<text")[0], ">", "<")
+  expect caption.contains("blue tick") and between(page, "<line", ">").contains("blue")
+  expect F64(caption.char_count()) * 2.8 * 0.61 <= 210.0 - 2.0 * 14.0
 }
