@@ -1,6 +1,6 @@
 import vectors { Vec2, vec2 }
 import ./cam { Change, Point }
-import ./helpers { between, number, random_shaft, shaft_with_doubts }
+import ./helpers { between, number, pivoted, random_shaft, shaft_with_doubts }
 import ./lever { Settings }
 import ./linkage { Arm, Linkage }
 import ./units { Degree, Radius, wrap }
@@ -214,10 +214,14 @@ test "all three warnings fit on the page, clear of the other lines and the bar" 
     expect heading.contains(warning)
   }
 
+  expect heading.contains("Pivot") == (arm is not none)
+  expect_heading_fits(heading)
+}
+
+fn expect_heading_fits(heading: Str) {
   // A letter of a monospace font is a little over 0.6 of its size wide.
   (above_bar, bar) = heading.cut_text(`<path d="M0 `)
   lines = pieces(above_bar, "<text")
-  expect heading.contains("Pivot") == (arm is not none)
   expect 14.0 + attribute(lines[0], "y") - 5.0 >= 9.0
   for index in 1..lines.size {
     expect F64(between(lines[index], ">", "<").char_count()) * 2.8 * 0.61 <= 210.0 - 2.0 * 14.0
@@ -317,4 +321,50 @@ test "the page says how measurements are marked, within its width" {
   caption = between(pieces(pieces(page, "<g transform")[2], "<text")[0], ">", "<")
   expect caption.contains("blue tick") and between(page, "<line", ">").contains("blue")
   expect F64(caption.char_count()) * 2.8 * 0.61 <= 210.0 - 2.0 * 14.0
+}
+
+// Returns the page's warnings, as they read.
+fn warnings_on(page: Str) -> Text {
+  lines = pieces(page, `fill="#c00"`).map(line => between(line, ">", "<"))
+  lines.filter(line => not line.is_empty()).join(" ").replace("&#39;", "'")
+}
+
+const conflict_warning = "This lever's timing conflicts with another's."
+
+fn add_cam(edit shaft: Shaft, points: [(Degree, Point)]) {
+  shaft.add(Settings { name: "Cam {shaft.levers.size + 1}" })
+  shaft.redraw(shaft.levers.size - 1, points.map(((at, point)) => Change.place(at, point)))
+}
+
+test "a page warns that its timing can't be checked while the other lever is in doubt" {
+  var shaft = measured_shaft([(0, 20), (60, 20), (90, 24), (120, 20)])
+  add_cam(edit shaft, [
+    (0, :measured(12)),
+    (60, :measured(12)),
+    (90, :measured(15)),
+    (120, :measured(12)),
+  ])
+  expect warnings_on(svg(shaft, 0)).contains("timing can't be checked yet")
+  expect warnings_on(svg(shaft, 1))
+    == "This lever's lowest lift is -8.000 mm, so its timing is in doubt. Check its base radius."
+
+  shaft.set_rule(0, 1, :independent)
+  expect warnings_on(svg(shaft, 0)) == ""
+
+  shaft.set_rule(0, 1, :apart)
+  shaft.configure(1, Settings { name: "Cam 2", base: 12 })
+  for index in 0..2 { expect warnings_on(svg(shaft, index)) == conflict_warning }
+}
+
+test "the warning of another lever's doubt fits on the page with the other two" {
+  var shaft = measured_shaft([(0, 20), (90, 20), (94, 26), (180, 26), (270, 20)])
+  shaft.configure(0, Settings { name: "Cam 1", linkage: pivoted(:right) })
+  add_cam(edit shaft, [(90, :lift(0)), (150, :lift(3)), (210, :lift(0))])
+  add_cam(edit shaft, [(0, :measured(12))])
+  page = svg(shaft, 0)
+  for warning in ["roller can't follow", conflict_warning, "timing can't be checked yet"] {
+    expect warnings_on(page).contains(warning)
+  }
+
+  expect_heading_fits(pieces(page, "<g transform")[0])
 }
