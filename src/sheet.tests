@@ -3,6 +3,7 @@ import ./cam { Change, Point }
 import ./helpers { between, number, pivoted, random_shaft, shaft_with_doubts }
 import ./lever { Settings }
 import ./linkage { Arm, Linkage }
+import ./shaft { Rule }
 import ./units { Degree, Radius, wrap }
 
 fn shaft_with(points: [(Degree, Point)]) -> Shaft {
@@ -367,4 +368,39 @@ test "the warning of another lever's doubt fits on the page with the other two" 
   }
 
   expect_heading_fits(pieces(page, "<g transform")[0])
+}
+
+test "a page is silent about timing only if mending the base radii would show no conflict" (
+  seed: u64,
+  rules: [Rule; 3],
+) {
+  (found, doubts) = shaft_with_doubts(seed)
+  var shaft = copy found
+  for second in 0..doubts.size {
+    for first in 0..second { shaft.set_rule(first, second, rules[first + second - 1]) }
+  }
+
+  var mended = copy shaft
+  for index, doubt in doubts {
+    settings = shaft.levers[index].settings()
+    if doubt is some(lowest) {
+      mended.configure(index, Settings { ..settings, base: settings.base + lowest })
+    }
+  }
+
+  for index, own_doubt in doubts {
+    warnings = warnings_on(svg(shaft, index))
+    if timing.pairs(mended).any(pair => pair.involves(index) and pair.has_conflict()) {
+      expect warnings.contains("timing")
+    }
+
+    // Nor does it warn needlessly, or twice.
+    depends_on_doubt = List.filled_by(doubts.size, other => other).any(other => {
+      other != index
+        and doubts[other] is not none
+        and shaft.rules[max(index, other)][min(index, other)] is not :independent
+    })
+
+    expect warnings.contains("can't be checked yet") == (own_doubt is none and depends_on_doubt)
+  }
 }
