@@ -45,6 +45,7 @@
 - A lever is up when its lift is more than its own limit, which starts at 0.1 mm. Two levers must never be up together, unless she says that one is up only while the other is, or that they're independent.
 - The base radius starts at 20 mm, or at that of the cam on the screen, and only she changes it. A lever is in doubt when its lowest lift at any whole degree is further from zero, either way, than its limit.
 - The screen names the selected lever if it's in doubt, or else the first that is, and counts the others. Conflicts that are found still show. The list of rules won't clear a pair that has such a lever, but still says so of two sound levers that keep their rule.
+- A page says that its timing can't be checked yet if another lever is in doubt, unless the two are independent. If its own lever is in doubt, it says only that. Conflicts that are found still show.
 - In the list of rules and the warning of a conflict, names are cut short at their ends, as far as is needed to show the rule, or the count of pairs and the first stretch. If the selected row's names are cut, its rule is given whole below the list, which shrinks to make room.
 - Measurements that are entered together are all taken or all refused. A pasted table needs one angle and one radius on each row. To correct one, take its mark off with `M`, or undo it.
 - A stretch that's copied runs up from its first angle to its last, through 0° if need be, and includes both. 360° is 0°, so `0 360` is one degree, and `0 359` is the whole cam. Points are copied from the cam as it was, so the two stretches may overlap. The word `back` may be in any case.

@@ -73,13 +73,16 @@ fn heading(shaft: Shaft, index: Size) -> Html {
     warnings.push("The roller can't follow the stretches marked !.")
   }
 
-  if timing.pairs(shaft).any(pair => pair.involves(index) and pair.has_conflict()) {
+  pairs = timing.pairs(shaft).filter(pair => pair.involves(index))
+  if pairs.any(pair => pair.has_conflict()) {
     warnings.push("This lever's timing conflicts with another's.")
   }
 
   // This has a line of its own, since three warnings are wider than the page.
   doubt = if lever.is_in_doubt() {
     "This lever's lowest lift is {lever.profile.lowest_lift()} mm, so its timing is in doubt. Check its base radius."
+  } else if pairs.any(pair => pair.is_in_doubt(shaft) and not pair.is_independent(shaft)) {
+    "This lever's timing can't be checked yet, since another lever's base radius is in doubt."
   } else {
     ""
   }

@@ -72,6 +72,10 @@ pub fn Pair.involves(self, index: Size) -> Bool { @first == index or @second == 
 
 pub fn Pair.has_conflict(self) -> Bool { @conflicts.has(true) }
 
+pub fn Pair.is_independent(self, shaft: Shaft) -> Bool {
+  shaft.rules[@second][@first] is :independent
+}
+
 // If so, finding no conflict doesn't show that there's none.
 pub fn Pair.is_in_doubt(self, shaft: Shaft) -> Bool {
   shaft.levers[@first].is_in_doubt() or shaft.levers[@second].is_in_doubt()
