@@ -1007,3 +1007,28 @@ test "letters that join, or take no room, don't hide a rule or a conflict either
   expect not rows.is_empty() and rows.all(row => row.contains("are never up together"))
   expect list.contains("conflict at 49–134°")
 }
+
+test "a drawn lobe is copied onto measurements that agree with it, with either lever" {
+  lever = each("", set_lever("50", "35"))
+  var app = app_after("{lever}m200 20 280 20\r\r{four_lifts()}")
+  before = app.shaft
+  _ = frame_after(edit app, "y20 100 200\r")
+  expect points_of(app)
+    == first_lobe + [(200, :measured(20)), (230, :lift(4)), (250, :lift(4)), (280, :measured(20))]
+  for at in [200, 280] { expect app.lever().radius(at) == 20 }
+  for at in [35, 215] { expect is_about(app.lever().lift(at), 2) }
+  _ = frame_after(edit app, "u")
+  expect app.shaft == before
+
+  app = app_after("{lever}m200 20 230 24 280 20\r\r{four_lifts()}y20 100 200\r")
+  expect points_of(app)[4..]
+    == [(200, :measured(20)), (230, :measured(24)), (250, :lift(4)), (280, :measured(20))]
+}
+
+test "a drawn lobe isn't copied if one measurement disagrees with it" {
+  (keys, named) = each(("m200 20 280 20.001\r\r", 280), ("e\t{clear}19.5\rm200 20 280 20\r\r", 200))
+  var app = app_after("{each("", set_lever("50", "35"))}{keys}{four_lifts()}")
+  before = app.shaft
+  expect frame_after(edit app, "y20 100 200\r").text().contains("{named}°: That point is measured")
+  expect app.shaft == before
+}
