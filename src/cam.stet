@@ -124,8 +124,11 @@ pub spec fn after(was: Drawing, change: Change) -> Drawing? {
       Drawing { points, base, roller, linkage }
     }
     :copy_stretch(stretch) => {
-      if not can_copy(points, stretch) { return none }
-      Drawing { ..was, points: List.filled_by(full_turn, at => after_copy(points, stretch, at)) }
+      if not can_copy(points, was.base, stretch) { return none }
+      Drawing {
+        ..was,
+        points: List.filled_by(full_turn, at => after_copy(points, was.base, stretch, at)),
+      }
     }
   }
 }
@@ -146,23 +149,24 @@ spec fn source(stretch: StretchCopy, at: Int) -> Int? {
   if is_between(stretch.first, from, stretch.last) { from } else { none }
 }
 
-spec fn after_copy(points: [Point], stretch: StretchCopy, at: Int) -> Point {
+spec fn after_copy(points: [Point], base: Mm, stretch: StretchCopy, at: Int) -> Point {
   from = source(stretch, at) else return points[at]
   match points[from] {
     :measured(radius) | :edge(radius) if points[at] == :measured(radius) => points[at]
     :measured(radius) | :edge(radius) => :edge(radius)
+    :lift(lift) if points[at] is :measured(radius) and radius == base + lift => points[at]
     :lift(lift) => :lift(lift)
     :free => :free
   }
 }
 
 // There has to be a point to copy, and no measured point may change.
-spec fn can_copy(points: [Point], stretch: StretchCopy) -> Bool {
+spec fn can_copy(points: [Point], base: Mm, stretch: StretchCopy) -> Bool {
   (any at in 0..full_turn {
     is_between(stretch.first, at, stretch.last) and points[at] is not :free
   })
     and every at in 0..full_turn {
-      if points[at] is :measured(_) { after_copy(points, stretch, at) == points[at] }
+      if points[at] is :measured(_) { after_copy(points, base, stretch, at) == points[at] }
     }
 }
 
@@ -216,15 +220,15 @@ pub fn Cam.apply(edit self, change: Change) {
 
       (@base, @roller, @linkage) = (base, roller, linkage)
     }
-    :copy_stretch(stretch) => @points = with_copy(@points, stretch)
+    :copy_stretch(stretch) => @points = with_copy(@points, @base, stretch)
   }
 }
 
 // Returns the points with the copy made. It reads only `was`, so the two stretches may overlap.
-fn with_copy(was: [Point; full_turn], stretch: StretchCopy) -> [Point; full_turn] {
-  claim succeeds == can_copy(was, stretch)
+fn with_copy(was: [Point; full_turn], base: Radius, stretch: StretchCopy) -> [Point; full_turn] {
+  claim succeeds == can_copy(was, base, stretch)
   claim if succeeds {
-    every at in 0..full_turn { result[at] == after_copy(was, stretch, at) }
+    every at in 0..full_turn { result[at] == after_copy(was, base, stretch, at) }
   }
 
   degrees = wrap(stretch.last - stretch.first) + 1
@@ -241,7 +245,7 @@ fn with_copy(was: [Point; full_turn], stretch: StretchCopy) -> [Point; full_turn
   for step, point in copies {
     invariant every at in 0..full_turn {
       points[at]
-        == if steps_to(stretch, at) < step { after_copy(was, stretch, at) } else { was[at] }
+        == if steps_to(stretch, at) < step { after_copy(was, base, stretch, at) } else { was[at] }
     }
 
     invariant every at in 0..full_turn {

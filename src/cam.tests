@@ -48,7 +48,7 @@ test "a copy draws the same radii and lifts, and leaves the same gaps" {
 }
 
 test "a copy that would move or erase a measured point is refused whole" {
-  point = each(Point.free, :edge(24.126), :measured(24.124), :lift(4.125))
+  point = each(Point.free, :edge(24.126), :measured(24.124), :lift(4.124), :lift(24.125))
   var cam = cam_with([(10, :edge(22)), (20, point), (90, :measured(24.125))])
   before = copy cam
   stretch = StretchCopy { first: 10, last: 20, to: 80 }
@@ -57,7 +57,7 @@ test "a copy that would move or erase a measured point is refused whole" {
 }
 
 test "a measured point that agrees with its copy keeps its mark" {
-  point = each(Point.edge(24.125), :measured(24.125))
+  point = each(Point.edge(24.125), :measured(24.125), :lift(4.125))
   var cam = cam_with([(10, :edge(22)), (20, point), (90, :measured(24.125))])
   cam.apply(:copy_stretch(StretchCopy { first: 10, last: 20, to: 80 }))
   expect cam.points[80] == :edge(22) and cam.points[90] == :measured(24.125)

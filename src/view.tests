@@ -793,7 +793,8 @@ fn retyped(lever: Lever, first: Int, last: Int, to: Int, way: Int) -> List<Point
 
     if point is not :free { has_point = true }
     if lever.point(at) is :measured(radius) {
-      if point != :edge(radius) { return none }
+      agrees = point == :edge(radius) or point == :lift(radius - lever.settings().base)
+      if not agrees { return none }
     } else {
       points[at] = point
     }
