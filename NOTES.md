@@ -1,7 +1,7 @@
 # Notes
 
 ## Open questions about the spec
-- **What should a copy do to a measured point in the stretch that it goes to?** The ticket has the copies replace every point there, but rule 1 outranks that. So a measured point stays, with its mark, if its copy would have the same radius. Otherwise the whole copy is refused, and names that point by the shaft's angle. Taking the mark off with `M` lets the copy through.
+There are none.
 
 ## Rules that must always hold
 1. A point that I marked as measured is never moved, and the outline goes exactly through it.
@@ -49,6 +49,7 @@
 - In the list of rules and the warning of a conflict, names are cut short at their ends, as far as is needed to show the rule, or the count of pairs and the first stretch. If the selected row's names are cut, its rule is given whole below the list, which shrinks to make room.
 - Measurements that are entered together are all taken or all refused. A pasted table needs one angle and one radius on each row. To correct one, take its mark off with `M`, or undo it.
 - A stretch that's copied runs up from its first angle to its last, through 0° if need be, and includes both. 360° is 0°, so `0 360` is one degree, and `0 359` is the whole cam. Points are copied from the cam as it was, so the two stretches may overlap. The word `back` may be in any case.
+- A copy never changes a measured point, and is refused whole if one disagrees with it. The refusal names the first that the copy comes to, by the shaft's angle. A lift point agrees if the base radius plus its lift is exactly the measured radius, with either kind of lever.
 - A copy of a stretch with no points is refused. One that changes no point still turns the shaft, and leaves nothing to undo. Undoing a copy turns the shaft back too.
 - A cam's name is also that of its printed files. So it has no slashes, has at most 200 bytes, and differs from the others by more than case.
 - Printing replaces the files that were printed under that name before. They're known by their headings, so edits further down are lost. If some other file has either name, nothing is printed.

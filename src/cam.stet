@@ -255,10 +255,10 @@ fn with_copy(was: [Point; full_turn], base: Radius, stretch: StretchCopy) -> [Po
     at = wrap(if stretch.is_back { stretch.to - step } else { stretch.to + step })
 
     // A measured point that agrees with its copy stays, as where a rise is mirrored about its peak.
-    if was[at] is not :measured(_) {
+    if was[at] is :measured(radius) {
+      if radius_of(point, base) != radius { fail Refusal.copy_over_measured(at) }
+    } else {
       points[at] = point
-    } else if point != without_mark(was[at]) {
-      fail Refusal.copy_over_measured(at)
     }
   }
 
@@ -267,4 +267,13 @@ fn with_copy(was: [Point; full_turn], base: Radius, stretch: StretchCopy) -> [Po
 
 fn without_mark(point: Point) -> Point {
   if point is :measured(radius) { :edge(radius) } else { point }
+}
+
+// A lift point counts as the base radius plus its lift, wherever the edge is then cut.
+fn radius_of(point: Point, base: Radius) -> Mm? {
+  match point {
+    :free => none
+    :measured(radius) | :edge(radius) => radius
+    :lift(lift) => base + lift
+  }
 }
