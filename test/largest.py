@@ -3,7 +3,7 @@
 
 There are 40 cams, each with a point at every degree. They swing between the smallest and the
 largest radius, and have the largest roller. Every other lever swings, on an arm that only just
-reaches, so that its roller goes a long way round the cam.
+reaches, so that its roller goes a long way round the cam. All but the first have the longest name.
 """
 import csv
 import fcntl
@@ -27,7 +27,8 @@ def cam(number):
         {"angle": angle, "point": {"lift": radius(angle) - 20} if angle % 2 else {"measured": radius(angle)}}
         for angle in range(360)
     ]
-    settings = {"name": f"Cam {number}", "base": 20, "roller": 500, "phase": number, "clearance": 0.1}
+    name = f"Cam {number}".rjust(200 if number else 0, "x")
+    settings = {"name": name, "base": 20, "roller": 500, "phase": number, "clearance": 0.1}
     if number % 2 == 0:
         settings.update(arm={"pivot": 501, "length": 751}, side="left" if number % 4 else "right")
     return {**settings, "points": points}
@@ -43,9 +44,17 @@ fcntl.ioctl(terminal, termios.TIOCSWINSZ, struct.pack("4H", 100, 400, 0, 0))
 program = subprocess.Popen([os.environ["PROGRAM"], "shaft"], stdin=terminal, stdout=terminal)
 os.close(terminal)
 
-screen = b""
-while b"780 pairs conflict" not in screen:
-    screen += os.read(keyboard, 65536)
+
+def press(keys, expected):
+    os.write(keyboard, keys)
+    screen = b""
+    while expected not in screen:
+        screen += os.read(keyboard, 65536)
+
+
+press(b"", b"780 pairs conflict")
+press(b"t\x1b[F", b"Cam 39")
+press(b"\x1b", b"all keys")
 opened = time.monotonic()
 
 # Try to raise the measured point at 0°, and lower the lift at 1° by 5 mm. Copy the whole turn 6° on,
@@ -69,7 +78,9 @@ with open("shaft/Cam 0.csv") as file:
     radii = [float(row["radius_mm"]) for row in csv.DictReader(file)]
 assert len(radii) == 360 and all(radii[angle] == radius(angle) for angle in range(0, 360, 2))
 
-polygon = ElementTree.parse("shaft/Cam 0.svg").find(".//{http://www.w3.org/2000/svg}polygon")
+page = ElementTree.parse("shaft/Cam 0.svg")
+assert len(page.findall(".//{http://www.w3.org/2000/svg}line")) == 180
+polygon = page.find(".//{http://www.w3.org/2000/svg}polygon")
 corners = [[float(number) for number in corner.split(",")] for corner in polygon.get("points").split()]
 assert len(corners) == 361
 assert all(abs(math.hypot(*corner) - radii[angle % 360]) < 0.001 for angle, corner in enumerate(corners))
