@@ -1,5 +1,7 @@
 # Reviews
 
+Both bugs below are now fixed, and so are the second review's items 1, 3 and 4 for the owner. The other items for the owner still stand.
+
 ## 2027-01-09, of 79328a7
 
 ### Bug: quitting loses the session's work, with no warning, if shaft.json was changed since the last save
