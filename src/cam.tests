@@ -1,4 +1,4 @@
-import ./helpers { cam_with }
+import ./helpers/cams { cam_with }
 
 fn measured_at_90() -> Cam {
   var cam = Cam.new(20, 8)

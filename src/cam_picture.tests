@@ -1,8 +1,7 @@
 // These lay the printed page over the screen, and compare the two.
 import ./cam { Cam }
-import ./helpers {
-  Cell, between, cells_of, cam_with, dots_of, number, pivoted, random_shaft, with_pivot,
-}
+import ./helpers/cams { cam_with, pivoted, random_shaft, with_pivot }
+import ./helpers/read_back { Cell, between, cells_of, dots_of, number }
 import ./linkage { Arm, Linkage, PivotSide }
 import ./shaft { Shaft }
 import ./sheet

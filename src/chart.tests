@@ -1,5 +1,6 @@
 // These read the chart back from its cells, and compare it with the cam at the cam's own angles.
-import ./helpers { Cell, cells_of, columns_with, dots_of, random_shaft }
+import ./helpers/cams { random_shaft }
+import ./helpers/read_back { Cell, cells_of, columns_with, dots_of }
 import ./lever { Settings }
 import ./shaft { Shaft }
 

@@ -1,6 +1,6 @@
 import file_details
 import system { FakeDisk }
-import ./helpers { random_shaft }
+import ./helpers/cams { random_shaft }
 import ./lever { Settings }
 import ./units { Radius }
 

@@ -5,7 +5,7 @@ import server/scenarios {
   start_command, wait, write_file,
 }
 import ./cam { Point }
-import ./helpers { pivoted, random_shaft }
+import ./helpers/cams { pivoted, random_shaft }
 import ./lever { Settings }
 import ./sheet
 import ./units { Radius }

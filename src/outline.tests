@@ -1,5 +1,5 @@
 import ./cam { Point }
-import ./helpers { cam_with }
+import ./helpers/cams { cam_with }
 import ./units { Degree }
 
 fn outline_of(cam: Cam) -> Outline { Outline.of(cam, Sketch.of(cam)) }

@@ -1,7 +1,7 @@
 import math { pi }
 import random
 import ./cam { Point }
-import ./helpers { cam_with }
+import ./helpers/cams { cam_with }
 import ./linkage { Linkage }
 import ./stretches
 import ./units { Degree, Diameter, Lift, Radius }

@@ -1,4 +1,4 @@
-import ./helpers { pivoted, random_shaft }
+import ./helpers/cams { pivoted, random_shaft }
 
 test "a shaft reads back as it was" (cams: List<(Settings, List<Change>, Rule)>) {
   var shaft = Shaft.new(Settings { name: "First" })

@@ -1,4 +1,4 @@
-import ./helpers { pivoted }
+import ./helpers/cams { pivoted }
 import ./linkage { Arm, Linkage }
 
 test "new settings turn the cam on the shaft, and leave its measurements alone" {

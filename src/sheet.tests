@@ -1,6 +1,7 @@
 import vectors { Vec2, vec2 }
 import ./cam { Change, Point }
-import ./helpers { between, number, pivoted, random_shaft, shaft_with_doubts }
+import ./helpers/cams { pivoted, random_shaft, shaft_with_doubts }
+import ./helpers/read_back { between, number }
 import ./lever { Settings }
 import ./linkage { Arm, Linkage }
 import ./shaft { Rule }

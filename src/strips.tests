@@ -1,6 +1,6 @@
-import ./helpers { cells_of, columns_with, random_shaft }
+import ./helpers/cams { random_shaft }
+import ./helpers/read_back { cells_of, columns_with }
 import ./shaft { Rule }
-import ./timing
 
 test "each lever's row shows where it's up, and every degree at which it conflicts" (
   seed: u64,

@@ -2,7 +2,7 @@ import math
 import random
 import vectors { vec2 }
 import ./cam { Point }
-import ./helpers { cam_with, pivoted }
+import ./helpers/cams { cam_with, pivoted }
 import ./linkage { Arm, Linkage, PivotSide }
 import ./profile { Profile }
 import ./sketch { Sketch }

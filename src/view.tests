@@ -1,9 +1,11 @@
-// A Session runs the view with no terminal.
 import unicode
 import extra/tui { Frame }
 import ./cam { Change }
-import ./helpers {
-  Cell, between, cam_with, cells_of, pivoted, random_shaft, shaft_with_doubts, with_pivot,
+import ./helpers/cams { cam_with, pivoted, random_shaft, shaft_with_doubts, with_pivot }
+import ./helpers/read_back { Cell, between, cells_of }
+import ./helpers/typing {
+  app_after, app_with, clear, down, drawing, esc, frame_after, key_choices, left, lobe, points_of,
+  screen_after, set_lever, up,
 }
 import ./lever { Lever, Settings }
 import ./linkage { Arm, Linkage }
@@ -11,33 +13,6 @@ import ./saved
 import ./shaft { Rule, Shaft }
 import ./sheet
 import ./units { Degree, Mm, full_turn, wrap }
-
-const up = "\x1b[A"
-const down = "\x1b[B"
-const esc = "\x1b"
-const clear = "\x15"  // Ctrl-U empties a field.
-const left = "\x1b[D"
-
-fn frame_after(edit app: App, keys: Str, size: (Int, Int) = (80, 24)) -> Frame {
-  var session = ui.Session.new(size)
-  session.send_keys(keys, uses_alt: false)
-  session.render((edit provider) => with ui.View = edit provider { show(edit app) })
-}
-
-// Returns the text on the screen after these keys are typed into a new drawing.
-fn screen_after(keys: Str) -> Text {
-  var app = App.new()
-  frame_after(edit app, keys).text()
-}
-
-fn app_with(points: [(Degree, Point)]) -> App {
-  var app = App.new()
-  for (at, point) in points {
-    app.shaft.redraw(0, [:place(at, point)]) catch _ {}
-  }
-
-  app
-}
 
 test "the cursor goes round the cam" { expect screen_after(left).contains("359°") }
 
@@ -219,14 +194,6 @@ test "an undo goes to the place that changed, and a new change ends the redos" {
   expect screen_after("g40\r{up}{up}g200\ru").contains("40°  radius 20.100")
   expect screen_after("{up}u{up}{up}r").contains("nothing to redo")
 }
-
-// Whole answers are among these, since random letters would rarely get past a question.
-const key_choices: List<Text> = [
-  "\x1b[A", "\x1b[B", "\x1b[C", "\x1b[D", "\x1b[6~", "\t", "\r", "\x1b", "[", "]", "<", ">", ".",
-  "x", "s", "c", "t", " ", "?", "\r3\r", "\r25\r", "m1 22\r\r", "m10 19\r\r",
-  "e\t\x1512\t\x1530\t\x152\r", "nA\r", "nB\r", "e\t\t\t\t\t\x1550\t\x1535\r",
-  "e\t\t\t\t\t\t\t\x15left\r", "y0 10 1\r", "y0 10 20 back\r", "y350 20 100\r",
-]
 
 test "no key moves a measured point, short of taking its mark off" (choices: List<u8>) {
   var app = app_with([(0, :measured(21)), (2, :measured(21.5)), (10, :measured(24))])
@@ -526,13 +493,6 @@ test "the list clears a pair only if neither lever is in doubt" (seed: u64) {
   }
 }
 
-const lobe = "m0 20 60 20 120 26 180 26 240 20\r\r"
-
-// Returns the keys that set up the lever on the screen.
-fn set_lever(pivot: Str, arm: Str, side: Str = "right") -> Text {
-  "e\t\t\t\t\t{clear}{pivot}\t{clear}{arm}\t{clear}{side}\r"
-}
-
 test "a lever's settings are shown in full, undone, and passed on to a new cam" {
   var app = App.new()
   _ = frame_after(edit app, set_lever("1999.125", "1990.5", " Left"))
@@ -640,22 +600,6 @@ test "the longest swing and settings can be read at 80 by 24, beside a lift that
   expect screen.contains("301° (101° on the cam)  radius ") and screen.contains("drawn as -399.000")
   expect screen.contains("°  pivot 1999.125 mm on the right  arm 1998.125 mm ")
   expect screen.contains("step 0.01 mm")
-}
-
-// Returns the points of the cam on the screen, by the shaft's angles.
-fn points_of(app: App) -> List<(Int, Point)> {
-  List.filled_by(full_turn, at => (at, app.lever().point(at))).filter(it => it.1 is not :free)
-}
-
-// Returns the keys that draw each value at its angle, in the view that's being drawn on.
-fn drawing(values: [(Int, Mm)]) -> Text {
-  values.map(((at, value)) => "g{at}\r\r{value}\r").join("")
-}
-
-fn app_after(keys: Str) -> App {
-  var app = App.new()
-  _ = frame_after(edit app, keys)
-  app
 }
 
 fn four_lifts() -> Text { "\t" + drawing([(20, 0), (50, 4), (70, 4), (100, 0)]) }
