@@ -5,7 +5,7 @@ import server/scenarios {
   start_command, wait, write_file,
 }
 import ./cam { Point }
-import ./helpers/cams { pivoted, random_shaft }
+import ./helpers/cams { example, pivoted, random_shaft }
 import ./lever { Settings }
 import ./sheet
 import ./units { Radius }
@@ -419,8 +419,6 @@ test "a copy on a mounted cam is saved, and is printed as drawn and not as measu
     expect read_file("work/Cam 1.svg") is some(page) and page.count("0*<") == 2
   })
 }
-
-const example: [u8] = embed "../example/shaft.json"
 
 // Returns a window that has saved measurements at 0° and 90°, in a new folder.
 fn window_that_saved() -> HostProcess {

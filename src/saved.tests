@@ -1,4 +1,4 @@
-import ./helpers/cams { pivoted, random_shaft }
+import ./helpers/cams { example, pivoted, random_shaft }
 
 test "a shaft reads back as it was" (cams: List<(Settings, List<Change>, Rule)>) {
   var shaft = Shaft.new(Settings { name: "First" })
@@ -58,8 +58,6 @@ test "a file is refused if reading it would change or drop anything" {
   expect decode(sound.replace(part, damaged)) fails Invalid { .. }
   expect decode(`{"cams": []}`) fails Invalid { .. }
 }
-
-const example: [u8] = embed "../example/shaft.json"
 
 test "an older shaft opens with sliding levers, and is saved as it was" {
   shaft = decode(example)

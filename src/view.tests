@@ -1,5 +1,5 @@
 import extra/tui { Frame }
-import ./helpers/cams { cam_with, pivoted, random_shaft, shaft_with_doubts }
+import ./helpers/cams { cam_with, example, pivoted, random_shaft, shaft_with_doubts }
 import ./helpers/read_back { Cell, cells_of }
 import ./helpers/typing {
   app_after, app_with, clear, down, esc, frame_after, key_choices, left, lobe, screen_after,
@@ -286,8 +286,6 @@ test "on a cam that's mounted at an angle, trouble is named at the shaft's angle
   expect peak.contains("lift {app.lever().profile.lift(90)}, drawn as 3.000")
   expect not frame_after(edit app, "g90\r").text().contains("drawn as")
 }
-
-const example: [u8] = embed "../example/shaft.json"
 
 test "the example has its conflict and its dip, whichever cam is selected" {
   var app = App { shaft: saved.decode(example) }

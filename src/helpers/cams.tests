@@ -6,6 +6,9 @@ import ../linkage { Arm, Linkage, PivotSide }
 import ../shaft { Shaft }
 import ../units { Degree, Mm, full_turn, wrap }
 
+// The shaft of three cams that README.md offers to try.
+pub const example: [u8] = embed "../../example/shaft.json"
+
 // Leaves out any point that the cam refuses, as the program would.
 pub fn cam_with(points: [(Degree, Point)], linkage: Linkage = Linkage {}) -> Cam {
   var cam = Cam.new(20, 8)
