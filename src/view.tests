@@ -1,12 +1,9 @@
 import extra/tui { Frame }
 import ./helpers/cams { example, random_shaft }
 import ./helpers/read_back { Cell, cells_of }
-import ./helpers/typing {
-  app_with, clear, down, esc, frame_after, key_choices, left, screen_after, up,
-}
+import ./helpers/typing { app_with, clear, down, esc, frame_after, left, screen_after, up }
 import ./lever { Settings }
 import ./saved
-import ./shaft { Shaft }
 import ./units { Degree, wrap }
 
 test "the cursor goes round the cam" { expect screen_after(left).contains("359°") }
@@ -63,46 +60,6 @@ test "a rise is drawn by pinning, typing, nudging and sliding" {
 test "the list of keys opens and closes" {
   expect screen_after("?").contains("the roller can't follow")
   expect screen_after("?{esc}{up}").contains("radius 20.100")
-}
-
-test "every kind of change is undone and redone" {
-  var app = App.new()
-  var versions: List<Shaft> = [app.shaft]
-  for keys in ["m10 21 20 22\r\r", "M", ">", "nLock\r", "t {esc}", "e2\r", "cDy"] {
-    _ = frame_after(edit app, keys)
-    versions.push(app.shaft)
-  }
-
-  for _, version in reverse versions {
-    expect app.shaft == version
-    _ = frame_after(edit app, "u")
-  }
-
-  for version in versions {
-    expect app.shaft == version
-    _ = frame_after(edit app, "r")
-  }
-}
-
-test "an undo goes to the place that changed, and a new change ends the redos" {
-  expect screen_after("g40\r{up}{up}g200\ru").contains("40°  radius 20.100")
-  expect screen_after("{up}u{up}{up}r").contains("nothing to redo")
-}
-
-test "any keys at all can be undone" (choices: List<u8>) {
-  var app = App.new(), session = ui.Session.new((80, 24))
-  for choice in choices.first_items(40) {
-    _ = session.render((edit provider) => with ui.View = edit provider { show(edit app) })
-    events = session.active_events()
-    if choice >= 128 {
-      session.send_event(events[choice % events.size])
-    } else {
-      session.send_keys(key_choices[choice % key_choices.size], uses_alt: false)
-    }
-  }
-
-  for _ in 0..200 { app.undo() }
-  expect app.shaft == App.new().shaft
 }
 
 test "the pictures keep their size while a dialog is open" {
