@@ -1,74 +1,10 @@
+// How the screen is laid out, and what it shows of the cam.
 import extra/tui { Frame }
 import ./helpers/cams { example, random_shaft }
 import ./helpers/read_back { Cell, cells_of }
-import ./helpers/typing { app_with, clear, down, esc, frame_after, left, screen_after, up }
-import ./lever { Settings }
+import ./helpers/typing { app_with, clear, frame_after, screen_after }
 import ./saved
 import ./units { Degree, wrap }
-
-test "the cursor goes round the cam" { expect screen_after(left).contains("359°") }
-
-test "raising the lift raises the edge" {
-  expect screen_after("\t{up}{up}").contains("radius 20.200  lift 0.200  + lift point")
-}
-
-test "a hollow only one degree wide is highlighted in both views, wherever it is" (at: Degree) {
-  var app = app_with([(wrap(at - 1), :edge(20)), (at, :edge(19)), (wrap(at + 1), :edge(20))])
-  frame = frame_after(edit app, "")
-  expect frame.text().contains("The 8 mm roller can't follow {at}°")
-
-  // That's a cell of the cam, a cell of the curve, and a mark on the axis.
-  marks = ui.highlighted_text(frame).words().list().join("")
-  expect marks.char_count() == 3 and marks.contains("!")
-}
-
-test "the views fit on a screen of any size" (
-  points: List<(Degree, Point)>,
-  columns: u8,
-  rows: u8,
-) {
-  var app = app_with(points)
-  _ = frame_after(edit app, "", (Int(columns), Int(rows)))
-}
-
-test "leaving any question changes nothing, and says so if something was typed" (
-  numbers: List<u8>,
-) {
-  var app = App.new()
-  typed = numbers.first_items(4).map(number => "{number} ").join("")
-  screen = frame_after(edit app, "{each("g", "\r", "\t\r", "m", "y")}{typed}{esc}").text()
-  expect app.mode is :drawing and app.shaft == App.new().shaft and app.cursor == 0
-  expect screen.contains("wasn't entered") == not numbers.is_empty()
-}
-
-test "a mistyped answer is explained" {
-  expect screen_after("g12.5\r").contains("a whole number of degrees")
-  expect screen_after("\r501\r").contains("outside 1 to 500 mm")
-  expect screen_after("\t\r-20\r").contains("outside 1 to 500 mm")
-}
-
-test "a rise is drawn by pinning, typing, nudging and sliding" {
-  var app = App.new()
-  _ = frame_after(edit app, "\t.g90\r\r5\rs{up}>>[")
-  expect app.cursor == 0 and app.lever().profile.cam.points[0] == :lift(0)
-  expect app.lever().profile.cam.points[92] == :lift(6)
-    and app.lever().profile.outline.radius(92) == 26
-  _ = frame_after(edit app, "]x")
-  expect app.lever().profile.outline.radius(92) == 20
-}
-
-test "the list of keys opens and closes" {
-  expect screen_after("?").contains("the roller can't follow")
-  expect screen_after("?{esc}{up}").contains("radius 20.100")
-}
-
-test "the pictures keep their size while a dialog is open" {
-  expect screen_after(each("?", "e", "D", "m")).lines()[21] == screen_after("").lines()[21]
-}
-
-test "the cursor doesn't leave part of an angle showing" {
-  expect screen_after("g100\r").lines()[17].contains("0°        ▲       180°")
-}
 
 // Returns whether this part of the screen is just what `draw` makes of it.
 fn shows(screen: Frame, corner: (Int, Int), size: (Int, Int), draw: fn(edit Frame)) -> Bool {
@@ -78,6 +14,8 @@ fn shows(screen: Frame, corner: (Int, Int), size: (Int, Int), draw: fn(edit Fram
     cells_of(screen).map(it => Cell { ..it, column: it.column - corner.0, row: it.row - corner.1 })
   moved.filter(it => 0 <= it.column < size.0 and 0 <= it.row < size.1) == cells_of(part)
 }
+
+// The pictures
 
 test "every part of the screen shows the selected cam, turned by its phase" (
   seed: u64,
@@ -113,6 +51,35 @@ test "every part of the screen shows the selected cam, turned by its phase" (
   )
 }
 
+test "the views fit on a screen of any size" (
+  points: List<(Degree, Point)>,
+  columns: u8,
+  rows: u8,
+) {
+  var app = app_with(points)
+  _ = frame_after(edit app, "", (Int(columns), Int(rows)))
+}
+
+test "the pictures keep their size while a dialog is open" {
+  expect screen_after(each("?", "e", "D", "m")).lines()[21] == screen_after("").lines()[21]
+}
+
+test "the cursor doesn't leave part of an angle showing" {
+  expect screen_after("g100\r").lines()[17].contains("0°        ▲       180°")
+}
+
+// What the roller can't follow
+
+test "a hollow only one degree wide is highlighted in both views, wherever it is" (at: Degree) {
+  var app = app_with([(wrap(at - 1), :edge(20)), (at, :edge(19)), (wrap(at + 1), :edge(20))])
+  frame = frame_after(edit app, "")
+  expect frame.text().contains("The 8 mm roller can't follow {at}°")
+
+  // That's a cell of the cam, a cell of the curve, and a mark on the axis.
+  marks = ui.highlighted_text(frame).words().list().join("")
+  expect marks.char_count() == 3 and marks.contains("!")
+}
+
 test "on a cam that's mounted at an angle, trouble is named at the shaft's angles" {
   var app = app_with([(9, :edge(20)), (10, :edge(19)), (11, :edge(20))])
   screen = frame_after(edit app, "e\t\t\t{clear}355\r").text()
@@ -132,49 +99,4 @@ test "the example has its conflict and its dip, whichever cam is selected" {
     expect lines[20] == roller and lines[21] == "Carry and Lock conflict at 245–266°"
     _ = frame_after(edit app, "c")
   }
-}
-
-// Keys that draw on a cam, or move along it from point to point.
-const drawing_keys: List<Text> = [
-  up,
-  down,
-  left,
-  "\x1b[C",
-  "\x1b[6~",
-  "\t",
-  "[",
-  "]",
-  "<",
-  ">",
-  ".",
-  "x",
-  "M",
-  "u",
-  "r",
-  "\r3\r{esc}",
-  "m10 19\r{esc}",
-]
-
-test "the keys do the same to a cam wherever it's mounted, and nothing to the others" (
-  seed: u64,
-  choices: [u8; 10],
-) {
-  shaft = random_shaft(seed, cams: 2)
-  settings = shaft.levers[1].settings()
-  var mounted = App { shaft, selected: 1, cursor: settings.phase }
-  var upright = App { shaft, selected: 1 }
-  upright.shaft.configure(1, Settings { ..settings, phase: 0 })
-
-  keys = "]" + choices.map(choice => drawing_keys[choice % drawing_keys.size]).join("")
-  _ = frame_after(edit mounted, keys, (20, 8))
-  _ = frame_after(edit upright, keys, (20, 8))
-  expect mounted.lever().profile == upright.lever().profile
-  expect mounted.cursor == wrap(upright.cursor + settings.phase)
-  expect mounted.shaft.levers[0] == shaft.levers[0]
-}
-
-test "the list of keys has the copy, and fits at 80 by 24" {
-  screen = screen_after("?")
-  expect screen.contains("y            Copy a stretch")
-  for line in keys.help.lines() { expect screen.contains(line) }
 }
