@@ -16,6 +16,36 @@ fn shaft_with(points: [(Degree, Point)]) -> Shaft {
   shaft
 }
 
+fn measured_shaft(measurements: [(Degree, Radius)]) -> Shaft {
+  var shaft = Shaft.new(Settings { name: "Cam 1" })
+  shaft.redraw(0, measurements.map(((at, radius)) => Change.place(at, :measured(radius))))
+  shaft
+}
+
+fn add_cam(edit shaft: Shaft, points: [(Degree, Point)]) {
+  shaft.add(Settings { name: "Cam {shaft.levers.size + 1}" })
+  shaft.redraw(shaft.levers.size - 1, points.map(((at, point)) => Change.place(at, point)))
+}
+
+fn page_of_circle(radius: Radius) -> Text { svg(shaft_with([(0, :edge(radius))]), 0) }
+
+// Returns what follows each use of `start`.
+fn pieces(page: Str, start: Str) -> List<Text> {
+  page.split_text(start).list()[1..].map(piece => "{piece}")
+}
+
+// Returns the number in the first attribute that has this name.
+fn attribute(element: Str, name: Str) -> F64 {
+  number(between(" {element}".replace("'", `"`), " {name}=\"", `"`))
+}
+
+fn is_at(x: F64, y: F64, angle: Int, radius: F64) -> Bool {
+  x.is_near(radius * F64(angle).to_radians().sin(), 0.0001)
+    and y.is_near(-radius * F64(angle).to_radians().cos(), 0.0001)
+}
+
+// The page, at its true size
+
 test "the outline is printed closed, clockwise, at its true size and on the page" (
   points: List<(Degree, Point)>,
 ) {
@@ -38,50 +68,12 @@ test "the outline is printed closed, clockwise, at its true size and on the page
   }
 }
 
-test "both tables have every radius, in order" (points: List<(Degree, Point)>) {
-  shaft = shaft_with(points)
-  profile = shaft.levers[0].profile
-  (page, spreadsheet) = (svg(shaft, 0), csv(profile))
-  cells = between(page, "+9°", "</g>").split_text("</text>").filter_map(cell => cell.cut('>').1)
-  rows = spreadsheet.lines()
-  expect cells.size == 396 and rows.size == 361
-  for at in 0..full_turn {
-    cell = cells[at / 10 * 11 + at % 10 + 1]
-    expect cells[at / 10 * 11] == "{at / 10 * 10}°"
-    expect cell.trim_suffix("!").trim_suffix("*") == "{profile.outline.radius(at)}"
-    expect cell.contains("*") == (profile.cam.points[at] is :measured(_))
-    expect cell.contains("!") == profile.is_too_tight(at)
-    expect rows[at + 1].starts_with("{at},{profile.outline.radius(at)},{profile.lift(at)},")
-  }
+test "the outline is a fine black line, to cut to" {
+  group =
+    page_of_circle(20).cut_text("<polygon").0.split_text("<g ").last() else panic("it has one")
+  expect group.starts_with(`fill="none" stroke="black" stroke-width="0.1">`)
+  expect not group.contains("</g>")
 }
-
-test "the page warns of what's still wrong" {
-  var shaft = shaft_with([(0, :edge(21))])
-  expect svg(shaft, 0).contains("Tens &amp; &lt;carry&gt;")
-  expect not svg(shaft, 0).contains("stretches") and not svg(shaft, 0).contains("conflicts")
-
-  shaft.redraw(0, [:place(1, :edge(19)), :place(2, :edge(21))])
-  shaft.add(Settings { name: "Lock" })
-  shaft.redraw(1, [:place(0, :lift(1))])
-  expect svg(shaft, 0).contains("stretches marked !") and svg(shaft, 0).contains("conflicts")
-}
-
-// Returns what follows each use of `start`.
-fn pieces(page: Str, start: Str) -> List<Text> {
-  page.split_text(start).list()[1..].map(piece => "{piece}")
-}
-
-// Returns the number in the first attribute that has this name.
-fn attribute(element: Str, name: Str) -> F64 {
-  number(between(" {element}".replace("'", `"`), " {name}=\"", `"`))
-}
-
-fn is_at(x: F64, y: F64, angle: Int, radius: F64) -> Bool {
-  x.is_near(radius * F64(angle).to_radians().sin(), 0.0001)
-    and y.is_near(-radius * F64(angle).to_radians().cos(), 0.0001)
-}
-
-fn page_of_circle(radius: Radius) -> Text { svg(shaft_with([(0, :edge(radius))]), 0) }
 
 test "the bar is as long as the page says, and nothing on the page is scaled" {
   page = page_of_circle(each(Radius(1), Radius(42), Radius(500)))
@@ -95,13 +87,6 @@ test "the bar is as long as the page says, and nothing on the page is scaled" {
   for transform in pieces(page, "transform=") {
     expect transform.starts_with(`"translate(`) and between(transform, ")", ">") == `"`
   }
-}
-
-test "the outline is a fine black line, to cut to" {
-  group =
-    page_of_circle(20).cut_text("<polygon").0.split_text("<g ").last() else panic("it has one")
-  expect group.starts_with(`fill="none" stroke="black" stroke-width="0.1">`)
-  expect not group.contains("</g>")
 }
 
 test "a cam that's 84 mm across fits on both A4 and US Letter" {
@@ -129,29 +114,27 @@ test "the shaft's center and the angles are marked where the outline has them" (
   }
 }
 
-// Returns whether there's a circle on the outline at each of these degrees, and no other.
-fn are_circled(group: Str, profile: Profile, is_wanted: fn(Int) -> Bool) -> Bool {
-  (circles, degrees) = (pieces(group, "<circle"), List.filled_by(360, at => at).filter(is_wanted))
-  circles.size == degrees.size and List.filled_by(circles.size, index => index).all(index => {
-    (circle, at) = (circles[index], degrees[index])
-    is_at(attribute(circle, "cx"), attribute(circle, "cy"), at, F64(profile.outline.radius(at)))
-  })
+test "a drawing that only quotes the page isn't taken for it" {
+  expect is_own_svg(page_of_circle(20))
+  expect not is_own_svg(`<svg xmlns="http://www.w3.org/2000/svg" width="9mm">` + bar_caption)
 }
 
-test "the page and the spreadsheet mark what's measured and what's too tight" (seed: u64) {
-  shaft = random_shaft(seed, cams: 2)
-  (page, profile) = (svg(shaft, 1), shaft.levers[1].profile)
-  expect are_circled(
-    between(page, `<g fill="#f99">`, "</g>"),
-    profile,
-    at => profile.is_too_tight(at),
-  )
-  expect_clear_marks(page, measured_angles(profile))
+// The tables of radii
 
-  rows = csv(profile).lines().map(line => "{line}")
-  expect rows[0] == "degrees,radius_mm,lift_mm,is_measured,roller_can_follow"
-  for at, point in profile.cam.points {
-    expect rows[at + 1].ends_with(",{point is :measured(_)},{not profile.is_too_tight(at)}")
+test "both tables have every radius, in order" (points: List<(Degree, Point)>) {
+  shaft = shaft_with(points)
+  profile = shaft.levers[0].profile
+  (page, spreadsheet) = (svg(shaft, 0), csv(profile))
+  cells = between(page, "+9°", "</g>").split_text("</text>").filter_map(cell => cell.cut('>').1)
+  rows = spreadsheet.lines()
+  expect cells.size == 396 and rows.size == 361
+  for at in 0..full_turn {
+    cell = cells[at / 10 * 11 + at % 10 + 1]
+    expect cells[at / 10 * 11] == "{at / 10 * 10}°"
+    expect cell.trim_suffix("!").trim_suffix("*") == "{profile.outline.radius(at)}"
+    expect cell.contains("*") == (profile.cam.points[at] is :measured(_))
+    expect cell.contains("!") == profile.is_too_tight(at)
+    expect rows[at + 1].starts_with("{at},{profile.outline.radius(at)},{profile.lift(at)},")
   }
 }
 
@@ -177,60 +160,7 @@ test "each radius is in the row and the column of its angle, below the cam and o
   }
 }
 
-test "the heading has this cam's settings, and warns only of its own conflicts" {
-  var shaft = shaft_with([(0, :lift(1))])
-  shaft.add(Settings { name: "Idle", base: 15.5, roller: 6, phase: 275 })
-  shaft.add(Settings { name: "Lock" })
-  shaft.redraw(2, [:place(0, :lift(1))])
-  page = svg(shaft, 1)
-  expect page.contains(">Idle<")
-    and page.contains(
-      "Base radius 15.5 mm. Roller 6 mm across. 0° is under the roller with the shaft at 275°."
-    )
-  expect [0, 1, 2].map(index => svg(shaft, index).contains("conflicts")) == [true, false, true]
-}
-
-test "a drawing that only quotes the page isn't taken for it" {
-  expect is_own_svg(page_of_circle(20))
-  expect not is_own_svg(`<svg xmlns="http://www.w3.org/2000/svg" width="9mm">` + bar_caption)
-}
-
-test "a cam's page warns just if its own lever is in doubt" (seed: u64) {
-  (shaft, doubts) = shaft_with_doubts(seed)
-  for index, doubt in doubts {
-    page = svg(shaft, index)
-    expect page.contains("Check its base radius") == (doubt is not none)
-    if doubt is some(lowest) { expect page.contains("lowest lift is {lowest} mm") }
-  }
-}
-
-test "all three warnings fit on the page, clear of the other lines and the bar" {
-  var shaft = shaft_with([(0, :edge(21)), (1, :edge(19)), (2, :edge(21))])
-  arm: Arm? = each(none, Arm { pivot: 1999.125, length: 1998.125 })
-  shaft.configure(0, Settings { name: "Carry", base: 500, linkage: Linkage { arm } })
-  shaft.add(Settings { name: "Lock" })
-  shaft.redraw(1, [:place(0, :lift(1))])
-  shaft.set_rule(0, 1, :second_within_first)
-  heading = pieces(svg(shaft, 0), "<g transform")[0]
-  for warning in ["stretches marked !", "conflicts", "base radius"] {
-    expect heading.contains(warning)
-  }
-
-  expect heading.contains("Pivot") == (arm is not none)
-  expect_heading_fits(heading)
-}
-
-fn expect_heading_fits(heading: Str) {
-  // A letter of a monospace font is a little over 0.6 of its size wide.
-  (above_bar, bar) = heading.cut_text(`<path d="M0 `)
-  lines = pieces(above_bar, "<text")
-  expect 14.0 + attribute(lines[0], "y") - 5.0 >= 9.0
-  for index in 1..lines.size {
-    expect F64(between(lines[index], ">", "<").char_count()) * 2.8 * 0.61 <= 210.0 - 2.0 * 14.0
-    expect attribute(lines[index], "y") - attribute(lines[index - 1], "y") >= 2.8
-    expect attribute(lines[index], "y") + 0.7 < number(bar?.cut('v').0)
-  }
-}
+// The marks of measurements and highlights
 
 // All the ink of a mark is within `spread` of the line from `start` to `end`.
 data Mark { start: Vec2<F64>, end: Vec2<F64>, spread: F64 }
@@ -274,10 +204,34 @@ fn expect_clear_marks(page: Str, angles: [Int]) {
   }
 }
 
-fn measured_shaft(measurements: [(Degree, Radius)]) -> Shaft {
-  var shaft = Shaft.new(Settings { name: "Cam 1" })
-  shaft.redraw(0, measurements.map(((at, radius)) => Change.place(at, :measured(radius))))
-  shaft
+fn measured_angles(profile: Profile) -> List<Int> {
+  List.filled_by(360, at => at).filter(at => profile.cam.points[at] is :measured(_))
+}
+
+// Returns whether there's a circle on the outline at each of these degrees, and no other.
+fn are_circled(group: Str, profile: Profile, is_wanted: fn(Int) -> Bool) -> Bool {
+  (circles, degrees) = (pieces(group, "<circle"), List.filled_by(360, at => at).filter(is_wanted))
+  circles.size == degrees.size and List.filled_by(circles.size, index => index).all(index => {
+    (circle, at) = (circles[index], degrees[index])
+    is_at(attribute(circle, "cx"), attribute(circle, "cy"), at, F64(profile.outline.radius(at)))
+  })
+}
+
+test "the page and the spreadsheet mark what's measured and what's too tight" (seed: u64) {
+  shaft = random_shaft(seed, cams: 2)
+  (page, profile) = (svg(shaft, 1), shaft.levers[1].profile)
+  expect are_circled(
+    between(page, `<g fill="#f99">`, "</g>"),
+    profile,
+    at => profile.is_too_tight(at),
+  )
+  expect_clear_marks(page, measured_angles(profile))
+
+  rows = csv(profile).lines().map(line => "{line}")
+  expect rows[0] == "degrees,radius_mm,lift_mm,is_measured,roller_can_follow"
+  for at, point in profile.cam.points {
+    expect rows[at + 1].ends_with(",{point is :measured(_)},{not profile.is_too_tight(at)}")
+  }
 }
 
 test "close measurements, and those beside a wall, are marked clear of the line to cut to" {
@@ -314,10 +268,6 @@ test "on any cam, each measurement is marked on its angle, clear of the outline 
   }
 }
 
-fn measured_angles(profile: Profile) -> List<Int> {
-  List.filled_by(360, at => at).filter(at => profile.cam.points[at] is :measured(_))
-}
-
 test "the page says how measurements are marked, within its width" {
   page = svg(measured_shaft([(0, 20)]), 0)
   caption = between(pieces(pieces(page, "<g transform")[2], "<text")[0], ">", "<")
@@ -325,17 +275,59 @@ test "the page says how measurements are marked, within its width" {
   expect F64(caption.char_count()) * 2.8 * 0.61 <= 210.0 - 2.0 * 14.0
 }
 
+// The heading and its warnings
+
+const conflict_warning = "This lever's timing conflicts with another's."
+
 // Returns the page's warnings, as they read.
 fn warnings_on(page: Str) -> Text {
   lines = pieces(page, `fill="#c00"`).map(line => between(line, ">", "<"))
   lines.filter(line => not line.is_empty()).join(" ").replace("&#39;", "'")
 }
 
-const conflict_warning = "This lever's timing conflicts with another's."
+fn expect_heading_fits(heading: Str) {
+  // A letter of a monospace font is a little over 0.6 of its size wide.
+  (above_bar, bar) = heading.cut_text(`<path d="M0 `)
+  lines = pieces(above_bar, "<text")
+  expect 14.0 + attribute(lines[0], "y") - 5.0 >= 9.0
+  for index in 1..lines.size {
+    expect F64(between(lines[index], ">", "<").char_count()) * 2.8 * 0.61 <= 210.0 - 2.0 * 14.0
+    expect attribute(lines[index], "y") - attribute(lines[index - 1], "y") >= 2.8
+    expect attribute(lines[index], "y") + 0.7 < number(bar?.cut('v').0)
+  }
+}
 
-fn add_cam(edit shaft: Shaft, points: [(Degree, Point)]) {
-  shaft.add(Settings { name: "Cam {shaft.levers.size + 1}" })
-  shaft.redraw(shaft.levers.size - 1, points.map(((at, point)) => Change.place(at, point)))
+test "the heading has this cam's settings, and warns only of its own conflicts" {
+  var shaft = shaft_with([(0, :lift(1))])
+  shaft.add(Settings { name: "Idle", base: 15.5, roller: 6, phase: 275 })
+  shaft.add(Settings { name: "Lock" })
+  shaft.redraw(2, [:place(0, :lift(1))])
+  page = svg(shaft, 1)
+  expect page.contains(">Idle<")
+    and page.contains(
+      "Base radius 15.5 mm. Roller 6 mm across. 0° is under the roller with the shaft at 275°."
+    )
+  expect [0, 1, 2].map(index => svg(shaft, index).contains("conflicts")) == [true, false, true]
+}
+
+test "the page warns of what's still wrong" {
+  var shaft = shaft_with([(0, :edge(21))])
+  expect svg(shaft, 0).contains("Tens &amp; &lt;carry&gt;")
+  expect not svg(shaft, 0).contains("stretches") and not svg(shaft, 0).contains("conflicts")
+
+  shaft.redraw(0, [:place(1, :edge(19)), :place(2, :edge(21))])
+  shaft.add(Settings { name: "Lock" })
+  shaft.redraw(1, [:place(0, :lift(1))])
+  expect svg(shaft, 0).contains("stretches marked !") and svg(shaft, 0).contains("conflicts")
+}
+
+test "a cam's page warns just if its own lever is in doubt" (seed: u64) {
+  (shaft, doubts) = shaft_with_doubts(seed)
+  for index, doubt in doubts {
+    page = svg(shaft, index)
+    expect page.contains("Check its base radius") == (doubt is not none)
+    if doubt is some(lowest) { expect page.contains("lowest lift is {lowest} mm") }
+  }
 }
 
 test "a page warns that its timing can't be checked while the other lever is in doubt" {
@@ -356,19 +348,6 @@ test "a page warns that its timing can't be checked while the other lever is in 
   shaft.set_rule(0, 1, :apart)
   shaft.configure(1, Settings { name: "Cam 2", base: 12 })
   for index in 0..2 { expect warnings_on(svg(shaft, index)) == conflict_warning }
-}
-
-test "the warning of another lever's doubt fits on the page with the other two" {
-  var shaft = measured_shaft([(0, 20), (90, 20), (94, 26), (180, 26), (270, 20)])
-  shaft.configure(0, Settings { name: "Cam 1", linkage: pivoted(:right) })
-  add_cam(edit shaft, [(90, :lift(0)), (150, :lift(3)), (210, :lift(0))])
-  add_cam(edit shaft, [(0, :measured(12))])
-  page = svg(shaft, 0)
-  for warning in ["roller can't follow", conflict_warning, "timing can't be checked yet"] {
-    expect warnings_on(page).contains(warning)
-  }
-
-  expect_heading_fits(pieces(page, "<g transform")[0])
 }
 
 test "a page is silent about timing only if mending the base radii would show no conflict" (
@@ -404,4 +383,33 @@ test "a page is silent about timing only if mending the base radii would show no
 
     expect warnings.contains("can't be checked yet") == (own_doubt is none and depends_on_doubt)
   }
+}
+
+test "all three warnings fit on the page, clear of the other lines and the bar" {
+  var shaft = shaft_with([(0, :edge(21)), (1, :edge(19)), (2, :edge(21))])
+  arm: Arm? = each(none, Arm { pivot: 1999.125, length: 1998.125 })
+  shaft.configure(0, Settings { name: "Carry", base: 500, linkage: Linkage { arm } })
+  shaft.add(Settings { name: "Lock" })
+  shaft.redraw(1, [:place(0, :lift(1))])
+  shaft.set_rule(0, 1, :second_within_first)
+  heading = pieces(svg(shaft, 0), "<g transform")[0]
+  for warning in ["stretches marked !", "conflicts", "base radius"] {
+    expect heading.contains(warning)
+  }
+
+  expect heading.contains("Pivot") == (arm is not none)
+  expect_heading_fits(heading)
+}
+
+test "the warning of another lever's doubt fits on the page with the other two" {
+  var shaft = measured_shaft([(0, 20), (90, 20), (94, 26), (180, 26), (270, 20)])
+  shaft.configure(0, Settings { name: "Cam 1", linkage: pivoted(:right) })
+  add_cam(edit shaft, [(90, :lift(0)), (150, :lift(3)), (210, :lift(0))])
+  add_cam(edit shaft, [(0, :measured(12))])
+  page = svg(shaft, 0)
+  for warning in ["roller can't follow", conflict_warning, "timing can't be checked yet"] {
+    expect warnings_on(page).contains(warning)
+  }
+
+  expect_heading_fits(pieces(page, "<g transform")[0])
 }
