@@ -15,21 +15,18 @@ fn eccentric() -> Cam {
   }))
 }
 
-test "an eccentric disk gives the textbook motion, which depends on the roller" {
-  var cam = eccentric()
-  cam.apply(:resize(20, each(Diameter(0.5), Diameter(8), Diameter(60)), Linkage {}))
-  profile = Profile.of(cam)
-  apart = 25.0 + cam.roller_radius()
-  for at in 0..full_turn {
-    angle = F64(at) * pi / 180.0
-    expected = 5.0 * angle.cos() + (apart * apart - 25.0 * angle.sin().powi(2)).sqrt() - apart + 5.0
-    expect F64(profile.lift(at)).is_near(expected, 0.003) and not profile.is_too_tight(at)
-  }
+fn tight_stretches(profile: Profile) -> Text? { stretches.describe(at => profile.is_too_tight(at)) }
+
+fn with_roller(take cam: Cam, diameter: Diameter) -> Profile {
+  cam.apply(:resize(cam.base, diameter, cam.linkage))
+  Profile.of(cam)
 }
 
-test "the roller meets a tooth before the tooth is under it" {
-  profile = Profile.of(cam_with([(89, :edge(20)), (90, :edge(23)), (91, :edge(20))]))
-  expect profile.lift(90) == 3 and profile.lift(85) > 2 and profile.lift(75) == 0
+// Slow models of a roller that slides
+
+fn from_roller(profile: Profile, corner: Int, at: F64, center: F64) -> (F64, F64) {
+  (radius, angle) = (F64(profile.outline.radius(corner)), (F64(corner) - at) * pi / 180.0)
+  (radius * angle.cos() - center, radius * angle.sin())
 }
 
 // Returns how far the roller's center is from the nearest part of the edge. This is the slow and
@@ -47,9 +44,119 @@ fn distance_to_edge(profile: Profile, at: F64, center: F64) -> F64 {
   nearest
 }
 
-fn from_roller(profile: Profile, corner: Int, at: F64, center: F64) -> (F64, F64) {
-  (radius, angle) = (F64(profile.outline.radius(corner)), (F64(corner) - at) * pi / 180.0)
-  (radius * angle.cos() - center, radius * angle.sin())
+// Returns how far the roller sinks into the edge when it touches a corner from this direction.
+fn overlap(profile: Profile, corner: Int, tilt: F64) -> F64 {
+  (radius, roller_radius) = (F64(profile.outline.radius(corner)), profile.cam.roller_radius())
+  x = radius + roller_radius * tilt.to_radians().cos()
+  y = roller_radius * tilt.to_radians().sin()
+  roller_radius - distance_to_edge(profile, F64(corner) + y.atan2(x).to_degrees(), x.hypot(y))
+}
+
+// Tries every direction, and then finer ones around the best.
+fn least_overlap(profile: Profile, corner: Int) -> F64 {
+  coarse = List.filled_by(179, step => F64(step - 89))
+  best = coarse.min_by(tilt => overlap(profile, corner, tilt)) else panic("there are 179")
+  fine = List.filled_by(41, step => overlap(profile, corner, best + F64(step - 20) / 20.0))
+  fine.min_by(depth => depth) else panic("there are 41")
+}
+
+// Lets the roller fall along a ray onto the corners and sides within `reach` degrees, and returns
+// its center.
+fn dropped(profile: Profile, at: F64, reach: Int) -> (F64, F64) {
+  radius = profile.cam.roller_radius()
+  var center = 0.0
+  for corner in whole_below(at) - reach..=whole_below(at) + reach {
+    (ax, ay) = from_roller(profile, corner, at, 0.0)
+    (bx, by) = from_roller(profile, corner + 1, at, 0.0)
+    if ay.abs() <= radius {
+      center = max(center, ax + (radius * radius - ay * ay).sqrt())
+    }
+
+    length = (bx - ax).hypot(by - ay)
+    along = (radius * (bx - ax) / length - ay) / (by - ay)
+    if 0.0 <= along <= 1.0 {
+      center = max(center, ax + along * (bx - ax) + radius * (by - ay) / length)
+    }
+  }
+
+  (center * at.to_radians().cos(), center * at.to_radians().sin())
+}
+
+fn apart(a: (F64, F64), b: (F64, F64)) -> F64 { (a.0 - b.0).hypot(a.1 - b.1) }
+
+// Returns the least value of a function that falls and then rises.
+fn least_between(from: F64, to: F64, value: fn(F64) -> F64) -> F64 {
+  var low = from, high = to
+  for _ in 0..25 {
+    middle = (low + high) / 2.0
+    if value(middle) < value(middle + 1e-10) { high = middle } else { low = middle }
+  }
+
+  value(low)
+}
+
+// Returns how far the roller stays from each corner up to 60°. It's placed 32 times in a degree,
+// and then ever more finely wherever it's passing closest.
+fn gaps(profile: Profile) -> List<F64> {
+  radius = profile.cam.roller_radius()
+  smallest = F64(profile.outline.radii.min() else panic("there are 360"))
+  reach = if radius < smallest {
+    whole_below((radius / smallest).asin().to_degrees()) + 2
+  } else {
+    180
+  }
+
+  angles = List.filled_by((60 + 2 * reach) * 32, step => F64(step - reach * 32) / 32.0)
+  track = angles.map(at => dropped(profile, at, reach))
+  List.filled_by(61, corner => {
+    target = from_roller(profile, corner, 0.0, 0.0)
+    distances = track.map(center => apart(center, target))
+    var nearest = distances.min_by(distance => distance) else panic("it was placed")
+    for step in 1..track.size - 1 {
+      is_closest = distances[step] <= min(distances[step - 1], distances[step + 1])
+      if is_closest and nearest > radius + 0.001 {
+        nearest = min(nearest, least_between(angles[step - 1], angles[step + 1], at => {
+          apart(dropped(profile, at, reach), target)
+        }))
+      }
+    }
+
+    nearest - radius
+  })
+}
+
+// Returns how far the roller would be from resting on the edge, if it made the motion that's drawn
+// at this degree.
+fn miss_of_motion(profile: Profile, paths: [List<Spot>], at: Int) -> F64 {
+  var miss = 0.0
+  for center in paths.join([]) {
+    if center.angle.floor_mod(360.0) != F64(at) { continue }
+
+    side = if center.distance > F64(profile.outline.radius(at)) { 1.0 } else { -1.0 }
+    height = side * distance_to_edge(profile, F64(at), center.distance)
+    miss = max(miss, (height - profile.cam.roller_radius()).abs())
+  }
+
+  miss
+}
+
+// The motion that an edge gives
+
+test "an eccentric disk gives the textbook motion, which depends on the roller" {
+  var cam = eccentric()
+  cam.apply(:resize(20, each(Diameter(0.5), Diameter(8), Diameter(60)), Linkage {}))
+  profile = Profile.of(cam)
+  apart = 25.0 + cam.roller_radius()
+  for at in 0..full_turn {
+    angle = F64(at) * pi / 180.0
+    expected = 5.0 * angle.cos() + (apart * apart - 25.0 * angle.sin().powi(2)).sqrt() - apart + 5.0
+    expect F64(profile.lift(at)).is_near(expected, 0.003) and not profile.is_too_tight(at)
+  }
+}
+
+test "the roller meets a tooth before the tooth is under it" {
+  profile = Profile.of(cam_with([(89, :edge(20)), (90, :edge(23)), (91, :edge(20))]))
+  expect profile.lift(90) == 3 and profile.lift(85) > 2 and profile.lift(75) == 0
 }
 
 test "the roller touches the outline, and never sinks into it" (
@@ -66,6 +173,8 @@ test "the roller touches the outline, and never sinks into it" (
     expect distance_to_edge(profile, F64(at), center).is_near(F64(diameter) / 2.0, 0.001)
   }
 }
+
+// The edge that a drawn motion needs
 
 test "a drawn motion is the motion that its cam gives" {
   profile = Profile.of(cam_with([(0, :lift(0)), (60, :lift(6)), (120, :lift(6)), (180, :lift(0))]))
@@ -93,6 +202,46 @@ test "drawing a cam's own motion gives that cam back" {
   }
 }
 
+test "a new base radius or roller recuts the drawn motion, and leaves the edge alone" {
+  var cam = cam_with([(0, :measured(20)), (30, :edge(21)), (120, :lift(6)), (200, :lift(6))])
+  before = Profile.of(cam)
+  cam.apply(:resize(each(Radius(17), Radius(23)), each(Diameter(2), Diameter(12)), cam.linkage))
+  after = Profile.of(cam)
+  expect after.outline.radii[0..=30] == before.outline.radii[0..=30]
+  expect after.lift(160) == 6 and after.outline.radius(160) == cam.base + 6
+  expect tight_stretches(after) is none
+}
+
+// Where drawn motion joins the surviving edge
+
+// Draws 20° of sloping edge, with a lift point some way beyond each end. Each is level with its
+// end, or a little or a lot above or below it.
+fn sloping_edge_with_motion(seed: u64) -> Profile {
+  var rng = random.new(seed)
+  var cam = Cam.new(20, Mm.units(1000 + rng.below(11_000)))
+  for (end, direction) in [(170, -1), (190, 1)] {
+    height = Mm.units(rng.below(8000))
+    spread = [0, 50, 500, 3000][rng.below(4)]
+    lift = height + Mm.units(rng.below(2 * spread + 1) - spread)
+    cam.apply(:place(wrap(end), :measured(cam.base + height)))
+    cam.apply(:place(wrap(end + direction * (40 + rng.below(80))), :lift(lift)))
+  }
+
+  Profile.of(cam)
+}
+
+// Returns the radius of the nearest point in this direction. A lift point's is that of its dwell.
+fn next_radius(cam: Cam, from: Int, direction: Int) -> Mm {
+  var at = from + direction
+  loop {
+    match cam.points[wrap(at)] {
+      :measured(radius) | :edge(radius) => return radius
+      :lift(lift) => return cam.base + lift
+      :free => at += direction
+    }
+  }
+}
+
 test "motion that's drawn across a break carries on from the surviving edge" {
   whole = Profile.of(eccentric())
   var points: List<(Degree, Point)> = [(0, :lift(10))]
@@ -116,11 +265,105 @@ test "adjusting the motion doesn't bend the surviving edge" (lift: Lift) {
   expect after.outline.radii[0..=60] == before.outline.radii[0..=60]
 }
 
-fn tight_stretches(profile: Profile) -> Text? { stretches.describe(at => profile.is_too_tight(at)) }
+test "drawn motion carries on from an edge of up to 60°, and from a steeper one it's a corner" {
+  // These rise at 59.9° and 60.2°.
+  (radius, is_corner): (Radius, Bool) = each((20.62, false), (20.63, true))
+  cam = cam_with([(0, :measured(20)), (1, :measured(radius)), (90, :lift(6))])
+  start = Sketch.of(cam).paths[0][0]
+  expect (start == Spot { angle: 1.0, distance: F64(radius) + 4.0 }) == is_corner
+}
 
-fn with_roller(take cam: Cam, diameter: Diameter) -> Profile {
-  cam.apply(:resize(cam.base, diameter, cam.linkage))
-  Profile.of(cam)
+test "a dwell that's drawn next to a sloping edge is flat" {
+  edge: List<(Degree, Point)> = [
+    (0, :measured(20)),
+    (40, :measured(20)),
+    (60, :measured(26)),
+    (240, :measured(26)),
+    (260, :measured(20)),
+  ]
+
+  after_fall = Profile.of(cam_with(edge + [(330, :lift(0))]))
+  expect after_fall.outline.radii[260..].all(radius => radius == 20)
+
+  // The edge meets that dwell in a hollow corner, which the roller can't get into.
+  expect after_fall.is_too_tight(260) and after_fall.lift(270) == 0
+
+  after_rise = Profile.of(cam_with(edge + [(150, :lift(6))]))
+  expect after_rise.outline.radii[60..=240].all(radius => radius == 26)
+  for at in 50..=250 { expect not after_rise.is_too_tight(at) }
+}
+
+test "the outline stays between the points on either side, but for rounding a valley" (seed: u64) {
+  profile = sloping_edge_with_motion(seed)
+  foot = min(profile.outline.radius(170), profile.outline.radius(190))
+  for at, point in profile.cam.points {
+    if point is not :free { continue }
+
+    (behind, ahead) = (next_radius(profile.cam, at, -1), next_radius(profile.cam, at, 1))
+    (low, high, radius) = (min(behind, ahead), max(behind, ahead), profile.outline.radius(at))
+    expect radius <= high
+
+    // Motion that turns back up from the foot of the slope may first dip by a third of its rise.
+    expect radius >= low or (low == foot and (low - radius) * 3 <= high - low + 0.001)
+  }
+}
+
+test "the top of a slope is never in the way of the motion that leads on from it" (seed: u64) {
+  profile = sloping_edge_with_motion(seed)
+  (top, direction) = if profile.outline.radius(170) > profile.outline.radius(190) {
+    (170, -1)
+  } else {
+    (190, 1)
+  }
+
+  for distance in -5..=30 {
+    // A small roller gets round the top within a degree. The outline's straight side may then pass
+    // under that bend, and leave the roller just short of the drawn lift.
+    at = top + direction * distance
+    is_short = profile.missed_lift(at) is some(drawn) and 0 < drawn - profile.lift(at) < 0.05
+    expect not profile.is_too_tight(at) or (distance <= 0 and is_short)
+  }
+}
+
+// Generated points are seldom neighbors, and it's between neighbors that slopes get extreme.
+test "any crowd of points gives an outline through the measured ones" (
+  seed: u64,
+  diameter: Diameter,
+) {
+  var rng = random.new(seed), cam = Cam.new(20, diameter), at = rng.below(full_turn)
+  for _ in 0..rng.below(12) {
+    at += 1 + rng.below([1, 3, 120][rng.below(3)])
+    radius: Mm = if rng.below(4) == 0 {
+      [Mm(1), Mm(500)][rng.below(2)]
+    } else {
+      Mm.units(1000 + rng.below([100, 3000, 499_000][rng.below(3)]))
+    }
+
+    cam.apply(
+      :place(wrap(at), if rng.below(2) == 0 { :measured(radius) } else { :lift(radius - 20) })
+    ) catch _ {}
+  }
+
+  outline = Profile.of(cam).outline
+  for angle, point in cam.points {
+    if point is :measured(radius) { expect outline.radius(angle) == radius }
+  }
+
+  expect outline.radii.all(radius => radius >= 0.5)
+}
+
+// What the roller can't follow
+
+// Crowds points into the first 60° of an ordinary cam, to make peaks and hollows of all shapes.
+fn rough_profile(heights: [(Bool, u8)], size: u8) -> Profile {
+  var points: List<(Degree, Point)> = [(0, :edge(20)), (60, :edge(20))]
+  for index, (is_lift, height) in heights {
+    lift = Mm.units(Int(height) * 20)
+    point: Point = if is_lift { :lift(lift) } else { :measured(Mm(20) + lift) }
+    points.push((wrap(index * 7 % 60), point))
+  }
+
+  with_roller(cam_with(points), Mm(1) + Mm.units(Int(size) * 100))
 }
 
 test "a hollow is highlighted just when the roller is too large for it, even across 0°" {
@@ -158,55 +401,6 @@ test "a measured point stays, and is highlighted, when it's in the way of the mo
   expect profile.is_too_tight(87) and profile.is_too_tight(93)
 }
 
-// Returns how far the roller sinks into the edge when it touches a corner from this direction.
-fn overlap(profile: Profile, corner: Int, tilt: F64) -> F64 {
-  (radius, roller_radius) = (F64(profile.outline.radius(corner)), profile.cam.roller_radius())
-  x = radius + roller_radius * tilt.to_radians().cos()
-  y = roller_radius * tilt.to_radians().sin()
-  roller_radius - distance_to_edge(profile, F64(corner) + y.atan2(x).to_degrees(), x.hypot(y))
-}
-
-// Tries every direction, and then finer ones around the best.
-fn least_overlap(profile: Profile, corner: Int) -> F64 {
-  coarse = List.filled_by(179, step => F64(step - 89))
-  best = coarse.min_by(tilt => overlap(profile, corner, tilt)) else panic("there are 179")
-  fine = List.filled_by(41, step => overlap(profile, corner, best + F64(step - 20) / 20.0))
-  fine.min_by(depth => depth) else panic("there are 41")
-}
-
-// Crowds points into the first 60° of an ordinary cam, to make peaks and hollows of all shapes.
-fn rough_profile(heights: [(Bool, u8)], size: u8) -> Profile {
-  var points: List<(Degree, Point)> = [(0, :edge(20)), (60, :edge(20))]
-  for index, (is_lift, height) in heights {
-    lift = Mm.units(Int(height) * 20)
-    point: Point = if is_lift { :lift(lift) } else { :measured(Mm(20) + lift) }
-    points.push((wrap(index * 7 % 60), point))
-  }
-
-  with_roller(cam_with(points), Mm(1) + Mm.units(Int(size) * 100))
-}
-
-test "a corner that no roller can touch is highlighted" (heights: List<(Bool, u8)>, size: u8) {
-  profile = rough_profile(heights, size)
-  for corner in 0..=60 by 6 {
-    if not profile.is_too_tight(corner) { expect least_overlap(profile, corner) <= 0.025 }
-  }
-}
-
-test "a lift point that the roller can't get to is highlighted" (
-  heights: List<(Bool, u8)>,
-  size: u8,
-) {
-  profile = rough_profile(heights, size)
-  roller_radius = profile.cam.roller_radius()
-  for at, point in profile.cam.points {
-    if point is :lift(lift) and not profile.is_too_tight(at) {
-      center = F64(profile.cam.base + lift) + roller_radius
-      expect distance_to_edge(profile, F64(at), center).is_near(roller_radius, 0.025)
-    }
-  }
-}
-
 test "a lift that's missed at the foot of a wall is highlighted" {
   var heights = List.filled(70, (false, u8(0)))
   (heights[0], heights[9], heights[69]) = ((false, 172), (true, 0), (true, 5))
@@ -217,138 +411,6 @@ test "a lift that's missed at the foot of a wall is highlighted" {
 test "a lift down in a slot that's narrower than the roller is highlighted" {
   profile = Profile.of(cam_with([(89, :measured(28)), (90, :lift(0)), (91, :measured(28))]))
   expect profile.missed_lift(90) == 0
-}
-
-// Generated points are seldom neighbors, and it's between neighbors that slopes get extreme.
-test "any crowd of points gives an outline through the measured ones" (
-  seed: u64,
-  diameter: Diameter,
-) {
-  var rng = random.new(seed), cam = Cam.new(20, diameter), at = rng.below(full_turn)
-  for _ in 0..rng.below(12) {
-    at += 1 + rng.below([1, 3, 120][rng.below(3)])
-    radius: Mm = if rng.below(4) == 0 {
-      [Mm(1), Mm(500)][rng.below(2)]
-    } else {
-      Mm.units(1000 + rng.below([100, 3000, 499_000][rng.below(3)]))
-    }
-
-    cam.apply(
-      :place(wrap(at), if rng.below(2) == 0 { :measured(radius) } else { :lift(radius - 20) })
-    ) catch _ {}
-  }
-
-  outline = Profile.of(cam).outline
-  for angle, point in cam.points {
-    if point is :measured(radius) { expect outline.radius(angle) == radius }
-  }
-
-  expect outline.radii.all(radius => radius >= 0.5)
-}
-
-// Lets the roller fall along a ray onto the corners and sides within `reach` degrees, and returns
-// its center.
-fn dropped(profile: Profile, at: F64, reach: Int) -> (F64, F64) {
-  radius = profile.cam.roller_radius()
-  var center = 0.0
-  for corner in whole_below(at) - reach..=whole_below(at) + reach {
-    (ax, ay) = from_roller(profile, corner, at, 0.0)
-    (bx, by) = from_roller(profile, corner + 1, at, 0.0)
-    if ay.abs() <= radius {
-      center = max(center, ax + (radius * radius - ay * ay).sqrt())
-    }
-
-    length = (bx - ax).hypot(by - ay)
-    along = (radius * (bx - ax) / length - ay) / (by - ay)
-    if 0.0 <= along <= 1.0 {
-      center = max(center, ax + along * (bx - ax) + radius * (by - ay) / length)
-    }
-  }
-
-  (center * at.to_radians().cos(), center * at.to_radians().sin())
-}
-
-// Returns how far the roller stays from each corner up to 60°. It's placed 32 times in a degree,
-// and then ever more finely wherever it's passing closest.
-fn gaps(profile: Profile) -> List<F64> {
-  radius = profile.cam.roller_radius()
-  smallest = F64(profile.outline.radii.min() else panic("there are 360"))
-  reach = if radius < smallest {
-    whole_below((radius / smallest).asin().to_degrees()) + 2
-  } else {
-    180
-  }
-
-  angles = List.filled_by((60 + 2 * reach) * 32, step => F64(step - reach * 32) / 32.0)
-  track = angles.map(at => dropped(profile, at, reach))
-  List.filled_by(61, corner => {
-    target = from_roller(profile, corner, 0.0, 0.0)
-    distances = track.map(center => apart(center, target))
-    var nearest = distances.min_by(distance => distance) else panic("it was placed")
-    for step in 1..track.size - 1 {
-      is_closest = distances[step] <= min(distances[step - 1], distances[step + 1])
-      if is_closest and nearest > radius + 0.001 {
-        nearest = min(nearest, least_between(angles[step - 1], angles[step + 1], at => {
-          apart(dropped(profile, at, reach), target)
-        }))
-      }
-    }
-
-    nearest - radius
-  })
-}
-
-fn apart(a: (F64, F64), b: (F64, F64)) -> F64 { (a.0 - b.0).hypot(a.1 - b.1) }
-
-// Returns the least value of a function that falls and then rises.
-fn least_between(from: F64, to: F64, value: fn(F64) -> F64) -> F64 {
-  var low = from, high = to
-  for _ in 0..25 {
-    middle = (low + high) / 2.0
-    if value(middle) < value(middle + 1e-10) { high = middle } else { low = middle }
-  }
-
-  value(low)
-}
-
-// Returns how far the roller would be from resting on the edge, if it made the motion that's drawn
-// at this degree.
-fn miss_of_motion(profile: Profile, paths: [List<Spot>], at: Int) -> F64 {
-  var miss = 0.0
-  for center in paths.join([]) {
-    if center.angle.floor_mod(360.0) != F64(at) { continue }
-
-    side = if center.distance > F64(profile.outline.radius(at)) { 1.0 } else { -1.0 }
-    height = side * distance_to_edge(profile, F64(at), center.distance)
-    miss = max(miss, (height - profile.cam.roller_radius()).abs())
-  }
-
-  miss
-}
-
-// These cams are from 1 to 450 mm in radius, and their bumps are from 0.1 to 10 mm high.
-test "a corner is highlighted just where the roller misses by more than 0.02 mm" (seed: u64) {
-  set_time_limit(120s)
-  var rng = random.new(seed), at = 1
-  base = [Mm(20), Mm(60), Mm(450), Mm(1)][rng.below(4)]
-  highest = [100, 1000, 10_000][rng.below(3)]
-  var cam = Cam.new(base, Mm.units(100 + rng.below([500, 4000, 20_000][rng.below(3)])))
-  cam.apply(:place(0, :edge(base)))
-  cam.apply(:place(60, :edge(base)))
-  while at < 60 {
-    lift = Mm.units(rng.below(highest))
-    cam.apply(
-      :place(wrap(at), if rng.below(3) == 0 { :lift(lift) } else { :measured(base + lift) })
-    )
-    at += 1 + rng.below([1, 4, 15][rng.below(3)])
-  }
-
-  // The model's own steps may add a thousandth.
-  (profile, paths) = (Profile.of(cam), Sketch.of(cam).paths)
-  for corner, gap in gaps(profile) {
-    miss = max(gap, miss_of_motion(profile, paths, corner))
-    expect if profile.is_too_tight(corner) { miss > 0.019 } else { miss <= 0.021 }
-  }
 }
 
 test "a miss is highlighted as soon as it's more than 0.02 mm" {
@@ -375,100 +437,48 @@ test "a corner that the roller follows, next to one that it misses, isn't highli
   expect tight_stretches(with_roller(cam, diameter)) == expected
 }
 
-test "a new base radius or roller recuts the drawn motion, and leaves the edge alone" {
-  var cam = cam_with([(0, :measured(20)), (30, :edge(21)), (120, :lift(6)), (200, :lift(6))])
-  before = Profile.of(cam)
-  cam.apply(:resize(each(Radius(17), Radius(23)), each(Diameter(2), Diameter(12)), cam.linkage))
-  after = Profile.of(cam)
-  expect after.outline.radii[0..=30] == before.outline.radii[0..=30]
-  expect after.lift(160) == 6 and after.outline.radius(160) == cam.base + 6
-  expect tight_stretches(after) is none
-}
-
-test "drawn motion carries on from an edge of up to 60°, and from a steeper one it's a corner" {
-  // These rise at 59.9° and 60.2°.
-  (radius, is_corner): (Radius, Bool) = each((20.62, false), (20.63, true))
-  cam = cam_with([(0, :measured(20)), (1, :measured(radius)), (90, :lift(6))])
-  start = Sketch.of(cam).paths[0][0]
-  expect (start == Spot { angle: 1.0, distance: F64(radius) + 4.0 }) == is_corner
-}
-
-test "a dwell that's drawn next to a sloping edge is flat" {
-  edge: List<(Degree, Point)> = [
-    (0, :measured(20)),
-    (40, :measured(20)),
-    (60, :measured(26)),
-    (240, :measured(26)),
-    (260, :measured(20)),
-  ]
-
-  after_fall = Profile.of(cam_with(edge + [(330, :lift(0))]))
-  expect after_fall.outline.radii[260..].all(radius => radius == 20)
-
-  // The edge meets that dwell in a hollow corner, which the roller can't get into.
-  expect after_fall.is_too_tight(260) and after_fall.lift(270) == 0
-
-  after_rise = Profile.of(cam_with(edge + [(150, :lift(6))]))
-  expect after_rise.outline.radii[60..=240].all(radius => radius == 26)
-  for at in 50..=250 { expect not after_rise.is_too_tight(at) }
-}
-
-// Draws 20° of sloping edge, with a lift point some way beyond each end. Each is level with its
-// end, or a little or a lot above or below it.
-fn sloping_edge_with_motion(seed: u64) -> Profile {
-  var rng = random.new(seed)
-  var cam = Cam.new(20, Mm.units(1000 + rng.below(11_000)))
-  for (end, direction) in [(170, -1), (190, 1)] {
-    height = Mm.units(rng.below(8000))
-    spread = [0, 50, 500, 3000][rng.below(4)]
-    lift = height + Mm.units(rng.below(2 * spread + 1) - spread)
-    cam.apply(:place(wrap(end), :measured(cam.base + height)))
-    cam.apply(:place(wrap(end + direction * (40 + rng.below(80))), :lift(lift)))
+test "a corner that no roller can touch is highlighted" (heights: List<(Bool, u8)>, size: u8) {
+  profile = rough_profile(heights, size)
+  for corner in 0..=60 by 6 {
+    if not profile.is_too_tight(corner) { expect least_overlap(profile, corner) <= 0.025 }
   }
-
-  Profile.of(cam)
 }
 
-// Returns the radius of the nearest point in this direction. A lift point's is that of its dwell.
-fn next_radius(cam: Cam, from: Int, direction: Int) -> Mm {
-  var at = from + direction
-  loop {
-    match cam.points[wrap(at)] {
-      :measured(radius) | :edge(radius) => return radius
-      :lift(lift) => return cam.base + lift
-      :free => at += direction
+test "a lift point that the roller can't get to is highlighted" (
+  heights: List<(Bool, u8)>,
+  size: u8,
+) {
+  profile = rough_profile(heights, size)
+  roller_radius = profile.cam.roller_radius()
+  for at, point in profile.cam.points {
+    if point is :lift(lift) and not profile.is_too_tight(at) {
+      center = F64(profile.cam.base + lift) + roller_radius
+      expect distance_to_edge(profile, F64(at), center).is_near(roller_radius, 0.025)
     }
   }
 }
 
-test "the outline stays between the points on either side, but for rounding a valley" (seed: u64) {
-  profile = sloping_edge_with_motion(seed)
-  foot = min(profile.outline.radius(170), profile.outline.radius(190))
-  for at, point in profile.cam.points {
-    if point is not :free { continue }
-
-    (behind, ahead) = (next_radius(profile.cam, at, -1), next_radius(profile.cam, at, 1))
-    (low, high, radius) = (min(behind, ahead), max(behind, ahead), profile.outline.radius(at))
-    expect radius <= high
-
-    // Motion that turns back up from the foot of the slope may first dip by a third of its rise.
-    expect radius >= low or (low == foot and (low - radius) * 3 <= high - low + 0.001)
-  }
-}
-
-test "the top of a slope is never in the way of the motion that leads on from it" (seed: u64) {
-  profile = sloping_edge_with_motion(seed)
-  (top, direction) = if profile.outline.radius(170) > profile.outline.radius(190) {
-    (170, -1)
-  } else {
-    (190, 1)
+// These cams are from 1 to 450 mm in radius, and their bumps are from 0.1 to 10 mm high.
+test "a corner is highlighted just where the roller misses by more than 0.02 mm" (seed: u64) {
+  set_time_limit(120s)
+  var rng = random.new(seed), at = 1
+  base = [Mm(20), Mm(60), Mm(450), Mm(1)][rng.below(4)]
+  highest = [100, 1000, 10_000][rng.below(3)]
+  var cam = Cam.new(base, Mm.units(100 + rng.below([500, 4000, 20_000][rng.below(3)])))
+  cam.apply(:place(0, :edge(base)))
+  cam.apply(:place(60, :edge(base)))
+  while at < 60 {
+    lift = Mm.units(rng.below(highest))
+    cam.apply(
+      :place(wrap(at), if rng.below(3) == 0 { :lift(lift) } else { :measured(base + lift) })
+    )
+    at += 1 + rng.below([1, 4, 15][rng.below(3)])
   }
 
-  for distance in -5..=30 {
-    // A small roller gets round the top within a degree. The outline's straight side may then pass
-    // under that bend, and leave the roller just short of the drawn lift.
-    at = top + direction * distance
-    is_short = profile.missed_lift(at) is some(drawn) and 0 < drawn - profile.lift(at) < 0.05
-    expect not profile.is_too_tight(at) or (distance <= 0 and is_short)
+  // The model's own steps may add a thousandth.
+  (profile, paths) = (Profile.of(cam), Sketch.of(cam).paths)
+  for corner, gap in gaps(profile) {
+    miss = max(gap, miss_of_motion(profile, paths, corner))
+    expect if profile.is_too_tight(corner) { miss > 0.019 } else { miss <= 0.021 }
   }
 }
