@@ -9,23 +9,57 @@ import ./sketch { Sketch }
 import ./stretches
 import ./units { Degree, Diameter, Mm, to_mm }
 
+const degrees: List<Int> = List.filled_by(360, at => at)
+
 fn measured(points: [(Degree, Mm)]) -> List<(Degree, Point)> {
   points.map(((at, radius)) => (at, Point.measured(radius)))
 }
 
-fn lobe(linkage: Linkage) -> Profile {
-  Profile.of(cam_with(measured([(0, 20), (60, 20), (120, 26), (180, 26), (240, 20)]), linkage))
+fn is_about(length: Mm, expected: Mm) -> Bool { (length - expected).abs() <= 0.005 }
+
+fn tight_stretches(profile: Profile) -> Text? { stretches.describe(at => profile.is_too_tight(at)) }
+
+// A disk of radius 25 whose center is 5 mm off the shaft's, measured at every degree.
+fn eccentric(side: PivotSide) -> Profile {
+  Profile.of(
+    cam_with(
+      measured(List.filled_by(360, at => {
+        angle = F64(at).to_radians()
+        (at, to_mm(5.0 * angle.cos() + (625.0 - 25.0 * angle.sin().powi(2)).sqrt()))
+      })),
+      pivoted(side),
+    )
+  )
 }
 
-test "one lobe gives each kind of lever its own motion" {
-  (linkage, lifts): (Linkage, List<Mm>) = each(
-    (Linkage {}, [0, 3.374, 6, 3.374]),
-    (pivoted(:right), [0, 2.902, 6, 3.931]),
-    (pivoted(:left), [0, 3.931, 6, 2.902]),
-  )
-  profile = lobe(linkage)
-  expect [30, 90, 150, 210].map(at => profile.lift(at)) == lifts
-  expect profile.outline == lobe(Linkage {}).outline
+// Makes a cam of any size, whose lever has room to spare or only just reaches. Its points crowd
+// together in places, and some are at the very ends of that reach.
+fn swinging_cam(seed: u64) -> Cam {
+  var rng = random.new(seed)
+  base = [Mm(20), Mm(60), Mm(450), Mm(1)][rng.below(4)]
+  roller = Mm.units(100 + 2 * rng.below([250, 2000, 10_000, 249_000][rng.below(4)]))
+  pivot = base + 1 + Mm.units(rng.below([2000, 30_000, 300_000][rng.below(3)]))
+  top = base + roller.div(2, :floor)
+  (shortest, longest) = ((pivot - top).abs() + 1, pivot + top - 1)
+  spare = Mm.units(rng.below((longest - shortest).units + 1) / [1, 1, 30][rng.below(3)])
+  arm = Arm { pivot, length: if rng.below(2) == 0 { shortest + spare } else { longest - spare } }
+  var cam = Cam.new(base, roller)
+  cam.apply(:resize(base, roller, Linkage { arm, side: PivotSide.all[rng.below(2)] }))
+
+  spread = [100, 1000, 10_000, 499_000][rng.below(4)]
+  var at = rng.below(360)
+  for _ in 0..rng.below(16) {
+    at += 1 + rng.below([1, 4, 15, 90][rng.below(4)])
+    wanted = base + Mm.units(rng.below(spread) - spread / 4)
+    radius = wanted.clamp(cam.reach().least, cam.reach().most)
+    if cam.points[wrap(at)] is :free {
+      cam.apply(
+        :place(wrap(at), if rng.below(2) == 0 { :measured(radius) } else { :lift(radius - base) })
+      )
+    }
+  }
+
+  cam
 }
 
 // A slow model, which shares no geometry with the program. It stands as the machine does, with the
@@ -92,67 +126,9 @@ fn Machine.travel(self, at: F64) -> F64 {
 
 fn Machine.rest(self, at: F64) -> Vec2<F64> { @center(at, @travel(at)) }
 
-// Makes a cam of any size, whose lever has room to spare or only just reaches. Its points crowd
-// together in places, and some are at the very ends of that reach.
-fn swinging_cam(seed: u64) -> Cam {
-  var rng = random.new(seed)
-  base = [Mm(20), Mm(60), Mm(450), Mm(1)][rng.below(4)]
-  roller = Mm.units(100 + 2 * rng.below([250, 2000, 10_000, 249_000][rng.below(4)]))
-  pivot = base + 1 + Mm.units(rng.below([2000, 30_000, 300_000][rng.below(3)]))
-  top = base + roller.div(2, :floor)
-  (shortest, longest) = ((pivot - top).abs() + 1, pivot + top - 1)
-  spare = Mm.units(rng.below((longest - shortest).units + 1) / [1, 1, 30][rng.below(3)])
-  arm = Arm { pivot, length: if rng.below(2) == 0 { shortest + spare } else { longest - spare } }
-  var cam = Cam.new(base, roller)
-  cam.apply(:resize(base, roller, Linkage { arm, side: PivotSide.all[rng.below(2)] }))
-
-  spread = [100, 1000, 10_000, 499_000][rng.below(4)]
-  var at = rng.below(360)
-  for _ in 0..rng.below(16) {
-    at += 1 + rng.below([1, 4, 15, 90][rng.below(4)])
-    wanted = base + Mm.units(rng.below(spread) - spread / 4)
-    radius = wanted.clamp(cam.reach().least, cam.reach().most)
-    if cam.points[wrap(at)] is :free {
-      cam.apply(
-        :place(wrap(at), if rng.below(2) == 0 { :measured(radius) } else { :lift(radius - base) })
-      )
-    }
-  }
-
-  cam
+fn Machine.gap(self, center: Vec2<F64>, corner: Int) -> F64 {
+  (center - @corners[corner]).length() - @roller_radius
 }
-
-test "the lift is that of a roller that swings in until it first meets the edge" (
-  seed: u64,
-  first: Degree,
-) {
-  set_time_limit(120s)
-  profile = Profile.of(swinging_cam(seed))
-  machine = Machine.of(profile)
-  for at in first..first + 360 by 3 {
-    lift = machine.rest(F64(at)).length() - machine.roller_radius - F64(profile.cam.base)
-    expect F64(profile.lift(at)).is_near(lift, 0.001)
-  }
-}
-
-fn tight_stretches(profile: Profile) -> Text? { stretches.describe(at => profile.is_too_tight(at)) }
-
-fn step(side: PivotSide, roller: Diameter) -> Profile {
-  var cam = cam_with(measured([(0, 20), (90, 20), (94, 26), (180, 26), (270, 20)]))
-  cam.apply(:resize(20, roller, pivoted(side)))
-  Profile.of(cam)
-}
-
-test "a roller whose arc meets the top of a step first misses all that's under it" {
-  expect tight_stretches(step(:right, 1)) == "90°"
-  left = step(:left, 1)
-  expect tight_stretches(left) == "86–92°" and left.lift(85) == 0
-  expect (left.lift(86) - 5.94).abs() <= 0.005
-  expect tight_stretches(step(:right, 8)) == "84–91°"
-    and tight_stretches(step(:left, 8)) == "84–92°"
-}
-
-const degrees: List<Int> = List.filled_by(360, at => at)
 
 // Returns how far the roller stays from each corner, where that's more than 0.019 mm. It's placed
 // four times in a degree, and then between any two places from which it might get nearer to one.
@@ -182,10 +158,6 @@ fn Machine.gaps(self) -> List<F64> {
   gaps
 }
 
-fn Machine.gap(self, center: Vec2<F64>, corner: Int) -> F64 {
-  (center - @corners[corner]).length() - @roller_radius
-}
-
 // Returns how far the roller gets from resting on the edge, if it's moved along its arc from where
 // it does rest to this distance from the shaft's center.
 fn Machine.miss_of_motion(self, at: F64, distance: F64) -> F64 {
@@ -207,26 +179,37 @@ fn Machine.miss_of_motion(self, at: F64, distance: F64) -> F64 {
   miss
 }
 
-test "a corner is highlighted just where the swinging roller misses by more than 0.02 mm" (
+// The motion that an edge gives
+
+fn lobe(linkage: Linkage) -> Profile {
+  Profile.of(cam_with(measured([(0, 20), (60, 20), (120, 26), (180, 26), (240, 20)]), linkage))
+}
+
+test "one lobe gives each kind of lever its own motion" {
+  (linkage, lifts): (Linkage, List<Mm>) = each(
+    (Linkage {}, [0, 3.374, 6, 3.374]),
+    (pivoted(:right), [0, 2.902, 6, 3.931]),
+    (pivoted(:left), [0, 3.931, 6, 2.902]),
+  )
+  profile = lobe(linkage)
+  expect [30, 90, 150, 210].map(at => profile.lift(at)) == lifts
+  expect profile.outline == lobe(Linkage {}).outline
+}
+
+test "the lift is that of a roller that swings in until it first meets the edge" (
   seed: u64,
+  first: Degree,
 ) {
   set_time_limit(120s)
   profile = Profile.of(swinging_cam(seed))
-  (machine, drawn) = (Machine.of(profile), Sketch.of(profile.cam).paths.join([]))
-  for at, gap in machine.gaps() {
-    var miss = 0.0
-    for center in drawn {
-      if center.angle.floor_mod(360.0) == F64(at) {
-        miss = max(miss, machine.miss_of_motion(F64(at), center.distance))
-      }
-    }
-
-    expect if profile.missed_lift(at) is none { miss <= 0.021 } else { miss > 0.019 }
-    expect if profile.is_too_tight(at) { max(gap, miss) > 0.019 } else { gap <= 0.021 }
+  machine = Machine.of(profile)
+  for at in first..first + 360 by 3 {
+    lift = machine.rest(F64(at)).length() - machine.roller_radius - F64(profile.cam.base)
+    expect F64(profile.lift(at)).is_near(lift, 0.001)
   }
 }
 
-fn is_about(length: Mm, expected: Mm) -> Bool { (length - expected).abs() <= 0.005 }
+// The edge that a drawn motion needs
 
 test "one drawn motion is cut differently for each kind of lever" {
   (linkage, rising, falling): (Linkage, Mm, Mm) = each(
@@ -255,53 +238,46 @@ test "the edge is cut where the roller is when it has the lift" {
   expect tight_stretches(profile) is none
 }
 
+test "a new lever leaves the points, and the edge between those on the edge" (seed: u64) {
+  cam = swinging_cam(seed)
+  var sliding = copy cam
+  sliding.apply(:resize(cam.base, cam.roller, Linkage {}))
+  (before, after) = (Profile.of(sliding), Profile.of(cam))
+  for at, radius in Sketch.of(sliding).edge {
+    if radius is not none or cam.points[at] is :measured(_) {
+      expect after.outline.radius(at) == before.outline.radius(at)
+    }
+  }
+}
+
+test "the lever can ride the whole outline, which clears its pivot" (seed: u64) {
+  cam = swinging_cam(seed)
+  Arm { pivot, length } = cam.linkage.arm else panic("it swings")
+  for radius in Profile.of(cam).outline.radii {
+    center = F64(radius) + F64(cam.roller) / 2.0
+    expect radius <= pivot - 1 and center <= F64(pivot + length) - 0.999
+
+    // The straight steps of a cut may take it a little inside its path.
+    expect center >= F64((pivot - length).abs()) + 0.97
+  }
+}
+
+test "a valley is rounded no deeper than the lever can ride" {
+  points = measured([(0, 26), (20, 20)]) + [(120, :lift(9))]
+  lowest = [Mm(35), Mm(27)].map(length => {
+    linkage = Linkage { arm: Arm { pivot: 50, length } }
+    Profile.of(cam_with(points, linkage)).outline.radii.min()
+  })
+
+  expect lowest[0] is some(radius) and radius < 19.5 and lowest[1] == 20
+}
+
+// Where drawn motion joins the surviving edge
+
 // The roller is over the cam's 98° when the shaft is at 102°.
 fn over_the_edge(lift: Mm) -> Profile {
   edge = measured([(0, 26), (100, 26)])
   Profile.of(cam_with(edge + [(102, :lift(lift)), (200, :lift(0))], pivoted(:right)))
-}
-
-test "the edge stays where the swing carries drawn motion over it" {
-  level = over_the_edge(6)
-  expect is_about(level.lift(102), 6) and is_about(level.lift(200), 0)
-  expect tight_stretches(level) is none
-
-  (lower, lowest) = (over_the_edge(5), over_the_edge(0))
-  expect is_about(lower.lift(102), 6) and lower.missed_lift(102) == 5 and lower.is_too_tight(102)
-  expect is_about(lower.lift(151), 2.5)
-  expect lowest.missed_lift(102) == 0 and lowest.outline.radii[101..=200].all(it => it == 20)
-  for profile in [level, lower, lowest] {
-    expect profile.outline.radii[0..=100].all(radius => radius == 26)
-  }
-}
-
-test "a lift point is met, though the swing carries it past a lone measurement" {
-  (side, way): (PivotSide, Int) = each((:right, 1), (:left, -1))
-  lifts: List<(Int, Mm)> = [(-30, 0), (2, 6), (50, 6), (120, 0)]
-  points = lifts.map(((from, lift)) => (units.wrap(180 + from * way), Point.lift(lift)))
-  profile = Profile.of(cam_with(points + measured([(180, 26)]), pivoted(side)))
-  expect is_about(profile.lift(180 + 2 * way), 6) and tight_stretches(profile) is none
-}
-
-test "a lift in a pocket that the roller can't swing into is highlighted" {
-  edge = measured([(90, 20), (94, 26), (180, 26), (270, 20)])
-  var cam = cam_with(edge + [(88, :lift(0))])
-  cam.apply(:resize(20, 1, pivoted(:left)))
-  profile = Profile.of(cam)
-  expect profile.outline.radius(88) == 20 and profile.lift(88) > 5 and profile.missed_lift(88) == 0
-}
-
-// A disk of radius 25 whose center is 5 mm off the shaft's, measured at every degree.
-fn eccentric(side: PivotSide) -> Profile {
-  Profile.of(
-    cam_with(
-      measured(List.filled_by(360, at => {
-        angle = F64(at).to_radians()
-        (at, to_mm(5.0 * angle.cos() + (625.0 - 25.0 * angle.sin().powi(2)).sqrt()))
-      })),
-      pivoted(side),
-    )
-  )
 }
 
 test "motion that's drawn across a break carries on from the edge at the same speed" {
@@ -334,38 +310,59 @@ test "a cam's own motion, pinned among its measurements, gives that cam back" {
   }
 }
 
-test "a valley is rounded no deeper than the lever can ride" {
-  points = measured([(0, 26), (20, 20)]) + [(120, :lift(9))]
-  lowest = [Mm(35), Mm(27)].map(length => {
-    linkage = Linkage { arm: Arm { pivot: 50, length } }
-    Profile.of(cam_with(points, linkage)).outline.radii.min()
-  })
+test "the edge stays where the swing carries drawn motion over it" {
+  level = over_the_edge(6)
+  expect is_about(level.lift(102), 6) and is_about(level.lift(200), 0)
+  expect tight_stretches(level) is none
 
-  expect lowest[0] is some(radius) and radius < 19.5 and lowest[1] == 20
-}
-
-test "the lever can ride the whole outline, which clears its pivot" (seed: u64) {
-  cam = swinging_cam(seed)
-  Arm { pivot, length } = cam.linkage.arm else panic("it swings")
-  for radius in Profile.of(cam).outline.radii {
-    center = F64(radius) + F64(cam.roller) / 2.0
-    expect radius <= pivot - 1 and center <= F64(pivot + length) - 0.999
-
-    // The straight steps of a cut may take it a little inside its path.
-    expect center >= F64((pivot - length).abs()) + 0.97
+  (lower, lowest) = (over_the_edge(5), over_the_edge(0))
+  expect is_about(lower.lift(102), 6) and lower.missed_lift(102) == 5 and lower.is_too_tight(102)
+  expect is_about(lower.lift(151), 2.5)
+  expect lowest.missed_lift(102) == 0 and lowest.outline.radii[101..=200].all(it => it == 20)
+  for profile in [level, lower, lowest] {
+    expect profile.outline.radii[0..=100].all(radius => radius == 26)
   }
 }
 
-test "a new lever leaves the points, and the edge between those on the edge" (seed: u64) {
-  cam = swinging_cam(seed)
-  var sliding = copy cam
-  sliding.apply(:resize(cam.base, cam.roller, Linkage {}))
-  (before, after) = (Profile.of(sliding), Profile.of(cam))
-  for at, radius in Sketch.of(sliding).edge {
-    if radius is not none or cam.points[at] is :measured(_) {
-      expect after.outline.radius(at) == before.outline.radius(at)
-    }
-  }
+test "a lift point is met, though the swing carries it past a lone measurement" {
+  (side, way): (PivotSide, Int) = each((:right, 1), (:left, -1))
+  lifts: List<(Int, Mm)> = [(-30, 0), (2, 6), (50, 6), (120, 0)]
+  points = lifts.map(((from, lift)) => (units.wrap(180 + from * way), Point.lift(lift)))
+  profile = Profile.of(cam_with(points + measured([(180, 26)]), pivoted(side)))
+  expect is_about(profile.lift(180 + 2 * way), 6) and tight_stretches(profile) is none
+}
+
+test "a ramp still rises to a lone measured peak that's followed by a sudden drop" {
+  (side, way): (PivotSide, Int) = each((:right, 1), (:left, -1))
+  foot = [-100, 2].map(from => (units.wrap(180 + from * way), Point.lift(0)))
+  profile = Profile.of(cam_with(foot + measured([(180, 26)]), pivoted(side)))
+  expect is_about(profile.lift(180 - 48 * way), 3) and profile.outline.radius(180 - 20 * way) > 25
+  expect profile.missed_lift(180 + 2 * way) == 0
+}
+
+// What the roller can't follow
+
+fn step(side: PivotSide, roller: Diameter) -> Profile {
+  var cam = cam_with(measured([(0, 20), (90, 20), (94, 26), (180, 26), (270, 20)]))
+  cam.apply(:resize(20, roller, pivoted(side)))
+  Profile.of(cam)
+}
+
+test "a roller whose arc meets the top of a step first misses all that's under it" {
+  expect tight_stretches(step(:right, 1)) == "90°"
+  left = step(:left, 1)
+  expect tight_stretches(left) == "86–92°" and left.lift(85) == 0
+  expect (left.lift(86) - 5.94).abs() <= 0.005
+  expect tight_stretches(step(:right, 8)) == "84–91°"
+    and tight_stretches(step(:left, 8)) == "84–92°"
+}
+
+test "a lift in a pocket that the roller can't swing into is highlighted" {
+  edge = measured([(90, 20), (94, 26), (180, 26), (270, 20)])
+  var cam = cam_with(edge + [(88, :lift(0))])
+  cam.apply(:resize(20, 1, pivoted(:left)))
+  profile = Profile.of(cam)
+  expect profile.outline.radius(88) == 20 and profile.lift(88) > 5 and profile.missed_lift(88) == 0
 }
 
 test "a lift point is met or else highlighted" (seed: u64) {
@@ -379,10 +376,21 @@ test "a lift point is met or else highlighted" (seed: u64) {
   }
 }
 
-test "a ramp still rises to a lone measured peak that's followed by a sudden drop" {
-  (side, way): (PivotSide, Int) = each((:right, 1), (:left, -1))
-  foot = [-100, 2].map(from => (units.wrap(180 + from * way), Point.lift(0)))
-  profile = Profile.of(cam_with(foot + measured([(180, 26)]), pivoted(side)))
-  expect is_about(profile.lift(180 - 48 * way), 3) and profile.outline.radius(180 - 20 * way) > 25
-  expect profile.missed_lift(180 + 2 * way) == 0
+test "a corner is highlighted just where the swinging roller misses by more than 0.02 mm" (
+  seed: u64,
+) {
+  set_time_limit(120s)
+  profile = Profile.of(swinging_cam(seed))
+  (machine, drawn) = (Machine.of(profile), Sketch.of(profile.cam).paths.join([]))
+  for at, gap in machine.gaps() {
+    var miss = 0.0
+    for center in drawn {
+      if center.angle.floor_mod(360.0) == F64(at) {
+        miss = max(miss, machine.miss_of_motion(F64(at), center.distance))
+      }
+    }
+
+    expect if profile.missed_lift(at) is none { miss <= 0.021 } else { miss > 0.019 }
+    expect if profile.is_too_tight(at) { max(gap, miss) > 0.019 } else { gap <= 0.021 }
+  }
 }
