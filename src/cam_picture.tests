@@ -1,6 +1,6 @@
 // These lay the printed page over the screen, and compare the two.
 import ./cam { Cam }
-import ./helpers/cams { cam_with, pivoted, random_shaft, with_pivot }
+import ./helpers/cams { cam_with, degrees, pivoted, random_shaft, with_pivot }
 import ./helpers/read_back { Cell, between, cells_of, dots_of, number }
 import ./linkage { Arm, Linkage, PivotSide }
 import ./shaft { Shaft }
@@ -20,7 +20,6 @@ type Overlay {
 
 const columns = 60
 const rows = 34
-const degrees: List<Degree> = List.filled_by(full_turn, wrap)
 
 fn overlay(shaft: Shaft, top_angle: Degree) -> Overlay {
   profile = shaft.levers[0].profile.value

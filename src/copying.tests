@@ -2,7 +2,8 @@
 import extra/term_ui as ui
 import ./app { App }
 import ./cam { Point }
-import ./helpers/cams { random_shaft, with_pivot }
+import ./helpers/cams { measured, random_shaft, with_pivot }
+import ./helpers/read_back { is_about }
 import ./helpers/typing { app_after, clear, drawing, esc, frame_after, points_of, set_lever }
 import ./lever { Lever }
 import ./units { Degree, Mm, full_turn, wrap }
@@ -22,8 +23,6 @@ const twin_lobe: List<(Int, Point)> = [
   (250, :lift(4)),
   (280, :lift(0)),
 ]
-
-fn is_about(value: Mm, expected: Mm) -> Bool { (value - expected).abs() <= 0.005 }
 
 // Making a copy
 

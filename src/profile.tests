@@ -1,21 +1,10 @@
 import math { pi }
 import random
 import ./cam { Point }
-import ./helpers/cams { cam_with }
+import ./helpers/cams { cam_with, eccentric }
+import ./helpers/read_back { tight_stretches }
 import ./linkage { Linkage }
-import ./stretches
 import ./units { Degree, Diameter, Lift, Radius }
-
-// A disk of radius 25 whose center is 5 mm off the shaft's, measured at every degree.
-fn eccentric() -> Cam {
-  cam_with(List.filled_by(full_turn, at => {
-    angle = F64(at) * pi / 180.0
-    radius = to_mm(5.0 * angle.cos() + (625.0 - 25.0 * angle.sin().powi(2)).sqrt())
-    (wrap(at), Point.measured(Radius.of(radius) else panic("it's from 20 to 30")))
-  }))
-}
-
-fn tight_stretches(profile: Profile) -> Text? { stretches.describe(at => profile.is_too_tight(at)) }
 
 fn with_roller(take cam: Cam, diameter: Diameter) -> Profile {
   cam.apply(:resize(cam.base, diameter, cam.linkage))

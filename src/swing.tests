@@ -2,35 +2,12 @@ import math
 import random
 import vectors { vec2 }
 import ./cam { Point }
-import ./helpers/cams { cam_with, pivoted }
+import ./helpers/cams { cam_with, degrees, eccentric, measured, pivoted }
+import ./helpers/read_back { is_about, tight_stretches }
 import ./linkage { Arm, Linkage, PivotSide }
 import ./profile { Profile }
 import ./sketch { Sketch }
-import ./stretches
-import ./units { Degree, Diameter, Mm, to_mm }
-
-const degrees: List<Int> = List.filled_by(360, at => at)
-
-fn measured(points: [(Degree, Mm)]) -> List<(Degree, Point)> {
-  points.map(((at, radius)) => (at, Point.measured(radius)))
-}
-
-fn is_about(length: Mm, expected: Mm) -> Bool { (length - expected).abs() <= 0.005 }
-
-fn tight_stretches(profile: Profile) -> Text? { stretches.describe(at => profile.is_too_tight(at)) }
-
-// A disk of radius 25 whose center is 5 mm off the shaft's, measured at every degree.
-fn eccentric(side: PivotSide) -> Profile {
-  Profile.of(
-    cam_with(
-      measured(List.filled_by(360, at => {
-        angle = F64(at).to_radians()
-        (at, to_mm(5.0 * angle.cos() + (625.0 - 25.0 * angle.sin().powi(2)).sqrt()))
-      })),
-      pivoted(side),
-    )
-  )
-}
+import ./units { Degree, Diameter, Mm }
 
 // Makes a cam of any size, whose lever has room to spare or only just reaches. Its points crowd
 // together in places, and some are at the very ends of that reach.
@@ -281,7 +258,7 @@ fn over_the_edge(lift: Mm) -> Profile {
 }
 
 test "motion that's drawn across a break carries on from the edge at the same speed" {
-  whole = eccentric(each(PivotSide.all))
+  whole = Profile.of(eccentric(pivoted(each(PivotSide.all))))
   peak = degrees.max_by(at => whole.lift(at)) else panic("there are 360")
   var points: List<(Degree, Point)> = [(peak, :lift(10))]
   for at in 70..=290 by 5 { points.push((at, whole.cam.points[at])) }
@@ -297,7 +274,7 @@ test "motion that's drawn across a break carries on from the edge at the same sp
 // A measurement that's too near a lift point makes a corner. For a sliding lever, that takes up to
 // 0.111 mm off this cam, and a swinging one mustn't lose more.
 test "a cam's own motion, pinned among its measurements, gives that cam back" {
-  (whole, offset) = (eccentric(each(PivotSide.all)), each(1..10))
+  (whole, offset) = (Profile.of(eccentric(pivoted(each(PivotSide.all)))), each(1..10))
   var points = List<(Degree, Point)>()
   for at in 0..360 by 10 {
     points.append([(at, :lift(whole.lift(at))), (at + offset, whole.cam.points[at + offset])])

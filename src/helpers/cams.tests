@@ -4,10 +4,16 @@ import ../cam { Cam, Change, Point }
 import ../lever { Settings }
 import ../linkage { Arm, Linkage, PivotSide }
 import ../shaft { Shaft }
-import ../units { Degree, Mm, full_turn, wrap }
+import ../units { Degree, Mm, full_turn, to_mm, wrap }
 
 // The shaft of three cams that README.md offers to try.
 pub const example: [u8] = embed "../../example/shaft.json"
+
+pub const degrees: List<Degree> = List.filled_by(full_turn, wrap)
+
+pub fn measured(radii: [(Degree, Mm)]) -> List<(Degree, Point)> {
+  radii.map(((at, radius)) => (at, Point.measured(radius)))
+}
 
 // Leaves out any point that the cam refuses, as the program would.
 pub fn cam_with(points: [(Degree, Point)], linkage: Linkage = Linkage {}) -> Cam {
@@ -18,6 +24,16 @@ pub fn cam_with(points: [(Degree, Point)], linkage: Linkage = Linkage {}) -> Cam
   }
 
   cam
+}
+
+// A disk of radius 25 whose center is 5 mm off the shaft's, measured at every degree.
+pub fn eccentric(linkage: Linkage = Linkage {}) -> Cam {
+  radii = degrees.map(at => {
+    angle = F64(at).to_radians()
+    (at, to_mm(5.0 * angle.cos() + (625.0 - 25.0 * angle.sin().powi(2)).sqrt()))
+  })
+
+  cam_with(measured(radii), linkage)
 }
 
 // With an 8 mm roller, this lever can ride radii from 12 to 49 mm.

@@ -1,5 +1,14 @@
-// Reads back what was drawn on a screen, or printed on a page.
+// Reads back what was worked out for a cam, drawn on a screen, or printed on a page.
 import extra/tui { Frame, Style }
+import ../profile { Profile }
+import ../stretches
+import ../units { Mm }
+
+pub fn is_about(length: Mm, expected: Mm) -> Bool { (length - expected).abs() <= 0.005 }
+
+pub fn tight_stretches(profile: Profile) -> Text? {
+  stretches.describe(at => profile.is_too_tight(at))
+}
 
 pub data Cell { column: Int, row: Int, char: Char, style: Style }
 
