@@ -1,7 +1,7 @@
 // These lay the printed page over the screen, and compare the two.
 import ./cam { Cam }
 import ./helpers/cams { cam_with, degrees, pivoted, random_shaft, with_pivot }
-import ./helpers/read_back { Cell, between, cells_of, dots_of, number }
+import ./helpers/read_back { Cell, cells_of, dots_of, printed_corners }
 import ./linkage { Arm, Linkage, PivotSide }
 import ./shaft { Shaft }
 import ./sheet
@@ -28,9 +28,8 @@ fn overlay(shaft: Shaft, top_angle: Degree) -> Overlay {
 
   camera = Camera.fit(profile, top_angle, frame)
   (cos, sin) = (F64(top_angle).to_radians().cos(), F64(top_angle).to_radians().sin())
-  page = sheet.svg(shaft, 0)
-  printed = between(page, `<polygon points="`, `"`).words().map(corner => {
-    (x, y) = (number(corner.cut(',').0), number(corner.cut(',').1))
+  printed = printed_corners(sheet.svg(shaft, 0)).map(corner => {
+    (x, y) = (corner.x, corner.y)
     camera.shaft + vec2(x * cos + y * sin, y * cos - x * sin).scale(camera.scale)
   })
 

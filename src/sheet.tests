@@ -1,7 +1,7 @@
 import vectors { Vec2, vec2 }
 import ./cam { Change, Point }
-import ./helpers/cams { pivoted, random_shaft, shaft_with_doubts }
-import ./helpers/read_back { between, number }
+import ./helpers/cams { degrees, pivoted, random_shaft, shaft_with_doubts }
+import ./helpers/read_back { between, number, printed_corners }
 import ./lever { Settings }
 import ./linkage { Arm, Linkage }
 import ./shaft { Rule }
@@ -57,14 +57,12 @@ test "the outline is printed closed, clockwise, at its true size and on the page
   expect between(page, `viewBox="`, `"`) == "0 0 {width} {height}" and not page.contains("scale(")
 
   center = page.split_text("translate(").list()[2].cut(')').0.words().list()
-  corners = between(page, `<polygon points="`, `"`).words().list()
+  corners = printed_corners(page)
   expect corners.size == 361 and corners[360] == corners[0]
   for at, corner in corners {
-    (x, y) = (number(corner.cut(',').0), number(corner.cut(',').1))
-    (radius, angle) = (F64(outline.radius(at)), F64(at).to_radians())
-    expect x.is_near(radius * angle.sin(), 0.0001) and y.is_near(-radius * angle.cos(), 0.0001)
-    expect 0.0 < number(center[0]) + x < number(width)
-      and 0.0 < number(center[1]) + y < number(height)
+    expect is_at(corner.x, corner.y, at, F64(outline.radius(at)))
+    expect 0.0 < number(center[0]) + corner.x < number(width)
+      and 0.0 < number(center[1]) + corner.y < number(height)
   }
 }
 
@@ -185,11 +183,7 @@ fn distance_to_side(point: Vec2<F64>, start: Vec2<F64>, end: Vec2<F64>) -> F64 {
 
 // Checks that the page has one mark on each of these angles, well clear of the outline's ink.
 fn expect_clear_marks(page: Str, angles: [Int]) {
-  corners = between(page, `<polygon points="`, `"`)
-    .words()
-    .map(corner => { vec2(number(corner.cut(',').0), number(corner.cut(',').1)) })
-
-  marks = marks_on(page)
+  (corners, marks) = (printed_corners(page), marks_on(page))
   expect marks.size == angles.size
   for index, mark in marks {
     // No part of the mark is more than an eighth of its length from one of these five places.
@@ -208,23 +202,21 @@ fn measured_angles(profile: Profile) -> List<Int> {
   List.filled_by(360, at => at).filter(at => profile.cam.points[at] is :measured(_))
 }
 
-// Returns whether there's a circle on the outline at each of these degrees, and no other.
-fn are_circled(group: Str, profile: Profile, is_wanted: fn(Int) -> Bool) -> Bool {
-  (circles, degrees) = (pieces(group, "<circle"), List.filled_by(360, at => at).filter(is_wanted))
-  circles.size == degrees.size and List.filled_by(circles.size, index => index).all(index => {
-    (circle, at) = (circles[index], degrees[index])
-    is_at(attribute(circle, "cx"), attribute(circle, "cy"), at, F64(profile.outline.radius(at)))
-  })
+// Checks that there's a circle on the outline wherever it's too tight, and nowhere else.
+fn expect_highlights(page: Str, profile: Profile) {
+  circles = pieces(between(page, `<g fill="#f99">`, "</g>"), "<circle")
+  tight = degrees.filter(at => profile.is_too_tight(at))
+  expect circles.size == tight.size
+  for index, at in tight {
+    center = place(circles[index], "cx", "cy")
+    expect is_at(center.x, center.y, at, F64(profile.outline.radius(at)))
+  }
 }
 
 test "the page and the spreadsheet mark what's measured and what's too tight" (seed: u64) {
   shaft = random_shaft(seed, cams: 2)
   (page, profile) = (svg(shaft, 1), shaft.levers[1].profile)
-  expect are_circled(
-    between(page, `<g fill="#f99">`, "</g>"),
-    profile,
-    at => profile.is_too_tight(at),
-  )
+  expect_highlights(page, profile)
   expect_clear_marks(page, measured_angles(profile))
 
   rows = csv(profile).lines().map(line => "{line}")

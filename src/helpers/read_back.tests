@@ -1,4 +1,5 @@
 // Reads back what was worked out for a cam, drawn on a screen, or printed on a page.
+import vectors { Vec2, vec2 }
 import extra/tui { Frame, Style }
 import ../profile { Profile }
 import ../stretches
@@ -55,3 +56,11 @@ pub fn between(text: Str, before: Str, after: Str) -> Str {
 }
 
 pub fn number(text: Str?) -> F64 { text?.to_float() else panic("that's not a number") }
+
+// Returns the corners of a page's outline, in millimeters from the shaft's center.
+pub fn printed_corners(page: Str) -> List<Vec2<F64>> {
+  between(page, `<polygon points="`, `"`).words().map(corner => {
+    (x, y) = corner.cut(',')
+    vec2(number(x), number(y))
+  })
+}
