@@ -1,7 +1,7 @@
 import ./app { App }
 import ./cam { Point }
-import ./helpers/cams { cam_with }
-import ./helpers/typing { app_with, esc, frame_after, key_choices, screen_after, up }
+import ./helpers/cams { cam_with, shaft_with }
+import ./helpers/typing { esc, frame_after, key_choices, screen_after, up }
 import ./units { Degree, Mm }
 
 // Entering measured points, which then stay where they are.
@@ -67,7 +67,10 @@ test "a batch that would move a measured point is refused whole" {
 }
 
 test "no key moves a measured point, short of taking its mark off" (choices: List<u8>) {
-  var app = app_with([(0, :measured(21)), (2, :measured(21.5)), (10, :measured(24))])
+  var app = App {
+    shaft: shaft_with([(0, :measured(21)), (2, :measured(21.5)), (10, :measured(24))]),
+  }
+
   for choice in choices.first_items(25) {
     before = app.shaft
     _ = frame_after(edit app, key_choices[choice % key_choices.size])

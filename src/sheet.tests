@@ -1,33 +1,16 @@
 import vectors { Vec2, vec2 }
-import ./cam { Change, Point }
-import ./helpers/cams { degrees, pivoted, random_shaft, shaft_with_doubts }
+import ./cam { Point }
+import ./helpers/cams { degrees, measured, pivoted, random_shaft, shaft_with, shaft_with_doubts }
 import ./helpers/read_back { between, number, printed_corners }
 import ./lever { Settings }
 import ./linkage { Arm, Linkage }
 import ./shaft { Rule }
-import ./units { Degree, Radius, wrap }
+import ./units { Degree, Mm, Radius, wrap }
 
-fn shaft_with(points: [(Degree, Point)]) -> Shaft {
-  var shaft = Shaft.new(Settings { name: "Tens & <carry>", phase: 40 })
-  for (at, point) in points.first_items(8) {
-    shaft.redraw(0, [:place(at, point)]) catch _ {}
-  }
+// This cam's name has to be escaped, and it's mounted at an angle.
+const carry = Settings { name: "Tens & <carry>", phase: 40 }
 
-  shaft
-}
-
-fn measured_shaft(measurements: [(Degree, Radius)]) -> Shaft {
-  var shaft = Shaft.new(Settings { name: "Cam 1" })
-  shaft.redraw(0, measurements.map(((at, radius)) => Change.place(at, :measured(radius))))
-  shaft
-}
-
-fn add_cam(edit shaft: Shaft, points: [(Degree, Point)]) {
-  shaft.add(Settings { name: "Cam {shaft.levers.size + 1}" })
-  shaft.redraw(shaft.levers.size - 1, points.map(((at, point)) => Change.place(at, point)))
-}
-
-fn page_of_circle(radius: Radius) -> Text { svg(shaft_with([(0, :edge(radius))]), 0) }
+fn page_of_circle(radius: Radius) -> Text { svg(shaft_with([(0, :edge(radius))], carry), 0) }
 
 // Returns what follows each use of `start`.
 fn pieces(page: Str, start: Str) -> List<Text> {
@@ -49,7 +32,7 @@ fn is_at(x: F64, y: F64, angle: Int, radius: F64) -> Bool {
 test "the outline is printed closed, clockwise, at its true size and on the page" (
   points: List<(Degree, Point)>,
 ) {
-  shaft = shaft_with(points)
+  shaft = shaft_with(points.first_items(8), carry)
   (page, outline) = (svg(shaft, 0), shaft.levers[0].profile.outline)
 
   // One unit of the drawing is a millimeter of paper.
@@ -120,7 +103,7 @@ test "a drawing that only quotes the page isn't taken for it" {
 // The tables of radii
 
 test "both tables have every radius, in order" (points: List<(Degree, Point)>) {
-  shaft = shaft_with(points)
+  shaft = shaft_with(points.first_items(8), carry)
   profile = shaft.levers[0].profile
   (page, spreadsheet) = (svg(shaft, 0), csv(profile))
   cells = between(page, "+9°", "</g>").split_text("</text>").filter_map(cell => cell.cut('>').1)
@@ -227,14 +210,14 @@ test "the page and the spreadsheet mark what's measured and what's too tight" (s
 }
 
 test "close measurements, and those beside a wall, are marked clear of the line to cut to" {
-  measurements: List<(Degree, Radius)> = each(List.filled_by(91, at => (Degree(at), Radius(20))), [
+  measurements: List<(Degree, Mm)> = each(List.filled_by(91, at => (Degree(at), Mm(20))), [
     (0, 20),
     (90, 20),
     (91, 30),
     (180, 30),
     (270, 20),
   ])
-  page = svg(measured_shaft(measurements), 0)
+  page = svg(shaft_with(measured(measurements)), 0)
   expect_clear_marks(page, measurements.map(((at, _)) => Int(at)))
   expect page.count("0*") == measurements.size
 }
@@ -245,11 +228,10 @@ test "on any cam, each measurement is marked on its angle, clear of the outline 
   first: Degree,
 ) {
   // Measurements on neighboring degrees give the closest marks, and the steepest walls.
-  var shaft = shaft_with(points)
-  for step, radius in run.first_items(8) {
-    shaft.redraw(0, [:place(wrap(first + step), :measured(radius))]) catch _ {}
-  }
+  var crowded = copy points.first_items(8)
+  for step, radius in run.first_items(8) { crowded.push((wrap(first + step), :measured(radius))) }
 
+  shaft = shaft_with(crowded, carry)
   (page, lever) = (svg(shaft, 0), shaft.levers[0])
   expect_clear_marks(page, measured_angles(lever.profile))
 
@@ -261,7 +243,7 @@ test "on any cam, each measurement is marked on its angle, clear of the outline 
 }
 
 test "the page says how measurements are marked, within its width" {
-  page = svg(measured_shaft([(0, 20)]), 0)
+  page = svg(shaft_with(measured([(0, 20)])), 0)
   caption = between(pieces(pieces(page, "<g transform")[2], "<text")[0], ">", "<")
   expect caption.contains("blue tick") and between(page, "<line", ">").contains("blue")
   expect F64(caption.char_count()) * 2.8 * 0.61 <= 210.0 - 2.0 * 14.0
@@ -290,7 +272,7 @@ fn expect_heading_fits(heading: Str) {
 }
 
 test "the heading has this cam's settings, and warns only of its own conflicts" {
-  var shaft = shaft_with([(0, :lift(1))])
+  var shaft = shaft_with([(0, :lift(1))], carry)
   shaft.add(Settings { name: "Idle", base: 15.5, roller: 6, phase: 275 })
   shaft.add(Settings { name: "Lock" })
   shaft.redraw(2, [:place(0, :lift(1))])
@@ -303,7 +285,7 @@ test "the heading has this cam's settings, and warns only of its own conflicts" 
 }
 
 test "the page warns of what's still wrong" {
-  var shaft = shaft_with([(0, :edge(21))])
+  var shaft = shaft_with([(0, :edge(21))], carry)
   expect svg(shaft, 0).contains("Tens &amp; &lt;carry&gt;")
   expect not svg(shaft, 0).contains("stretches") and not svg(shaft, 0).contains("conflicts")
 
@@ -323,12 +305,13 @@ test "a cam's page warns just if its own lever is in doubt" (seed: u64) {
 }
 
 test "a page warns that its timing can't be checked while the other lever is in doubt" {
-  var shaft = measured_shaft([(0, 20), (60, 20), (90, 24), (120, 20)])
-  add_cam(edit shaft, [
-    (0, :measured(12)),
-    (60, :measured(12)),
-    (90, :measured(15)),
-    (120, :measured(12)),
+  var shaft = shaft_with(measured([(0, 20), (60, 20), (90, 24), (120, 20)]))
+  shaft.add(Settings { name: "Cam 2" })
+  shaft.redraw(1, [
+    :place(0, :measured(12)),
+    :place(60, :measured(12)),
+    :place(90, :measured(15)),
+    :place(120, :measured(12)),
   ])
   expect warnings_on(svg(shaft, 0)).contains("timing can't be checked yet")
   expect warnings_on(svg(shaft, 1))
@@ -378,7 +361,7 @@ test "a page is silent about timing only if mending the base radii would show no
 }
 
 test "all three warnings fit on the page, clear of the other lines and the bar" {
-  var shaft = shaft_with([(0, :edge(21)), (1, :edge(19)), (2, :edge(21))])
+  var shaft = shaft_with([(0, :edge(21)), (1, :edge(19)), (2, :edge(21))], carry)
   arm: Arm? = each(none, Arm { pivot: 1999.125, length: 1998.125 })
   shaft.configure(0, Settings { name: "Carry", base: 500, linkage: Linkage { arm } })
   shaft.add(Settings { name: "Lock" })
@@ -394,10 +377,12 @@ test "all three warnings fit on the page, clear of the other lines and the bar" 
 }
 
 test "the warning of another lever's doubt fits on the page with the other two" {
-  var shaft = measured_shaft([(0, 20), (90, 20), (94, 26), (180, 26), (270, 20)])
+  var shaft = shaft_with(measured([(0, 20), (90, 20), (94, 26), (180, 26), (270, 20)]))
   shaft.configure(0, Settings { name: "Cam 1", linkage: pivoted(:right) })
-  add_cam(edit shaft, [(90, :lift(0)), (150, :lift(3)), (210, :lift(0))])
-  add_cam(edit shaft, [(0, :measured(12))])
+  shaft.add(Settings { name: "Cam 2" })
+  shaft.redraw(1, [:place(90, :lift(0)), :place(150, :lift(3)), :place(210, :lift(0))])
+  shaft.add(Settings { name: "Cam 3" })
+  shaft.redraw(2, [:place(0, :measured(12))])
   page = svg(shaft, 0)
   for warning in ["roller can't follow", conflict_warning, "timing can't be checked yet"] {
     expect warnings_on(page).contains(warning)

@@ -1,8 +1,8 @@
 // How the screen is laid out, and what it shows of the cam.
 import extra/tui { Frame }
-import ./helpers/cams { example, random_shaft }
+import ./helpers/cams { example, random_shaft, shaft_with }
 import ./helpers/read_back { Cell, cells_of }
-import ./helpers/typing { app_with, clear, frame_after, screen_after }
+import ./helpers/typing { clear, frame_after, screen_after }
 import ./saved
 import ./units { Degree, wrap }
 
@@ -56,7 +56,7 @@ test "the views fit on a screen of any size" (
   columns: u8,
   rows: u8,
 ) {
-  var app = app_with(points)
+  var app = App { shaft: shaft_with(points) }
   _ = frame_after(edit app, "", (Int(columns), Int(rows)))
 }
 
@@ -71,7 +71,10 @@ test "the cursor doesn't leave part of an angle showing" {
 // What the roller can't follow
 
 test "a hollow only one degree wide is highlighted in both views, wherever it is" (at: Degree) {
-  var app = app_with([(wrap(at - 1), :edge(20)), (at, :edge(19)), (wrap(at + 1), :edge(20))])
+  var app = App {
+    shaft: shaft_with([(wrap(at - 1), :edge(20)), (at, :edge(19)), (wrap(at + 1), :edge(20))]),
+  }
+
   frame = frame_after(edit app, "")
   expect frame.text().contains("The 8 mm roller can't follow {at}°")
 
@@ -81,11 +84,11 @@ test "a hollow only one degree wide is highlighted in both views, wherever it is
 }
 
 test "on a cam that's mounted at an angle, trouble is named at the shaft's angles" {
-  var app = app_with([(9, :edge(20)), (10, :edge(19)), (11, :edge(20))])
+  var app = App { shaft: shaft_with([(9, :edge(20)), (10, :edge(19)), (11, :edge(20))]) }
   screen = frame_after(edit app, "e\t\t\t{clear}355\r").text()
   expect screen.lines().has("The 8 mm roller can't follow 5°")
 
-  app = app_with([(80, :lift(0)), (90, :lift(3)), (100, :lift(0))])
+  app = App { shaft: shaft_with([(80, :lift(0)), (90, :lift(3)), (100, :lift(0))]) }
   peak = frame_after(edit app, "e\t\t\t{clear}100\rg190\r").text()
   expect peak.contains("lift {app.lever().profile.lift(90)}, drawn as 3.000")
   expect not frame_after(edit app, "g90\r").text().contains("drawn as")

@@ -26,6 +26,19 @@ pub fn cam_with(points: [(Degree, Point)], linkage: Linkage = Linkage {}) -> Cam
   cam
 }
 
+// Makes a shaft of one cam. It too leaves out any point that's refused.
+pub fn shaft_with(
+  points: [(Degree, Point)],
+  settings: Settings = Settings { name: "Cam 1" },
+) -> Shaft {
+  var shaft = Shaft.new(settings)
+  for (at, point) in points {
+    shaft.redraw(0, [:place(at, point)]) catch _ {}
+  }
+
+  shaft
+}
+
 // A disk of radius 25 whose center is 5 mm off the shaft's, measured at every degree.
 pub fn eccentric(linkage: Linkage = Linkage {}) -> Cam {
   radii = degrees.map(at => {

@@ -3,7 +3,7 @@ import extra/term_ui as ui
 import extra/tui { Frame }
 import ../app { App }
 import ../cam { Point }
-import ../units { Degree, Mm, full_turn }
+import ../units { Mm, full_turn }
 import ../view
 
 pub const up = "\x1b[A"
@@ -29,15 +29,6 @@ pub fn app_after(keys: Str) -> App {
 pub fn screen_after(keys: Str) -> Text {
   var app = App.new()
   frame_after(edit app, keys).text()
-}
-
-pub fn app_with(points: [(Degree, Point)]) -> App {
-  var app = App.new()
-  for (at, point) in points {
-    app.shaft.redraw(0, [:place(at, point)]) catch _ {}
-  }
-
-  app
 }
 
 // Returns the points of the cam on the screen, by the shaft's angles.
