@@ -1,10 +1,10 @@
 import ./app { App }
-import ./helpers/typing { down, esc, frame_after, left, screen_after }
+import ./helpers/typing { down, drawing, esc, frame_after, left, screen_after }
 
 // How timing conflicts are shown, and the list of rules. timing.tests checks finding them.
 
-// Draws a lever that rises from `start`, and is down again 90° later.
-fn pulse(start: Int) -> Text { "g{start}\r\r0\rg{start + 45}\r\r2\rg{start + 90}\r\r0\r" }
+// Returns the keys that draw a lever that rises from `start`, and is down again 90° later.
+fn pulse(start: Int) -> Text { drawing([(start, 0), (start + 45, 2), (start + 90, 0)]) }
 
 test "a conflict is shown on both levers, until their rule is changed" {
   var app = App.new()

@@ -36,7 +36,7 @@ fn saved_point(at: Int) -> Point {
   saved.decode(read_file("work/shaft.json") else panic("nothing was saved")).levers[0].point(at)
 }
 
-fn measured_angles(file: Text?) -> List<Int> {
+fn angles_measured_in(file: Text?) -> List<Int> {
   lever = saved.decode(file else panic("there's no such file")).levers[0]
   List.filled_by(360, at => at).filter(at => lever.point(at) is :measured(_))
 }
@@ -46,7 +46,7 @@ fn window_that_saved() -> HostProcess {
   program = start()
   press(program, "m0 20 90 24\r\r", "24.000")
   wait(500ms)
-  expect measured_angles(read_file("work/shaft.json")) == [0, 90]
+  expect angles_measured_in(read_file("work/shaft.json")) == [0, 90]
   program
 }
 
@@ -327,8 +327,8 @@ test "a window keeps what it saved when another window saves over it" with scena
     press(first, "", "Not saved: something else has changed shaft.json")
     for program in each([first, second], [second, first]) { program.type_text("q") }
     expect first.wait_for_exit(3s) == 1 and second.wait_for_exit(3s) == 0
-    expect measured_angles(read_file("work/shaft.json")) == [0]
-    expect measured_angles(read_file("work/unsaved-1.json")) == [0, 90]
+    expect angles_measured_in(read_file("work/shaft.json")) == [0]
+    expect angles_measured_in(read_file("work/unsaved-1.json")) == [0, 90]
   })
 }
 
@@ -396,9 +396,9 @@ test "closing a window that can't save keeps its measurements" with scenarios {
     program = second_window()
     program.signal(:hup)
     expect program.wait_for_exit(6s) == 129
-    expect measured_angles(read_file("work/shaft.json")) == [0, 90]
+    expect angles_measured_in(read_file("work/shaft.json")) == [0, 90]
     expect read_file("work/unsaved-1.json") is not none
-    expect measured_angles(read_file("work/unsaved-1.json")) == [0, 180]
+    expect angles_measured_in(read_file("work/unsaved-1.json")) == [0, 180]
   })
 }
 
@@ -408,7 +408,7 @@ test "a note of hers that has the first name is passed over" with scenarios {
     program = second_window()
     program.type_text("q")
     expect program.wait_for_exit(2s) == 1 and read_file("work/unsaved-1.json") == "my note"
-    expect measured_angles(read_file("work/unsaved-2.json")) == [0, 180]
+    expect angles_measured_in(read_file("work/unsaved-2.json")) == [0, 180]
     expect program.terminal_output().contains("it's in work/unsaved-2.json")
   })
 }
@@ -422,7 +422,7 @@ test "if nothing can be written in the folder, the shaft is printed" with scenar
 
     output = program.terminal_output()
     printed = output[(output.find_bytes("\{") else 0)..(output.find_last('}') else 0) + 1]
-    expect measured_angles("{printed}") == [0, 180] and output.contains("it's printed above")
+    expect angles_measured_in("{printed}") == [0, 180] and output.contains("it's printed above")
   })
 }
 
@@ -435,7 +435,7 @@ test "a signal that comes while it's leaving doesn't cut the last save short" wi
     expect becomes_true(5s, () => program.terminal_output().contains("\x1b[?1049l"))
     leave_by(each(Exit.hangup, Exit.interrupt, Exit.terminate), program)
     expect program.wait_for_exit(6s) is not none
-    expect measured_angles(read_file("work/unsaved-1.json")) == [0, 180]
+    expect angles_measured_in(read_file("work/unsaved-1.json")) == [0, 180]
   })
 }
 
@@ -447,7 +447,7 @@ test "windows that are closed together each keep their own shaft" with scenarios
     set_disk_fault(:slow(10ms))
     for program in programs { program.signal(:hup) }
     for program in programs { expect program.wait_for_exit(6s) == 129 }
-    kept = [1, 2, 3].map(number => measured_angles(read_file("work/unsaved-{number}.json")))
+    kept = [1, 2, 3].map(number => angles_measured_in(read_file("work/unsaved-{number}.json")))
     expect kept.sorted() == [[0], [1], [2]] and files_in_folder().size == 4
   })
 }

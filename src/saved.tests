@@ -65,14 +65,14 @@ test "an older shaft opens with sliding levers, and is saved as it was" {
   expect encode(shaft).bytes == example
 }
 
-// Gives the cam that has this name a pivot on the left.
-fn with_pivot(name: Str) -> Text {
+// Returns the sound file, with a pivot on the left for the cam that has this name.
+fn swinging_file(name: Str) -> Text {
   member = `"name": "` + name + `", `
   sound.replace(member, member + `"arm": {"pivot": 50, "length": 35}, "side": "left", `)
 }
 
 test "a swinging lever is read, and saved again" {
-  shaft = decode(with_pivot("A"))
+  shaft = decode(swinging_file("A"))
   expect shaft.levers.map(lever => lever.settings().linkage) == [pivoted(:left), Linkage {}]
   expect decode(encode(shaft)) == shaft
 }
@@ -87,5 +87,5 @@ test "a file is refused if a lever is incomplete, or can't ride its cam" {
     ("B", `"pivot": 50`, `"pivot": 2001`),
     ("B", "left", "above"),
   )
-  expect decode(with_pivot(name).replace(part, damaged)) fails Invalid { .. }
+  expect decode(swinging_file(name).replace(part, damaged)) fails Invalid { .. }
 }

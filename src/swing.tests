@@ -158,7 +158,7 @@ fn Machine.miss_of_motion(self, at: F64, distance: F64) -> F64 {
 
 // The motion that an edge gives
 
-fn lobe(linkage: Linkage) -> Profile {
+fn measured_lobe(linkage: Linkage) -> Profile {
   Profile.of(cam_with(measured([(0, 20), (60, 20), (120, 26), (180, 26), (240, 20)]), linkage))
 }
 
@@ -168,9 +168,9 @@ test "one lobe gives each kind of lever its own motion" {
     (pivoted(:right), [0, 2.902, 6, 3.931]),
     (pivoted(:left), [0, 3.931, 6, 2.902]),
   )
-  profile = lobe(linkage)
+  profile = measured_lobe(linkage)
   expect [30, 90, 150, 210].map(at => profile.lift(at)) == lifts
-  expect profile.outline == lobe(Linkage {}).outline
+  expect profile.outline == measured_lobe(Linkage {}).outline
 }
 
 test "the lift is that of a roller that swings in until it first meets the edge" (
