@@ -1,5 +1,7 @@
 import ./helpers/cams { random_shaft }
-import ./helpers/typing { down, esc, frame_after, left, screen_after, up }
+import ./helpers/typing {
+  app_after, down, esc, frame_after, left, points_of, right, screen_after, up,
+}
 import ./lever { Settings }
 import ./units { wrap }
 
@@ -10,7 +12,7 @@ const drawing_keys: List<Text> = [
   up,
   down,
   left,
-  "\x1b[C",
+  right,
   "\x1b[6~",
   "\t",
   "[",
@@ -30,6 +32,26 @@ const drawing_keys: List<Text> = [
 
 test "the cursor goes round the cam" { expect screen_after(left).contains("359°") }
 
+test "the shaft turns by 10° with Shift and an arrow, or with PgUp and PgDn" {
+  (shift_right, shift_left, page_down, page_up) = ("\x1b[1;2C", "\x1b[1;2D", "\x1b[6~", "\x1b[5~")
+  for key in [shift_right, page_down] { expect app_after(key).cursor == 10 }
+  for key in [shift_left, page_up] { expect app_after(key).cursor == 350 }
+}
+
+test "Delete erases a point" {
+  var app = App.new()
+  expect frame_after(edit app, "{up}\x1b[3~").text().contains("radius 20.000")
+  expect points_of(app) == []
+}
+
+test "the step goes round 1, 0.01 and 0.1 mm, and an arrow moves a point by it" {
+  for (keys, step) in [("s", "1"), ("ss", "0.01"), ("sss", "0.1")] {
+    expect screen_after(keys).contains("step {step} mm")
+  }
+
+  expect screen_after("ss{up}").contains("radius 20.010")
+}
+
 test "raising the lift raises the edge" {
   expect screen_after("\t{up}{up}").contains("radius 20.200  lift 0.200  + lift point")
 }
@@ -42,6 +64,25 @@ test "a rise is drawn by pinning, typing, nudging and sliding" {
     and app.lever().profile.outline.radius(92) == 26
   _ = frame_after(edit app, "]x")
   expect app.lever().profile.outline.radius(92) == 20
+}
+
+test "a point doesn't slide onto another, and the shaft then stays where it is" {
+  var app = App.new()
+  lines = frame_after(edit app, "{up}{right}{up}<").text().lines()
+  expect lines.has("Another point is in the way.") and app.cursor == 1
+}
+
+test "a key that has nothing to work on says so, and leaves the cam as it was" {
+  (keys, notice) = each(
+    ("]", "This cam has no points yet."),
+    ("t", "There's no other cam to compare with."),
+    ("Dy", "That's the only cam on the shaft."),
+    ("u", "There's nothing to undo."),
+    (">", "There's no point here."),
+  )
+  var app = App.new()
+  expect frame_after(edit app, keys).text().lines().has(notice)
+  expect app.shaft == App.new().shaft
 }
 
 test "the keys do the same to a cam wherever it's mounted, and nothing to the others" (

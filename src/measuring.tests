@@ -51,6 +51,11 @@ test "a pasted table is taken row by row, or not at all" (widths: [u8; 4], is_re
   expect app.lever().profile.cam.points == cam_with(expected).points
 }
 
+test "only a point on the edge can be marked as measured" {
+  lines = screen_after(each("M", "\t{up}M")).lines()
+  expect lines.has("Only a point on the edge can be marked as measured.")
+}
+
 // A measured point never moves
 
 test "a point that's marked as measured stays put" {

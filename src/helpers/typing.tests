@@ -9,6 +9,7 @@ import ../view
 pub const up = "\x1b[A"
 pub const down = "\x1b[B"
 pub const left = "\x1b[D"
+pub const right = "\x1b[C"
 pub const esc = "\x1b"
 pub const clear = "\x15"  // Ctrl-U empties a field.
 
