@@ -81,6 +81,28 @@ test "a copy may overlap its own stretch, or pass through 0°" {
   expect points_of(app) == lifts.map(((at, lift)) => (at, Point.lift(lift)))
 }
 
+test "a stretch from 0° to 360° is one degree, and the whole cam ends at 359°" {
+  lifts = "\t" + drawing([(0, 0), (30, 4), (60, 0)])
+  expect points_of(app_after("{lifts}y0 360 90\r"))
+    == [(0, :lift(0)), (30, :lift(4)), (60, :lift(0)), (90, :lift(0))]
+  expect points_of(app_after("{lifts}y0 359 90\r"))
+    == [(90, :lift(0)), (120, :lift(4)), (150, :lift(0))]
+}
+
+test "after a copy that changes nothing, undo takes back the change before it" {
+  var app = app_after("m0 20 60 20 90 22.5\r\ry60 90 60\ru")
+  expect points_of(app) == []
+  _ = frame_after(edit app, "r")
+  expect points_of(app) == [(0, :measured(20)), (60, :measured(20)), (90, :measured(22.5))]
+}
+
+test "with a swinging lever, an edge that's copied back doesn't mirror the motion" {
+  rise = "m0 20 60 20 90 22.5 120 26 150 26\r\r"
+  app = app_after("{set_lever("50", "35")}{rise}y60 120 260 back\r")
+  expect app.lever().radius(101) == app.lever().radius(219)
+  expect app.lever().lift(101) == 3.831 and app.lever().lift(219) == 4.913
+}
+
 // Copying onto measured points
 
 test "a rise is mirrored about its measured peak, which stays measured" {

@@ -1,6 +1,6 @@
 import ./app { App }
 import ./helpers/cams { example, shaft_with_doubts }
-import ./helpers/typing { clear, down, frame_after, screen_after }
+import ./helpers/typing { clear, down, drawing, frame_after, screen_after }
 import ./lever { Settings }
 import ./saved
 import ./shaft { Shaft }
@@ -27,6 +27,11 @@ test "a lone cam is in doubt if it rests further from zero than its limit, eithe
   if lowest is some(lift) {
     expect screen.contains("Cam 1's lowest lift is {lift}. Check")
   }
+}
+
+test "a rounded valley can put a correct base radius in doubt" {
+  lines = screen_after("m0 26 60 26 120 20\r\r\t{drawing([(180, 6)])}").lines()
+  expect lines.has("Cam 1's lowest lift is -0.129. Check its base radius with e.")
 }
 
 test "no cam of the example is in doubt" {

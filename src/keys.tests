@@ -1,6 +1,6 @@
 import ./helpers/cams { random_shaft }
 import ./helpers/typing {
-  app_after, down, esc, frame_after, left, points_of, right, screen_after, up,
+  app_after, down, drawing, esc, frame_after, left, lobe, points_of, right, screen_after, up,
 }
 import ./lever { Settings }
 import ./units { wrap }
@@ -64,6 +64,18 @@ test "a rise is drawn by pinning, typing, nudging and sliding" {
     and app.lever().profile.outline.radius(92) == 26
   _ = frame_after(edit app, "]x")
   expect app.lever().profile.outline.radius(92) == 20
+}
+
+test "pinning a point can move the edge nearby, even between measurements" {
+  expect app_after(lobe).lever().radius(95) == 23.973
+  expect app_after("{lobe}g80\r.").lever().radius(95) == 23.25
+}
+
+test "a lift that's drawn in a gap can move the edge between the measurements next to it" {
+  var app = app_after("m0 20 60 20 120 26 300 20\r\r")
+  expect app.lever().radius(100) == 24.8
+  _ = frame_after(edit app, "\t{drawing([(180, 6)])}")
+  expect app.lever().radius(100) == 23.429
 }
 
 test "a point doesn't slide onto another, and the shaft then stays where it is" {

@@ -522,6 +522,23 @@ test "printing again gives the cam as it is now" with scenarios {
   })
 }
 
+test "printing again drops what was added to a file, and renaming a cam leaves its old files"
+    with scenarios {
+  scenarios.run(main, autostart: false, () => {
+    program = start()
+    press(program, "p", "Wrote Cam 1.svg")
+    printed = read_file("work/Cam 1.csv") else panic("nothing was printed")
+    write_file("work/Cam 1.csv", "{printed}my note\n")
+    program.type_text("p")
+    expect becomes_true(2s, () => read_file("work/Cam 1.csv") == printed)
+
+    press(program, "e\x15Lock\rp", "Wrote Lock.svg")
+    for name in ["Cam 1.svg", "Cam 1.csv", "Lock.svg", "Lock.csv"] {
+      expect read_file("work/{name}") is not none
+    }
+  })
+}
+
 test "printing leaves her own spreadsheet alone, though it has the cam's name" with scenarios {
   scenarios.run(main, autostart: false, () => {
     readings = "angle,radius\n0,20.125\n10,20.5\n"
