@@ -241,6 +241,6 @@ pub fn App.open_rules(edit self) {
 }
 
 pub fn App.switch_rule(edit self, pair: Pair) {
-  next = Int(@shaft.rules[pair.second][pair.first]) + 1
+  next = Int(pair.rule(@shaft)) + 1
   @update((edit shaft) => shaft.set_rule(pair.first, pair.second, Rule.all[next % Rule.all.size]))
 }

@@ -5,6 +5,7 @@ import ./app { App }
 import ./looks
 import ./shaft { Shaft }
 import ./timing { Pair }
+import ./timing_text
 
 pub fn settings(edit app: App) {
   :settings(form) = edit app.mode else return
@@ -64,6 +65,9 @@ pub fn rules(edit app: App, pairs: [Pair]) {
   ui.dialog("rules", "Timing rules", width: :fixed(rules_width), gap: 1, () => {
     details = pair_details(pairs[was_selected], app.shaft)
     spare_rows = shared_rows - tui.wrap([tui.Run { text: details }], text_width).size
+
+    // The list keeps one row however long the details are. The dialog may then cover the main
+    // screen's "Not saved", so it repeats that.
     if spare_rows < 1 { save_warning(app) }
 
     selected = ui.list(
@@ -78,7 +82,7 @@ pub fn rules(edit app: App, pairs: [Pair]) {
           (" ", Style {})
         }
 
-        ui.label("{mark} {pairs[index].rule_text(app.shaft, rule_width)}", style: style)
+        ui.label("{mark} {timing_text.rule(pairs[index], app.shaft, rule_width)}", style: style)
       },
     )
 
@@ -93,13 +97,15 @@ pub fn rules(edit app: App, pairs: [Pair]) {
 // Returns what's shown below the list. If the pair's row has shortened its names, they're whole
 // here.
 fn pair_details(pair: Pair, shaft: Shaft) -> Text {
-  rule = pair.rule_text(shaft)
-  if rule != pair.rule_text(shaft, rule_width) { return "{rule}.\n{verdict(pair, shaft)}" }
-  pair.conflict_text(shaft) else verdict(pair, shaft)
+  if timing_text.rule_fits(pair, shaft, rule_width) {
+    timing_text.conflict(pair, shaft) else verdict(pair, shaft)
+  } else {
+    "{timing_text.rule(pair, shaft)}.\n{verdict(pair, shaft)}"
+  }
 }
 
 fn verdict(pair: Pair, shaft: Shaft) -> Text {
-  if pair.conflict_places() is some(places) {
+  if timing_text.places(pair) is some(places) {
     "These two conflict at {places}"
   } else if pair.is_in_doubt(shaft) {
     "These two can't be checked while a base radius is in doubt."

@@ -6,6 +6,7 @@ import ./saved
 import ./shaft { Shaft }
 import ./sheet
 import ./timing
+import ./timing_text
 
 // What the screen says while a lever's base radius is in doubt. sheet.tests checks the page.
 
@@ -100,7 +101,7 @@ test "the list clears a pair only if neither lever is in doubt" (seed: u64) {
     screen = frame_after(edit app, "t{down.repeat(row)}").text()
     is_sure = doubts[pair.first] is none and doubts[pair.second] is none
     expect screen.contains("keep their rule") == (is_sure and not pair.has_conflict())
-    if pair.conflict_text(shaft) is some(text) { expect screen.contains("│ {text}") }
+    if timing_text.conflict(pair, shaft) is some(text) { expect screen.contains("│ {text}") }
   }
 }
 

@@ -9,6 +9,7 @@ import ./lever { Settings }
 import ./shaft { Rule, Shaft }
 import ./stretches
 import ./timing
+import ./timing_text
 
 // Returns the keys that draw a lever that's up from 10° after `start` to 110° after it.
 fn hump(start: Int) -> Text { drawing([(start, 0), (start + 60, 3), (start + 120, 0)]) }
@@ -150,7 +151,7 @@ test "the longest names can be read however they wrap, even above dozens of conf
 
   var app = App { shaft: shaft_of_lobes(names, lobes, :first_within_second), save_failure: "full" }
   frame = frame_after(edit app, "t")
-  places = timing.pairs(app.shaft)[0].conflict_places() else panic("it has a conflict")
+  places = timing_text.places(timing.pairs(app.shaft)[0]) else panic("it has a conflict")
   expect places.count("°") == lobes and frame.text().contains("Not saved")
   expect spells(
     dialog_lines(frame),

@@ -81,7 +81,7 @@ fn heading(shaft: Shaft, index: Size) -> Html {
   // This has a line of its own, since three warnings are wider than the page.
   doubt = if lever.is_in_doubt() {
     "This lever's lowest lift is {lever.profile.lowest_lift()} mm, so its timing is in doubt. Check its base radius."
-  } else if pairs.any(pair => pair.is_in_doubt(shaft) and not pair.is_independent(shaft)) {
+  } else if pairs.any(pair => pair.is_in_doubt(shaft) and pair.rule(shaft) is not :independent) {
     "This lever's timing can't be checked yet, since another lever's base radius is in doubt."
   } else {
     ""

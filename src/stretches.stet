@@ -4,6 +4,12 @@ import ./units { Degree, full_turn, wrap }
 // A stretch that crosses 0° has its last degree below its first.
 pub data Stretch { first: Degree, last: Degree }
 
+pub fn Stretch.text(self) -> Text {
+  if @first == @last { "{@first}°" } else { "{@first}–{@last}°" }
+}
+
+pub fn join(found: [Stretch]) -> Text { found.map(stretch => stretch.text()).join(", ") }
+
 pub fn find(is_marked: fn(Degree) -> Bool) -> List<Stretch> {
   var found = List<Stretch>()
   for first in 0..full_turn {
@@ -24,11 +30,7 @@ pub fn find(is_marked: fn(Degree) -> Bool) -> List<Stretch> {
 // Returns text such as "12°, 350–5°", or none if no degree is marked.
 pub fn describe(is_marked: fn(Degree) -> Bool) -> Text? {
   found = find(is_marked)
-  if found.is_empty() { return none }
-
-  found
-    .map(it => if it.first == it.last { "{it.first}°" } else { "{it.first}–{it.last}°" })
-    .join(", ")
+  if found.is_empty() { none } else { join(found) }
 }
 
 expect describe(_ => false) is none

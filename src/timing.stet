@@ -1,8 +1,6 @@
 // Compares the levers' timing, pair by pair, at every whole degree of the shaft.
-import extra/tui
 import ./lever { Lever }
 import ./shaft { Rule, Shaft }
-import ./stretches
 import ./units { Degree, full_turn }
 
 // `first` and `second` are places on the shaft, and `first` is the lower.
@@ -68,58 +66,6 @@ pub fn pairs(shaft: Shaft) -> List<Pair> {
   found
 }
 
-pub fn Pair.involves(self, index: Size) -> Bool { @first == index or @second == index }
-
-pub fn Pair.has_conflict(self) -> Bool { @conflicts.has(true) }
-
-pub fn Pair.is_independent(self, shaft: Shaft) -> Bool {
-  shaft.rules[@second][@first] is :independent
-}
-
-// If so, finding no conflict doesn't show that there's none.
-pub fn Pair.is_in_doubt(self, shaft: Shaft) -> Bool {
-  shaft.levers[@first].is_in_doubt() or shaft.levers[@second].is_in_doubt()
-}
-
-// The names are shortened if that's needed to fit the whole rule in `columns`.
-pub fn Pair.rule_text(self, shaft: Shaft, columns: Size = Size.largest()) -> Text {
-  rule = shaft.rules[@second][@first]
-  (first, second) = @names_beside(rule_words(rule, "", ""), shaft, columns)
-  rule_words(rule, first, second)
-}
-
-fn rule_words(rule: Rule, first: Str, second: Str) -> Text {
-  match rule {
-    :apart => "{first} and {second} are never up together"
-    :first_within_second => "{first} is up only while {second} is"
-    :second_within_first => "{second} is up only while {first} is"
-    :independent => "{first} and {second} are independent"
-  }
-}
-
-pub fn Pair.conflict_places(self) -> Text? { stretches.describe(at => @conflicts[at]) }
-
-// The names are shortened if that's needed to fit the first stretch in `columns`, along with the
-// sign that more were cut off.
-pub fn Pair.conflict_text(self, shaft: Shaft, columns: Size = Size.largest()) -> Text? {
-  places = try @conflict_places()
-  least = if places.cut(',') is (stretch, some(_)) { "{stretch},…" } else { places }
-  (first, second) = @names_beside(conflict_words("", "", least), shaft, columns)
-  conflict_words(first, second, places)
-}
-
-fn conflict_words(first: Str, second: Str, places: Str) -> Text {
-  "{first} and {second} conflict at {places}"
-}
-
-// Each name gets half of the room that the words leave, and any that the other doesn't need.
-fn Pair.names_beside(self, words: Str, shaft: Shaft, columns: Size) -> (Text, Text) {
-  (first, second) = (shaft.levers[@first].name, shaft.levers[@second].name)
-  room = max(columns - tui.display_width(words), 0)
-  shortened = tui.truncate(first, max(room / 2, room - tui.display_width(second)))
-  (shortened, tui.truncate(second, room - tui.display_width(shortened)))
-}
-
 // Two levers that would jam each other never do so unreported.
 pub proof fn no_silent_jam(shaft: Shaft, first: Size, second: Size, at: Degree) {
   require first < second < shaft.levers.size, shaft.rules[second][first] is :apart
@@ -131,4 +77,15 @@ pub proof fn no_silent_jam(shaft: Shaft, first: Size, second: Size, at: Degree) 
   }
 
   prove has_pair(pairs(shaft), first, second)
+}
+
+pub fn Pair.involves(self, index: Size) -> Bool { @first == index or @second == index }
+
+pub fn Pair.has_conflict(self) -> Bool { @conflicts.has(true) }
+
+pub fn Pair.rule(self, shaft: Shaft) -> Rule { shaft.rules[@second][@first] }
+
+// If so, finding no conflict doesn't show that there's none.
+pub fn Pair.is_in_doubt(self, shaft: Shaft) -> Bool {
+  shaft.levers[@first].is_in_doubt() or shaft.levers[@second].is_in_doubt()
 }

@@ -1,4 +1,5 @@
 import ./lever { Settings }
+import ./timing_text
 import ./units { wrap }
 
 // Adds a lever that's up for exactly `width` degrees of the shaft, beginning at `start`.
@@ -15,7 +16,7 @@ fn add_pulse(edit shaft: Shaft, start: Degree, width: Int) {
 }
 
 fn reports(shaft: Shaft) -> List<Text> {
-  pairs(shaft).filter_map(pair => pair.conflict_text(shaft))
+  pairs(shaft).filter_map(pair => timing_text.conflict(pair, shaft))
 }
 
 test "an overlap of one degree is found, wherever it is" (at: Degree) {

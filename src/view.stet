@@ -12,6 +12,7 @@ import ./stretches
 import ./strips
 import ./swing { Arc }
 import ./timing { Pair }
+import ./timing_text
 import ./units { brief }
 
 // This runs again after every key, so the state changes only inside a handler.
@@ -113,8 +114,8 @@ fn timing_warning(app: App, pairs: [Pair]) {
     }
 
     ui.with_size(height: :fixed(1), (columns, _) => {
-      text =
-        named.conflict_text(app.shaft, max(columns - count.size, 0)) else panic("it has a conflict")
+      room = max(columns - count.size, 0)
+      text = timing_text.conflict(named, app.shaft, room) else panic("it has a conflict")
       ui.label("{count}{text}", style: looks.trouble)
     })
   } else if pairs.is_empty() {
