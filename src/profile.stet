@@ -1,8 +1,9 @@
 // A cam together with both views of it. They're only ever made together, so they stay in step.
 import ./cam { Cam }
 import ./outline { Outline }
-import ./roller { Line, Spot }
+import ./roller { Line, Ride }
 import ./sketch { Sketch }
+import ./slide { Ray }
 import ./swing { Arc }
 import ./units { Mm, full_turn, to_mm, whole_below, wrap }
 
@@ -37,28 +38,19 @@ pub fn Profile.of(cam: Cam) -> Profile {
 }
 
 fn Motion.of(cam: Cam, sketch: Sketch, outline: Outline) -> Motion {
-  corners = outline.corners()
-  edge = Line.through(corners)
-  (centers, is_reached) = ride(cam, corners, edge)
+  edge = Line.through(outline.corners())
+  Ride { distances: centers, is_reached } = ride(cam, edge)
   var lifts = [Mm(0); full_turn], is_bridged = [false; full_turn]
   for at in 0..full_turn {
     lifts[at] = lift_at(cam, centers[at])
     is_bridged[at] = not is_reached[at]
   }
 
-  Motion { lifts, missed_lifts: missed_lifts(cam, sketch, corners, edge, centers), is_bridged }
+  Motion { lifts, missed_lifts: missed_lifts(cam, sketch, edge, centers), is_bridged }
 }
 
-// Returns how far out the roller's center is at each degree, and whether it reaches each corner.
-fn ride(cam: Cam, corners: [Spot], edge: Line) -> ([F64; full_turn], [Bool; full_turn]) {
-  if Arc.of(cam) is some(arc) { return arc.ride(edge, tolerance) }
-
-  var is_reached = [false; full_turn]
-  for at in 0..full_turn {
-    is_reached[at] = edge.is_reached(at, cam.roller_radius(), tolerance)
-  }
-
-  (roller.ride(corners, cam.roller_radius()), is_reached)
+fn ride(cam: Cam, edge: Line) -> Ride {
+  Arc.of(cam)?.ride(edge, tolerance) else Ray.of(cam).ride(edge, tolerance)
 }
 
 fn lift_at(cam: Cam, center: F64) -> Mm { to_mm(center - cam.roller_radius()) - cam.base }
@@ -66,7 +58,6 @@ fn lift_at(cam: Cam, center: F64) -> Mm { to_mm(center - cam.roller_radius()) - 
 fn missed_lifts(
   cam: Cam,
   sketch: Sketch,
-  corners: [Spot],
   edge: Line,
   centers: [F64; full_turn],
 ) -> [Mm?; full_turn] {
@@ -79,8 +70,7 @@ fn missed_lifts(
       is_resting = if Arc.of(cam) is some(arc) {
         arc.rests_at(edge, center, centers[at], tolerance)
       } else {
-        center.distance > corners[at].distance
-          and edge.distance_to(center).is_near(cam.roller_radius(), tolerance)
+        Ray.of(cam).rests_at(edge, center, tolerance)
       }
 
       if not is_resting { missed[at] = lift_at(cam, center.distance) }

@@ -4,6 +4,7 @@ import ./cam { Point }
 import ./helpers/cams { cam_with, eccentric }
 import ./helpers/read_back { tight_stretches }
 import ./linkage { Linkage }
+import ./roller { Spot }
 import ./units { Degree, Diameter, Lift, Radius }
 
 fn with_roller(take cam: Cam, diameter: Diameter) -> Profile {
@@ -49,12 +50,12 @@ fn least_overlap(profile: Profile, corner: Int) -> F64 {
   fine.min_by(depth => depth) else panic("there are 41")
 }
 
-// Lets the roller fall along a ray onto the corners and sides within `reach` degrees, and returns
+// Lets the roller fall along a ray onto the corners and sides within `spread` degrees, and returns
 // its center.
-fn dropped(profile: Profile, at: F64, reach: Int) -> (F64, F64) {
+fn dropped(profile: Profile, at: F64, spread: Int) -> (F64, F64) {
   radius = profile.cam.roller_radius()
   var center = 0.0
-  for corner in whole_below(at) - reach..=whole_below(at) + reach {
+  for corner in whole_below(at) - spread..=whole_below(at) + spread {
     (ax, ay) = from_roller(profile, corner, at, 0.0)
     (bx, by) = from_roller(profile, corner + 1, at, 0.0)
     if ay.abs() <= radius {
@@ -89,14 +90,14 @@ fn least_between(from: F64, to: F64, value: fn(F64) -> F64) -> F64 {
 fn gaps(profile: Profile) -> List<F64> {
   radius = profile.cam.roller_radius()
   smallest = F64(profile.outline.radii.min() else panic("there are 360"))
-  reach = if radius < smallest {
+  spread = if radius < smallest {
     whole_below((radius / smallest).asin().to_degrees()) + 2
   } else {
     180
   }
 
-  angles = List.filled_by((60 + 2 * reach) * 32, step => F64(step - reach * 32) / 32.0)
-  track = angles.map(at => dropped(profile, at, reach))
+  angles = List.filled_by((60 + 2 * spread) * 32, step => F64(step - spread * 32) / 32.0)
+  track = angles.map(at => dropped(profile, at, spread))
   List.filled_by(61, corner => {
     target = from_roller(profile, corner, 0.0, 0.0)
     distances = track.map(center => apart(center, target))
@@ -105,7 +106,7 @@ fn gaps(profile: Profile) -> List<F64> {
       is_closest = distances[step] <= min(distances[step - 1], distances[step + 1])
       if is_closest and nearest > radius + 0.001 {
         nearest = min(nearest, least_between(angles[step - 1], angles[step + 1], at => {
-          apart(dropped(profile, at, reach), target)
+          apart(dropped(profile, at, spread), target)
         }))
       }
     }

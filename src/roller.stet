@@ -1,5 +1,4 @@
-// The geometry of a roller against an edge. `ride` and `is_reached` are for a roller that slides
-// along a ray from the shaft's center.
+// The geometry of a roller against an edge, whichever kind of lever carries it.
 import vectors { Vec2, vec2 }
 import ./units { Degree, full_turn, whole_below, wrap }
 
@@ -20,15 +19,8 @@ pub fn angle_of_step(step: Int) -> F64 { F64(step) / F64(steps_per_degree) }
 
 pub fn step_before(angle: F64) -> Int { whole_below(angle * F64(steps_per_degree)) }
 
-const rays: List<Vec2<F64>> = List.filled_by(full_turn, at => direction(F64(at)))
-
-// Returns how far out the roller's center is at each degree, as it rides once round a closed edge.
-// The roller rests on whatever it meets first, which on a slope isn't the point straight below it.
-pub fn ride(edge: [Spot], roller_radius: F64) -> [F64; full_turn] {
-  var farthest = [0.0; full_turn]
-  sweep(edge, roller_radius, (at, distance) => farthest[at] = max(farthest[at], distance))
-  farthest
-}
+// The direction of each whole degree from the shaft's center.
+pub const rays: List<Vec2<F64>> = List.filled_by(full_turn, at => direction(F64(at)))
 
 // Returns the radius that's left at each degree, once a cutter the size of the roller has followed
 // these paths. It's infinite where the cutter doesn't pass.
@@ -43,7 +35,7 @@ pub fn cut(paths: [List<Spot>], roller_radius: F64) -> [F64; full_turn] {
 
 // Calls `visit` wherever a whole degree's ray is exactly one roller's radius from a side of the
 // line.
-fn sweep(line: [Spot], roller_radius: F64, visit: fn(Degree, F64)) {
+pub fn sweep(line: [Spot], roller_radius: F64, visit: fn(Degree, F64)) {
   for index in 1..line.size {
     (from, to) = (line[index - 1], line[index])
     (start, end) = (from.position(), to.position())
@@ -52,9 +44,9 @@ fn sweep(line: [Spot], roller_radius: F64, visit: fn(Degree, F64)) {
 
     // Only the rays within this many degrees of the side can come close enough to it.
     nearest = min(from.distance, to.distance) * ((to.angle - from.angle) / 2.0).to_radians().cos()
-    reach = min(roller_radius / nearest, 1.0).asin().to_degrees()
+    spread = min(roller_radius / nearest, 1.0).asin().to_degrees()
     (first, last) = (min(from.angle, to.angle), max(from.angle, to.angle))
-    for angle in whole_below(first - reach) + 1..=whole_below(last + reach) {
+    for angle in whole_below(first - spread) + 1..=whole_below(last + spread) {
       at = wrap(angle)
       for corner in [start, end] {
         cross_circle(rays[at], corner, roller_radius, distance => visit(at, distance))
@@ -83,17 +75,24 @@ fn cross_side(ray: Vec2<F64>, start: Vec2<F64>, side: Vec2<F64>) -> F64? {
   if 0.0 <= along <= 1.0 { ray.dot(start + side.scale(along)) } else { none }
 }
 
-// An edge, ready to have many distances measured from it.
-pub type Line { positions: List<Vec2<F64>> }
-
-pub fn Line.through(spots: [Spot]) -> Line {
-  Line { positions: spots.map(spot => spot.position()) }
+// What a roller does as it rides once round an outline.
+pub data Ride {
+  // How far its center is from the shaft's, at each degree of the chart.
+  distances: [F64; full_turn] = [0.0; full_turn],
+  // Whether it ever rests close enough to each of the outline's corners.
+  is_reached: [Bool; full_turn] = [false; full_turn],
 }
 
-// Returns the ends of the side of a whole outline that starts at this degree, in any turn.
-pub fn Line.side(self, at: Int) -> (Vec2<F64>, Vec2<F64>) {
-  (@positions[wrap(at)], @positions[wrap(at + 1)])
+// A whole outline, from 0° to 360°, ready to have many distances measured from it.
+pub type Line { pub readonly spots: List<Spot>, positions: List<Vec2<F64>> }
+
+pub fn Line.through(take spots: List<Spot>) -> Line {
+  positions = spots.map(spot => spot.position())
+  Line { spots, positions }
 }
+
+// The degree may be in any turn.
+pub fn Line.corner(self, at: Int) -> Vec2<F64> { @positions[wrap(at)] }
 
 pub fn Line.distance_to(self, spot: Spot) -> F64 {
   target = spot.position()
@@ -107,61 +106,30 @@ pub fn Line.distance_to(self, spot: Spot) -> F64 {
   least_squared.sqrt()
 }
 
-// Returns whether the roller comes within `gap` of one corner of a whole outline. Placing it at
-// steps wouldn't tell, since its path turns sharply in a hollow.
-//
-// Instead, swing it over the corner at just that gap. The edge ahead limits how far forward it can
-// be, and the edge behind how far back. It gets that close if there's room between the two.
-pub fn Line.is_reached(self, at: Degree, roller_radius: F64, gap: F64) -> Bool {
-  (corner, outward, swing) = (@positions[at], rays[at], roller_radius + gap)
-
-  // Only the sides within this many degrees of the corner can be in the way.
-  span = (swing + roller_radius) / corner.length()
-  reach = if span < 1.0 { whole_below(span.asin().to_degrees()) + 1 } else { full_turn / 2 }
-
-  // The center may go this far back and forward, square to the corner's ray.
-  var room = [swing, swing]
-  for away in 0..reach {
-    for index, way in [-1, 1] {
-      start = @positions[wrap(at + away * way)] - corner
-      end = @positions[wrap(at + (away + 1) * way)] - corner
-      swing_against(start, end, swing, roller_radius, center => {
-        if outward.dot(center) > 0.0 {
-          room[index] = min(room[index], outward.cross(center) * F64(way))
-        }
-      })
-    }
-
-    if room[0] + room[1] < 0.0 { return false }
-  }
-
-  true
-}
-
-// Calls `visit` with each center, `swing` from the origin, at which the roller just touches a side
-// or the corner at its end.
-pub fn swing_against(
+// Takes the roller's center round a circle of radius `orbit` about the origin. Calls `visit` with
+// each center at which the roller just touches a side, or the corner at its end.
+pub fn touch_from_orbit(
   start: Vec2<F64>,
   end: Vec2<F64>,
-  swing: F64,
+  orbit: F64,
   roller_radius: F64,
   visit: fn(Vec2<F64>),
 ) {
   (distance, length) = (end.length(), (end - start).length())
 
   // Two circles cross on a chord that's square to the line between their centers.
-  if (swing - roller_radius).abs() <= distance <= swing + roller_radius {
+  if (orbit - roller_radius).abs() <= distance <= orbit + roller_radius {
     toward = end.scale(1.0 / distance)
     middle =
-      toward.scale((swing.powi(2) - roller_radius.powi(2) + distance.powi(2)) / (2.0 * distance))
+      toward.scale((orbit.powi(2) - roller_radius.powi(2) + distance.powi(2)) / (2.0 * distance))
     chord = toward.perpendicular()
-    cross_circle(chord, -middle, swing, aside => visit(middle + chord.scale(aside)))
+    cross_circle(chord, -middle, orbit, aside => visit(middle + chord.scale(aside)))
   }
 
   along = (end - start).scale(1.0 / length)
   sideways = along.perpendicular().scale(roller_radius)
   for from in [start + sideways, start - sideways] {
-    cross_circle(along, -from, swing, done => {
+    cross_circle(along, -from, orbit, done => {
       if 0.0 <= done <= length { visit(from + along.scale(done)) }
     })
   }

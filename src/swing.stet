@@ -2,7 +2,7 @@
 // the top, which is where the roller would be at zero lift.
 import vectors { Vec2 }
 import ./cam { Cam }
-import ./roller { Line, Spot }
+import ./roller { Line, Ride, Spot }
 import ./units { full_turn, whole_below, wrap }
 
 // The way that the roller's center goes. `sense` is 1 if the pivot is clockwise of it, or else -1.
@@ -91,8 +91,8 @@ fn Arc.rest(self, edge: Line, on_chart: F64, first: Int, last: Int) -> Rest {
   pivot = @pivot_at(on_chart).position()
   var rest = Rest { on_chart, center: Vec2.zero(), side: first }
   for side in first..=last {
-    (start, end) = edge.side(side)
-    roller.swing_against(start - pivot, end - pivot, @arm, @roller_radius, from_pivot => {
+    (start, end) = (edge.corner(side), edge.corner(side + 1))
+    roller.touch_from_orbit(start - pivot, end - pivot, @arm, @roller_radius, from_pivot => {
       // The other half of the circle would have the pivot on the wrong side.
       center = pivot + from_pivot
       is_on_arc = center.cross(pivot) * @sense > 0.0
@@ -106,19 +106,18 @@ fn Arc.rest(self, edge: Line, on_chart: F64, first: Int, last: Int) -> Rest {
   rest
 }
 
-// Returns how far out the roller's center is at each degree of the chart, and whether it ever rests
-// within `gap` of each corner. It may miss one in a hollow, or jump over one that's behind a step.
-pub fn Arc.ride(self, edge: Line, gap: F64) -> ([F64; full_turn], [Bool; full_turn]) {
+// The roller may miss a corner that's in a hollow, or jump over one that's behind a step.
+pub fn Arc.ride(self, edge: Line, gap: F64) -> Ride {
   rests = List.filled_by(full_turn, at => @rest(edge, F64(at), 0, full_turn - 1))
-  var distances = [0.0; full_turn], is_reached = [false; full_turn]
+  var ride = Ride {}
   for at, from in rests {
-    distances[at] = from.center.length()
+    ride.distances[at] = from.center.length()
     next = rests[wrap(at + 1)]
     to = Rest { ..next, on_chart: F64(at + 1), side: from.side + wrap(next.side - from.side) }
-    @close_in(edge, from, to, gap, edit is_reached)
+    @close_in(edge, from, to, gap, edit ride.is_reached)
   }
 
-  (distances, is_reached)
+  ride
 }
 
 // Returns whether the roller rests at a center that's drawn on the chart, to within `gap`. One in a
@@ -152,7 +151,7 @@ fn Arc.close_in(
 ) {
   var is_settled = true
   for at in from.side + 1..=to.side {
-    corner = edge.side(at).0
+    corner = edge.corner(at)
     nearest = min((from.center - corner).length(), (to.center - corner).length())
     if nearest <= @roller_radius + gap { is_reached[wrap(at)] = true }
     if not is_reached[wrap(at)] { is_settled = false }
