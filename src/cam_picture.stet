@@ -2,10 +2,10 @@
 import vectors { Vec2, vec2 }
 import extra/tui { Frame }
 import ./dots { Dots }
+import ./follower { Follower }
 import ./looks
 import ./profile { Profile }
 import ./roller { Spot }
-import ./swing { Arc }
 import ./units { Degree, full_turn, wrap }
 
 // `scale` is in dots per millimeter.
@@ -38,7 +38,7 @@ fn Camera.fit(profile: Profile, top_angle: Degree, frame: Frame) -> Camera {
 
 fn roller_center(profile: Profile, top_angle: Degree) -> Spot {
   on_chart = Spot { angle: F64(top_angle), distance: profile.center(top_angle) }
-  Arc.of(profile.cam)?.on_cam(on_chart) else on_chart
+  Follower.of(profile.cam).on_cam(on_chart)
 }
 
 fn Camera.place(self, spot: Spot) -> Vec2<F64> {
@@ -88,12 +88,10 @@ pub fn draw(edit frame: Frame, profile: Profile, top_angle: Degree) {
 fn draw_roller(edit lines: Dots, camera: Camera, profile: Profile) {
   radius = profile.cam.roller_radius()
   center = camera.place(roller_center(profile, camera.top_angle))
-  far_end = if Arc.of(profile.cam) is some(arc) {
-    camera.place(arc.pivot_at(F64(camera.top_angle)))
-  } else {
-    vec2(center.x, min(center.y, 0.0))
-  }
 
+  // An arm runs to its pivot, and a rod with none runs to the top of the picture.
+  pivot = Follower.of(profile.cam).pivot_at(F64(camera.top_angle))
+  far_end = pivot.map(spot => camera.place(spot)) else vec2(center.x, min(center.y, 0.0))
   lines.line(center, far_end, looks.cursor)
   for angle in 0..full_turn by 5 {
     from = center + clockwise_from_top(F64(angle)).scale(radius * camera.scale)

@@ -1,8 +1,8 @@
 // Works out a cam's whole edge from its points.
 import ./cam { Cam }
+import ./follower { Follower }
 import ./roller { Spot }
 import ./sketch { Sketch }
-import ./swing { Arc }
 import ./units { Mm, full_turn, to_mm, wrap }
 
 // A cut may dip a little below the smallest radius that a point can have.
@@ -33,8 +33,8 @@ pub fn Outline.of(cam: Cam, sketch: Sketch) -> Outline {
     if cam.points[at] is :measured(radius) | :edge(radius) { result.radii[at] == radius }
   }
 
-  arc = Arc.of(cam)
-  paths = sketch.paths.map(path => arc?.path_on_cam(path) else path)
+  follower = Follower.of(cam)
+  paths = sketch.paths.map(path => follower.path_on_cam(path))
   cut = roller.cut(paths, cam.roller_radius())
   var radii: [OutlineRadius; full_turn] = [1; full_turn]
   for at in 0..full_turn {

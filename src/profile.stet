@@ -1,10 +1,9 @@
 // A cam together with both views of it. They're only ever made together, so they stay in step.
 import ./cam { Cam }
+import ./follower { Follower }
 import ./outline { Outline }
-import ./roller { Line, Ride }
+import ./roller { Line }
 import ./sketch { Sketch }
-import ./slide { Ray }
-import ./swing { Arc }
 import ./units { Mm, full_turn, to_mm, whole_below, wrap }
 
 // The roller counts as following if it comes within this many millimeters. That's measured square
@@ -38,47 +37,30 @@ pub fn Profile.of(cam: Cam) -> Profile {
 }
 
 fn Motion.of(cam: Cam, sketch: Sketch, outline: Outline) -> Motion {
-  edge = Line.through(outline.corners())
-  Ride { distances: centers, is_reached } = ride(cam, edge)
+  (follower, edge) = (Follower.of(cam), Line.through(outline.corners()))
+  ride = follower.ride(edge, tolerance)
   var lifts = [Mm(0); full_turn], is_bridged = [false; full_turn]
   for at in 0..full_turn {
-    lifts[at] = lift_at(cam, centers[at])
-    is_bridged[at] = not is_reached[at]
+    lifts[at] = lift_at(cam, ride.distances[at])
+    is_bridged[at] = not ride.is_reached[at]
   }
 
-  Motion { lifts, missed_lifts: missed_lifts(cam, sketch, edge, centers), is_bridged }
-}
-
-fn ride(cam: Cam, edge: Line) -> Ride {
-  Arc.of(cam)?.ride(edge, tolerance) else Ray.of(cam).ride(edge, tolerance)
-}
-
-fn lift_at(cam: Cam, center: F64) -> Mm { to_mm(center - cam.roller_radius()) - cam.base }
-
-fn missed_lifts(
-  cam: Cam,
-  sketch: Sketch,
-  edge: Line,
-  centers: [F64; full_turn],
-) -> [Mm?; full_turn] {
-  var missed: [Mm?; full_turn] = [none; full_turn]
+  var missed_lifts: [Mm?; full_turn] = [none; full_turn]
   for path in sketch.paths {
-    for center in path {
-      if center.angle != center.angle.floor() { continue }
+    for drawn in path {
+      if drawn.angle != drawn.angle.floor() { continue }
 
-      at = wrap(whole_below(center.angle))
-      is_resting = if Arc.of(cam) is some(arc) {
-        arc.rests_at(edge, center, centers[at], tolerance)
-      } else {
-        Ray.of(cam).rests_at(edge, center, tolerance)
+      at = wrap(whole_below(drawn.angle))
+      if not follower.rests_at(edge, drawn, ride.distances[at], tolerance) {
+        missed_lifts[at] = lift_at(cam, drawn.distance)
       }
-
-      if not is_resting { missed[at] = lift_at(cam, center.distance) }
     }
   }
 
-  missed
+  Motion { lifts, missed_lifts, is_bridged }
 }
+
+fn lift_at(cam: Cam, center: F64) -> Mm { to_mm(center - cam.roller_radius()) - cam.base }
 
 pub fn Profile.lift(self, angle: Int) -> Mm { @motion.lifts[wrap(angle)] }
 

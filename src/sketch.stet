@@ -4,8 +4,8 @@
 // Edge is drawn at the cam's angles, and motion at the chart's. They differ if the lever swings.
 import ./cam { Cam }
 import ./curve { Knot }
+import ./follower { Follower }
 import ./roller { Spot }
-import ./swing { Arc }
 import ./units { full_turn, whole_below, wrap }
 
 pub data Sketch {
@@ -59,7 +59,7 @@ fn Sketch.add_path(edit self, from: Knot, to: Knot) {
 
 // A cam's points in order of angle, repeated for every turn, so that the gap across 0° is like any
 // other.
-type Ring { marks: List<Mark>, roller_radius: F64, arc: Arc? }
+type Ring { marks: List<Mark>, roller_radius: F64, follower: Follower }
 
 // A lift point's radius is the one that a dwell at that lift would have.
 type Mark { at: Int, radius: F64, is_on_edge: Bool }
@@ -75,7 +75,7 @@ fn Ring.of(cam: Cam) -> Ring {
     }
   }
 
-  Ring { marks, roller_radius: cam.roller_radius(), arc: Arc.of(cam) }
+  Ring { marks, roller_radius: cam.roller_radius(), follower: Follower.of(cam) }
 }
 
 // A degree holds one point, so only the swing can bring two any closer than that on the chart.
@@ -172,7 +172,7 @@ fn Ring.level_with(self, index: Int, target: Knot) -> Knot {
 
 // Takes a center from the cam to the chart, apart from its slope.
 fn Ring.on_chart(self, center: Knot) -> Knot {
-  Knot { ..center, angle: center.angle - (@arc?.shift(center.height) else 0.0) }
+  Knot { ..center, angle: center.angle - @follower.shift(center.height) }
 }
 
 // An edge that's steeper than this, in degrees, is a step and not a slope to carry on from.
@@ -200,7 +200,7 @@ fn Ring.run_on(self, end: Knot, top: Knot, target: Knot, toward: F64) -> Knot? {
   // From more than a third of its rise below the top of the point, a motion would have to level off
   // more sharply than the roller can get round that point. A fall mustn't start below its target.
   rise = target.height - top.height
-  deepest = max(top.height - rise / 3.0, @arc?.innermost else -F64.infinity())
+  deepest = max(top.height - rise / 3.0, @follower.innermost())
   lowest = if rise > 0.0 { deepest } else { target.height }
   is_over_the_top = rise <= 0.0 and end.slope * toward > 0.0
   if is_over_the_top or tilt.abs().to_degrees() > steepest_handover { return none }
@@ -212,7 +212,7 @@ fn Ring.run_on(self, end: Knot, top: Knot, target: Knot, toward: F64) -> Knot? {
 
   // This is how far the shaft turns for each degree that the roller gets round the cam. It would
   // have to turn backward where the edge overhangs the roller's arc.
-  pace = 1.0 - start.slope * (@arc?.lean(start.height) else 0.0)
+  pace = 1.0 - start.slope * @follower.lean(start.height)
   if pace <= 0.0 { return none }
 
   start = Knot { ..@on_chart(start), slope: start.slope / pace }

@@ -1,4 +1,5 @@
-// The geometry of a roller that slides along a ray from the shaft's center.
+// The geometry of a roller that slides along a ray from the shaft's center. follower.stet says
+// what the public methods mean.
 import ./cam { Cam }
 import ./roller { Line, Ride, Spot }
 import ./units { Degree, full_turn, whole_below, wrap }
@@ -20,7 +21,6 @@ pub fn Ray.ride(self, edge: Line, gap: F64) -> Ride {
   ride
 }
 
-// Returns whether the roller rests at a center that's drawn on a whole degree, to within `gap`.
 pub fn Ray.rests_at(self, edge: Line, drawn: Spot, gap: F64) -> Bool {
   is_outside = drawn.distance > edge.spots[wrap(whole_below(drawn.angle))].distance
   is_outside and edge.distance_to(drawn).is_near(@roller_radius, gap)

@@ -1,7 +1,7 @@
-// The geometry of a roller that swings on a pivot. An angle "on the chart" is the cam's angle at
-// the top, which is where the roller would be at zero lift.
+// The geometry of a roller that swings on a pivot. follower.stet says what the public methods mean.
 import vectors { Vec2 }
 import ./cam { Cam }
+import ./linkage { Arm }
 import ./roller { Line, Ride, Spot }
 import ./units { full_turn, whole_below, wrap }
 
@@ -12,13 +12,10 @@ pub type Arc {
   sense: F64,
   roller_radius: F64,
   zero_lift: F64,
-  // The nearest that the roller's center may be asked to come to the shaft's.
   pub readonly innermost: F64,
 }
 
-// A lever that slides has none.
-pub fn Arc.of(cam: Cam) -> Arc? {
-  arm = try cam.linkage.arm
+pub fn Arc.of(cam: Cam, arm: Arm) -> Arc {
   Arc {
     pivot: F64(arm.pivot),
     arm: F64(arm.length),
@@ -40,28 +37,24 @@ fn Arc.to_pivot(self, distance: F64) -> F64 { @sense * angle_between(@pivot, dis
 // Returns the angle at the pivot between the shaft's center and the roller's.
 fn Arc.at_pivot(self, distance: F64) -> F64 { angle_between(@pivot, @arm, distance) }
 
-// Returns how many degrees the arm has swung out from zero lift, with its roller this far out.
 pub fn Arc.swing(self, distance: F64) -> F64 { @at_pivot(distance) - @at_pivot(@zero_lift) }
 
 pub fn Arc.pivot_at(self, on_chart: F64) -> Spot {
   Spot { angle: on_chart + @to_pivot(@zero_lift), distance: @pivot }
 }
 
-// Returns how many degrees clockwise of the top the roller's center is, when it's this far out.
 pub fn Arc.shift(self, distance: F64) -> F64 { @to_pivot(@zero_lift) - @to_pivot(distance) }
 
-// Returns how fast that shift grows, in degrees per millimeter.
 pub fn Arc.lean(self, distance: F64) -> F64 {
   change = (distance.powi(2) + @arm.powi(2) - @pivot.powi(2)) / (2.0 * @pivot * distance.powi(2))
   (change / @to_pivot(distance).to_radians().sin()).to_degrees()
 }
 
-// Takes a center from the chart to the cam.
 pub fn Arc.on_cam(self, center: Spot) -> Spot {
   Spot { ..center, angle: center.angle + @shift(center.distance) }
 }
 
-// Takes a path from the chart to the cam, where it may double back.
+// On the cam, the path may double back.
 pub fn Arc.path_on_cam(self, path: [Spot]) -> List<Spot> {
   var spots: List<Spot> = [@on_cam(path[0])]
   for index in 1..path.size { @add_step(edit spots, path[index - 1], path[index]) }
@@ -120,9 +113,8 @@ pub fn Arc.ride(self, edge: Line, gap: F64) -> Ride {
   ride
 }
 
-// Returns whether the roller rests at a center that's drawn on the chart, to within `gap`. One in a
-// pocket may fit the edge, though the roller is stopped on its way there. So the roller has to be
-// that close to resting at every step, from there to where it really is.
+// A center in a pocket may fit the edge, though the roller is stopped on its way there. So the
+// roller has to be within `gap` of resting at every step, from there to where it really is.
 pub fn Arc.rests_at(self, edge: Line, drawn: Spot, real: F64, gap: F64) -> Bool {
   (from, to) = (@at_pivot(drawn.distance).to_radians(), @at_pivot(real).to_radians())
   steps = whole_below((to - from).abs() * @arm / gap) + 1

@@ -6,11 +6,11 @@ import ./cam { Point }
 import ./cam_picture
 import ./chart
 import ./dialogs
+import ./follower { Follower }
 import ./keys
 import ./looks
 import ./stretches
 import ./strips
-import ./swing { Arc }
 import ./timing { Pair }
 import ./timing_text
 import ./units { brief }
@@ -86,7 +86,8 @@ type Tenths = Decimal(1)
 fn swing_reading(app: App) -> Text? {
   profile = app.lever().profile
   (arm, side) = (try profile.cam.linkage.arm, profile.cam.linkage.side)
-  degrees = (try Arc.of(profile.cam)).swing(profile.center(app.lever().cam_angle(app.cursor)))
+  center = profile.center(app.lever().cam_angle(app.cursor))
+  degrees = try Follower.of(profile.cam).swing(center)
   rounded = Tenths.from_float(degrees, :half_even) else panic("the roller is on its arc")
   "swing {rounded}°  pivot {brief(arm.pivot)} mm on the {side.name}  arm {brief(arm.length)} mm"
 }
