@@ -9,6 +9,16 @@ pub type Point =
   | edge(Radius)      // drawn on the cam
   | lift(Lift)        // drawn on the chart
 
+// A lift point counts as the base radius plus its lift, which is the radius that a dwell at that
+// lift would have, wherever the edge is then cut.
+pub fn Point.radius(self, base: Radius) -> Mm? {
+  match self {
+    :free => none
+    :measured(radius) | :edge(radius) => radius
+    :lift(lift) => base + lift
+  }
+}
+
 // The stretch runs up from `first` to `last`, through 0° if need be. Its first degree goes to `to`,
 // and the rest follow it upward, or downward if the copy runs back.
 pub data StretchCopy { first: Degree, last: Degree, to: Degree, is_back: Bool = false }
@@ -60,11 +70,8 @@ pub type Cam {
   claim @points.all(point => is_in_range(point, @base, @roller, @linkage))
 
 fn fits(point: Point, base: Radius, reach: Reach) -> Bool {
-  match point {
-    :free => true
-    :measured(radius) | :edge(radius) => reach.has(radius)
-    :lift(lift) => reach.has(base + lift)
-  }
+  radius = point.radius(base) else return true
+  reach.has(radius)
 }
 
 pub fn Cam.new(base: Radius, roller: Diameter) -> Cam {
@@ -256,7 +263,7 @@ fn with_copy(was: [Point; full_turn], base: Radius, stretch: StretchCopy) -> [Po
 
     // A measured point that agrees with its copy stays, as where a rise is mirrored about its peak.
     if was[at] is :measured(radius) {
-      if radius_of(point, base) != radius { fail Refusal.copy_over_measured(at) }
+      if point.radius(base) != radius { fail Refusal.copy_over_measured(at) }
     } else {
       points[at] = point
     }
@@ -267,13 +274,4 @@ fn with_copy(was: [Point; full_turn], base: Radius, stretch: StretchCopy) -> [Po
 
 fn without_mark(point: Point) -> Point {
   if point is :measured(radius) { :edge(radius) } else { point }
-}
-
-// A lift point counts as the base radius plus its lift, wherever the edge is then cut.
-fn radius_of(point: Point, base: Radius) -> Mm? {
-  match point {
-    :free => none
-    :measured(radius) | :edge(radius) => radius
-    :lift(lift) => base + lift
-  }
 }

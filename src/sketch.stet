@@ -61,18 +61,13 @@ fn Sketch.add_path(edit self, from: Knot, to: Knot) {
 // other.
 type Ring { marks: List<Mark>, roller_radius: F64, follower: Follower }
 
-// A lift point's radius is the one that a dwell at that lift would have.
 type Mark { at: Int, radius: F64, is_on_edge: Bool }
 
 fn Ring.of(cam: Cam) -> Ring {
   var marks = List<Mark>()
   for at, point in cam.points {
-    match point {
-      :measured(radius) | :edge(radius) =>
-        marks.push(Mark { at, radius: F64(radius), is_on_edge: true })
-      :lift(lift) => marks.push(Mark { at, radius: F64(cam.base + lift), is_on_edge: false })
-      :free => {}
-    }
+    radius = point.radius(cam.base) else continue
+    marks.push(Mark { at, radius: F64(radius), is_on_edge: point is not :lift(_) })
   }
 
   Ring { marks, roller_radius: cam.roller_radius(), follower: Follower.of(cam) }
