@@ -1,5 +1,5 @@
 // The state of the interface, and what the conservator can do to it. Nothing here uses a port.
-import ./cam { Change, Point, StretchCopy, cant_ride }
+import ./cam { Change, Point, StretchCopy }
 import ./form { Form }
 import ./history { History, Version }
 import ./lever { Lever, Settings }
@@ -126,8 +126,7 @@ fn App.draw(edit self, value: Mm) -> Bool {
   }
 
   if point is some(drawn) { return @change([:place(@cam_angle(), drawn)]) }
-  cam = @lever().profile.cam
-  @notice = cant_ride(cam.linkage, cam.roller).message()
+  @notice = @lever().profile.cam.reach().message()
   false
 }
 

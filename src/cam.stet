@@ -35,7 +35,6 @@ pub type Refusal =
   | not_measured
   | no_point
   | taken
-  | out_of_range
   | out_of_reach(Reach)
   | nothing_to_copy
   | copy_over_measured(Degree)
@@ -46,16 +45,10 @@ pub fn Refusal.message(self) -> Text {
     :not_measured => "That point isn't marked as measured."
     :no_point => "There's no point here."
     :taken => "Another point is in the way."
-    :out_of_range => "That would need a radius outside 1 to 500 mm."
     :out_of_reach(reach) => reach.message()
     :nothing_to_copy => "That stretch has no points to copy."
     :copy_over_measured(_) => "That point is measured, and the copy would change it."
   }
-}
-
-// Returns the reason for refusing a radius that this lever can't ride.
-pub fn cant_ride(linkage: Linkage, roller: Diameter) -> Refusal {
-  if linkage.arm is none { :out_of_range } else { :out_of_reach(linkage.reach(roller)) }
 }
 
 pub type Cam {
@@ -206,7 +199,7 @@ pub fn Cam.apply(edit self, change: Change) {
   match change {
     :place(at, point) => {
       if @points[at] is :measured(_) and point != @points[at] { fail Refusal.measured }
-      if not fits(point, @base, @reach()) { fail cant_ride(@linkage, @roller) }
+      if not fits(point, @base, @reach()) { fail Refusal.out_of_reach(@reach()) }
       @points[at] = point
     }
     :slide(from, to) => {
@@ -222,7 +215,7 @@ pub fn Cam.apply(edit self, change: Change) {
     :resize(base, roller, linkage) => {
       reach = linkage.reach(roller)
       if not (reach.has(base) and @points.all(point => fits(point, base, reach))) {
-        fail cant_ride(linkage, roller)
+        fail Refusal.out_of_reach(reach)
       }
 
       (@base, @roller, @linkage) = (base, roller, linkage)

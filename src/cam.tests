@@ -24,9 +24,9 @@ test "taking the mark off leaves the point in place, and lets it be redrawn" {
 
 test "a lift can't ask for an edge that's past the shaft's center" {
   var cam = Cam.new(20, 8)
-  expect cam.apply(:place(0, :lift(-19.001))) fails :out_of_range
+  expect cam.apply(:place(0, :lift(-19.001))) fails :out_of_reach(Reach { is_sliding: true, .. })
   cam.apply(:place(0, :lift(-19)))
-  expect cam.apply(:resize(19, 8, Linkage {})) fails :out_of_range
+  expect cam.apply(:resize(19, 8, Linkage {})) fails :out_of_reach(Reach { is_sliding: true, .. })
 }
 
 test "a point slides to a free degree, but a measured one stays and isn't run over" {

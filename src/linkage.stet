@@ -12,8 +12,9 @@ pub type PivotSide = left | right
 // A lever with no arm slides. It keeps its side, for when it's given an arm again.
 pub data Linkage { arm: Arm? = none, side: PivotSide = :right }
 
-// The radii from `least` to `most`, of which there may be none.
-pub data Reach { least: Mm, most: Mm }
+// The radii from `least` to `most`, of which there may be none. For a lever that slides they're
+// just the limits on any radius, so the lever isn't blamed for them.
+pub data Reach { least: Mm, most: Mm, is_sliding: Bool = false }
 
 pub fn Reach.has(self, radius: Mm) -> Bool { @least <= radius <= @most }
 
@@ -32,13 +33,15 @@ pub spec fn can_ride(linkage: Linkage, roller: Mm, radius: Mm) -> Bool {
 pub fn Linkage.reach(self, roller: Diameter) -> Reach {
   claim every radius: Mm { result.has(radius) == can_ride(self, roller, radius) }
 
-  arm = @arm else return Reach { least: 1, most: 500 }
+  arm = @arm else return Reach { least: 1, most: 500, is_sliding: true }
   innermost = (arm.pivot - arm.length).abs() - roller.div(2, :floor)
   outermost = min(arm.pivot + arm.length - roller.div(2, :ceiling), arm.pivot)
   Reach { least: max(innermost + 1, 1), most: min(outermost - 1, 500) }
 }
 
+// Says why a radius outside this reach is refused.
 pub fn Reach.message(self) -> Text {
+  if @is_sliding { return "That would need a radius outside 1 to 500 mm." }
   if @least > @most {
     return "With that pivot, arm and roller, the lever can't ride any radius."
   }

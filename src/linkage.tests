@@ -14,3 +14,7 @@ expect reach_of(50, 10, 30.001) == Reach { least: 26, most: 43.999 }
 
 expect reach_of(50, 2000, 8).message().contains("can't ride any radius")
 expect reach_of(50, 1, 8).message().contains("from 46 to 46 mm")
+
+// A lever that swings is named in the refusal, even if it can ride as much as one that slides.
+expect reach_of(2000, 2000, 8).message().contains("The lever could ride radii from 1 to 500 mm")
+expect Linkage {}.reach(8).message() == "That would need a radius outside 1 to 500 mm."

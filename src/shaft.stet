@@ -2,7 +2,7 @@
 import unicode
 import ./cam { Cam, Change, Drawing, Refusal, after, drawing }
 import ./lever { Lever, Settings }
-import ./linkage { Reach, can_ride }
+import ./linkage { can_ride }
 import ./profile { Profile }
 import ./units { full_turn }
 
@@ -34,14 +34,17 @@ pub type Shaft {
 // `change` is the one that the cam refused.
 pub data RefusedChange { change: Change, reason: Refusal }
 
-pub type Problem = name_taken | last_cam | base_too_far | out_of_reach(Reach)
+// Why a cam can't be added, set up or removed. With `refused`, the cam won't take the new settings.
+pub type Problem = name_taken | last_cam | refused(Refusal)
 
 pub fn Problem.message(self) -> Text {
   match self {
     :name_taken => "Another cam has that name."
     :last_cam => "That's the only cam on the shaft."
-    :base_too_far => "With that base radius, a lift point would need a radius outside 1 to 500 mm."
-    :out_of_reach(reach) => reach.message()
+    // Of a sliding lever's settings, only the base radius can take a point out of reach.
+    :refused(:out_of_reach(reach)) if reach.is_sliding =>
+      "With that base radius, a lift point would need a radius outside 1 to 500 mm."
+    :refused(reason) => reason.message()
   }
 }
 
@@ -53,12 +56,8 @@ fn blank_lever(settings: Settings) -> Lever {
 
 fn mounted(was: Cam, settings: Settings) -> Lever {
   var cam = copy was
-  cam.apply(:resize(settings.base, settings.roller, settings.linkage)) catch refusal {
-    fail if refusal is :out_of_reach(reach) {
-      Problem.out_of_reach(reach)
-    } else {
-      Problem.base_too_far
-    }
+  cam.apply(:resize(settings.base, settings.roller, settings.linkage)) catch reason {
+    fail Problem.refused(reason)
   }
 
   Lever {

@@ -1,5 +1,5 @@
 import ./helpers/cams { pivoted }
-import ./linkage { Arm, Linkage }
+import ./linkage { Arm, Linkage, Reach }
 
 test "new settings turn the cam on the shaft, and leave its measurements alone" {
   var shaft = Shaft.new(Settings { name: "Carry" })
@@ -64,7 +64,7 @@ test "a point is taken just if the lever can ride it" {
     :lift(-20),
   ] {
     expect shaft.redraw(0, [:place(10, :measured(20)), :place(90, point)]) fails RefusedChange {
-      reason: :out_of_reach(Reach { least: 12, most: 49 }),
+      reason: :out_of_reach(Reach { least: 12, most: 49, is_sliding: false }),
       ..,
     }
 
@@ -79,11 +79,15 @@ test "a lever has to be able to ride the base radius, and the points that are th
   shaft.redraw(0, [:place(90, each(:measured(26), :edge(26), :lift(6)))])
   before = copy shaft
   short = Settings { name: "Lock", linkage: Linkage { arm: Arm { pivot: 26.5, length: 20 } } }
-  expect shaft.configure(0, short) fails :out_of_reach(Reach { least: 3.5, most: 25.5 })
+  expect shaft.configure(0, short) fails :refused(:out_of_reach(Reach {
+    least: 3.5,
+    most: 25.5,
+    is_sliding: false,
+  }))
 
   small = Settings { name: "Lock", base: 11, linkage: pivoted(:left) }
-  expect shaft.configure(0, small) fails :out_of_reach(_)
-  expect shaft.add(small) fails :out_of_reach(_)
-  expect Shaft.new(small) fails :out_of_reach(_)
+  expect shaft.configure(0, small) fails :refused(:out_of_reach(_))
+  expect shaft.add(small) fails :refused(:out_of_reach(_))
+  expect Shaft.new(small) fails :refused(:out_of_reach(_))
   expect shaft == before
 }
