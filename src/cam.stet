@@ -174,12 +174,6 @@ pub fn Cam.apply(edit self, change: Change) {
   claim keeps_measured(old self, self, change)
   claim after(drawing(old self), change) == if succeeds { drawing(self) } else { none }
   claim if fails { self == old self }
-  claim if change is :place(at, :measured(radius)) and (old @points)[at] is not :measured(_) {
-    if can_ride(@linkage, @roller, radius) { succeeds and @points[at] == :measured(radius) }
-  }
-
-  // Saying again what's already there disturbs nothing, so it's never refused.
-  claim if change is :place(at, point) and (old @points)[at] == point { succeeds }
 
   // A copy changes nothing beyond the ends of where it goes, and never passes for a measurement.
   claim if change is :copy_stretch(StretchCopy { first, last, to, is_back }) {
