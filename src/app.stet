@@ -32,7 +32,8 @@ pub data App {
   step: Mm = 0.1,
   mode: Mode = :drawing,
   history: History = History.new(),
-  // Why the last key did nothing. The next key clears it.
+  // A message until the next key, such as why the last one was refused, what it printed, or that a
+  // shaft was set aside in an earlier session.
   notice: Text = "",
   // The print key sets this, and main does the printing.
   wants_print: Bool = false,

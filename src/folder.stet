@@ -16,11 +16,13 @@ pub type Folder {
   attempted: List<u8>? = none,
 }
 
+fn shaft_file(folder: Path) -> Path { "{folder}/shaft.json" }
+
 // There's no shaft if the folder is new. Nothing is created until there's something to save.
 pub fn Folder.open(path: Path) -> (Folder, Shaft?) {
   claim never uses files except [io.read]
 
-  bytes = io.read("{path}/shaft.json") catch e {
+  bytes = io.read(shaft_file(path)) catch e {
     if e.reason is :missing { return (Folder { path, seen: none }, none) }
     fail Failure { reason: e.unquoted() }
   }
@@ -39,7 +41,7 @@ pub fn Folder.is_unchanged(self) -> Bool {
   claim result == any io.read(_, _) returned found { found == @seen }
 
   // Reading a pipe would wait for ever.
-  path: Path = "{@path}/shaft.json"
+  path = shaft_file(@path)
   (io.stat(path)?.kind == :file and io.read(path) == @seen) catch _ { false }
 }
 
@@ -52,7 +54,7 @@ pub fn Folder.save(edit self, shaft: Shaft) {
   bytes = saved.encode(shaft).into_bytes()
   {
     io.make_folders(@path)
-    io.update("{@path}/shaft.json", wait: wait_for_other_copy, contents => {
+    io.update(shaft_file(@path), wait: wait_for_other_copy, contents => {
       if contents is some(found) {
         if found != @seen and found != @attempted {
           fail Failure { reason: "something else has changed shaft.json" }

@@ -25,8 +25,8 @@ const time_to_stop = 5s
 const save_interval = 250ms
 const check_interval = 1s
 
-const how_to_open =
-  "To open it, copy it to an empty folder as shaft.json, and start camdraw with that folder."
+// Advice on a shaft that was set aside. Each message ends the sentence in its own way.
+const how_to_open = "To open it, copy it to an empty folder as shaft.json"
 
 type State {
   app: App,
@@ -85,8 +85,9 @@ fn State.leave(edit self) {
       fail Failure { reason: "can't save the shaft, so it's printed above: {failure.reason}" }
     }
 
+    advice = "{how_to_open}, and start camdraw with that folder."
     fail Failure {
-      reason: "can't save the shaft, so it's in {path.display()}: {failure.reason}. {how_to_open}",
+      reason: "can't save the shaft, so it's in {path.display()}: {failure.reason}. {advice}",
     }
   }
 }
@@ -97,9 +98,7 @@ fn State.mention_set_aside(edit self) {
     return @app.notice.add("Can't look for work that wasn't saved: {failure.reason}")
   }
 
-  if found is some(name) {
-    @app.notice = "Found {name}. To open it, copy it to an empty folder as shaft.json."
-  }
+  if found is some(name) { @app.notice = "Found {name}. {how_to_open}." }
 }
 
 fn State.print(edit self) {
