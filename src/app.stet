@@ -37,8 +37,6 @@ pub data App {
   notice: Text = "",
   // The print key sets this, and main does the printing.
   wants_print: Bool = false,
-  // This stays until a save succeeds.
-  save_failure: Text? = none,
 }
 
 pub fn App.new() -> App {

@@ -44,8 +44,8 @@ pub fn removal(edit app: App) {
   })
 }
 
-pub fn save_warning(app: App) {
-  if app.save_failure is some(reason) { ui.label("Not saved: {reason}", style: looks.highlight) }
+pub fn save_warning(save_failure: Text?) {
+  if save_failure is some(reason) { ui.label("Not saved: {reason}", style: looks.highlight) }
 }
 
 const rules_width = 76
@@ -60,7 +60,7 @@ const rule_width = text_width - 3
 // screen of 24.
 const shared_rows = 14
 
-pub fn rules(edit app: App, pairs: [Pair]) {
+pub fn rules(edit app: App, pairs: [Pair], save_failure: Text?) {
   :rules(was_selected) = app.mode else return
   ui.dialog("rules", "Timing rules", width: :fixed(rules_width), gap: 1, () => {
     details = pair_details(pairs[was_selected], app.shaft)
@@ -68,7 +68,7 @@ pub fn rules(edit app: App, pairs: [Pair]) {
 
     // The list keeps one row however long the details are. The dialog may then cover the main
     // screen's "Not saved", so it repeats that.
-    if spare_rows < 1 { save_warning(app) }
+    if spare_rows < 1 { save_warning(save_failure) }
 
     selected = ui.list(
       "pairs",

@@ -107,8 +107,9 @@ test "the list clears a pair only if neither lever is in doubt" (seed: u64) {
 
 test "the warning can be read in full, with the longest name and every other warning" {
   name = each("Tens carry ".repeat(18) + "No", "x".repeat(200), "歯".repeat(66))
-  var app = App { shaft: Shaft.new(Settings { name, base: 500 }), save_failure: "it's full" }
-  screen = frame_after(edit app, "m0 1\r\rnB\t{clear}1\rm0 3\r\rnC\t{clear}1\rm0 3\r\rcm").text()
+  var app = App { shaft: Shaft.new(Settings { name, base: 500 }) }
+  keys = "m0 1\r\rnB\t{clear}1\rm0 3\r\rnC\t{clear}1\rm0 3\r\rcm"
+  screen = frame_after(edit app, keys, save_failure: "it's full").text()
   warning = "{name}'s lowest lift is -499.000. Check its base radius with e. 2 more in doubt."
   expect screen.words().list().join("").contains(warning.replace(" ", ""))
   for text in ["B and C conflict", "Not saved", "then Enter"] { expect screen.contains(text) }

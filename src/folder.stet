@@ -8,6 +8,7 @@ const wait_for_other_copy = 1s
 
 pub data Failure { reason: Text }
 
+// saver.stet says when a shaft is saved, and how these fields fit in with that.
 pub type Folder {
   path: Path,
   // What this copy of the program last saw in the file.

@@ -121,8 +121,8 @@ test "no names hide a rule, a verdict or a conflict, in any window from 80 by 24
   pairs = timing.pairs(shaft)
   conflicting = pairs.filter(pair => pair.has_conflict())
   for size in [(80, 24), (80 + Int(extra.0), 24 + Int(extra.1) % 16)] {
-    var app = App { shaft, save_failure: "it's full" }
-    screen = frame_after(edit app, "", size).text()
+    var app = App { shaft }
+    screen = frame_after(edit app, "", size, save_failure: "it's full").text()
     if conflicting.first() is some(pair) {
       places = stretches.describe(at => pair.conflicts[at]) else panic("it has a conflict")
       expect screen.contains(" conflict at {places.cut(',').0}")
@@ -130,7 +130,7 @@ test "no names hide a rule, a verdict or a conflict, in any window from 80 by 24
     }
 
     selected = Int(row) % pairs.size
-    frame = frame_after(edit app, "t{down.repeat(selected)}", size)
+    frame = frame_after(edit app, "t{down.repeat(selected)}", size, save_failure: "it's full")
     (lines, pair) = (dialog_lines(frame), pairs[selected])
     rows = lines[..lines.find("") else panic("there's a gap below the list")]
     (phrase, sentence) = wording(rule, names[pair.first], names[pair.second])
@@ -149,8 +149,8 @@ test "the longest names can be read however they wrap, even above dozens of conf
     LongName { bytes: 0, word: u8(80 - word), is_wide: false }.ending_in(index)
   })
 
-  var app = App { shaft: shaft_of_lobes(names, lobes, :first_within_second), save_failure: "full" }
-  frame = frame_after(edit app, "t")
+  var app = App { shaft: shaft_of_lobes(names, lobes, :first_within_second) }
+  frame = frame_after(edit app, "t", save_failure: "full")
   places = timing_text.places(timing.pairs(app.shaft)[0]) else panic("it has a conflict")
   expect places.count("°") == lobes and frame.text().contains("Not saved")
   expect spells(

@@ -7,6 +7,7 @@ import server/scenarios {
 import ./cam { Point }
 import ./helpers/cams { example, pivoted, random_shaft }
 import ./lever { Settings }
+import ./saved
 import ./sheet
 import ./units { Radius }
 

@@ -32,7 +32,10 @@ test "an undo goes to the place that changed, and a new change ends the redos" {
 test "any keys at all can be undone" (choices: List<u8>) {
   var app = App.new(), session = ui.Session.new((80, 24))
   for choice in choices.first_items(40) {
-    _ = session.render((edit provider) => with ui.View = edit provider { view.show(edit app) })
+    _ = session.render((edit provider) => with ui.View = edit provider {
+      view.show(edit app, none)
+    })
+
     events = session.active_events()
     if choice >= 128 {
       session.send_event(events[choice % events.size])

@@ -16,7 +16,7 @@ import ./timing_text
 import ./units { brief }
 
 // This runs again after every key, so the state changes only inside a handler.
-pub fn show(edit app: App) {
+pub fn show(edit app: App, save_failure: Text?) {
   ui.intercept_keys(_ => {
     app.notice.clear()
     false
@@ -30,9 +30,9 @@ pub fn show(edit app: App) {
   roller_warning(app)
   timing_warning(app, pairs)
   base_warning(app)
-  dialogs.save_warning(app)
+  dialogs.save_warning(save_failure)
   ui.label(app.notice, style: Style { bold: true })
-  footer(edit app, pairs)
+  footer(edit app, pairs, save_failure)
 }
 
 fn both_views(app: App, pairs: [Pair], columns: Size, rows: Size) {
@@ -152,7 +152,7 @@ table point_name(point: Point) -> Str {
   :lift(_)     => "lift point"
 }
 
-fn footer(edit app: App, pairs: [Pair]) {
+fn footer(edit app: App, pairs: [Pair], save_failure: Text?) {
   // The row stays under a dialog too, so that the pictures keep their size.
   if app.mode is not :asking(_, _) {
     ui.label(if app.mode is :drawing { keys.summary } else { "" }, style: looks.faint)
@@ -175,7 +175,7 @@ fn footer(edit app: App, pairs: [Pair]) {
     :drawing => keys.handle(edit app)
     :settings(_) => dialogs.settings(edit app)
     :removal => dialogs.removal(edit app)
-    :rules(_) => dialogs.rules(edit app, pairs)
+    :rules(_) => dialogs.rules(edit app, pairs, save_failure)
     :help => keys.help_dialog(edit app)
   }
 }

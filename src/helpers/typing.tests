@@ -14,10 +14,17 @@ pub const esc = "\x1b"
 pub const clear = "\x15"  // Ctrl-U empties a field.
 
 // Types the keys, and returns the screen. A Session runs the view with no terminal.
-pub fn frame_after(edit app: App, keys: Str, size: (Int, Int) = (80, 24)) -> Frame {
+pub fn frame_after(
+  edit app: App,
+  keys: Str,
+  size: (Int, Int) = (80, 24),
+  save_failure: Text? = none,
+) -> Frame {
   var session = ui.Session.new(size)
   session.send_keys(keys, uses_alt: false)
-  session.render((edit provider) => with ui.View = edit provider { view.show(edit app) })
+  session.render((edit provider) => with ui.View = edit provider {
+    view.show(edit app, save_failure)
+  })
 }
 
 pub fn app_after(keys: Str) -> App {
