@@ -11,6 +11,7 @@ import ./units { brief, full_turn }
 
 // The page is in millimeters. For a cam up to 84 mm across, it fits on A4 or US Letter.
 const least_width = 210.0
+
 const least_drawing_height = 104.0
 const margin = 14.0
 const heading_height = 32.0
@@ -19,6 +20,15 @@ const row_height = 3.3
 const column_width = 17.0
 const table_columns = 10
 const table_rows = full_turn / table_columns
+
+// The heading's sizes, and its places below the top margin.
+const title_size = 5
+const line_height = 3
+const warnings_y = 11
+const bar_top = 15
+const bar_depth = 2
+const bar_length = 50
+const caption_gap = 3
 
 const csv_header = "degrees,radius_mm,lift_mm,is_measured,roller_can_follow\n"
 const bar_caption = "Print at 100%, and check that this bar is 50 mm long."
@@ -45,6 +55,9 @@ pub fn csv(profile: Profile) -> Text {
   text
 }
 
+// `is_own_svg` knows a page by how its first tag starts and ends, and by `bar_caption`. If you
+// change either, it has to go on accepting the old ones too, or pages from before can't be printed
+// over.
 pub fn svg(shaft: Shaft, index: Size) -> Text {
   profile = shaft.levers[index].profile
   across = 2.0 * (F64(profile.outline.largest_radius()) + room_for_angles)
@@ -56,7 +69,7 @@ pub fn svg(shaft: Shaft, index: Size) -> Text {
   page: Html = """
     <svg xmlns="http://www.w3.org/2000/svg" width="{width}mm" height="{height}mm" viewBox="0 0 {width} {height}" font-family="monospace" font-size="2.8">
     <rect width="100%" height="100%" fill="white"></rect>
-    <g transform="translate({mm(margin)} {mm(margin)})">{heading(shaft, index)}</g>
+    <g transform="translate({mm(margin)} {mm(margin)})">{heading(shaft.levers[index], Warnings.of(shaft, index))}</g>
     <g transform="translate({center})">{drawing(profile)}</g>
     <g transform="translate({mm(margin)} {mm(table_top)})">{radii_table(profile)}</g>
     </svg>
@@ -66,19 +79,22 @@ pub fn svg(shaft: Shaft, index: Size) -> Text {
 
 fn mm(length: F64) -> Text { length.to_fixed(4) }
 
-fn heading(shaft: Shaft, index: Size) -> Html {
+// The heading's two lines of warnings, either of which may be empty. `doubt` is about a base
+// radius, and has a line of its own because three warnings are wider than the page.
+type Warnings { troubles: Text, doubt: Text }
+
+fn Warnings.of(shaft: Shaft, index: Size) -> Warnings {
   lever = shaft.levers[index]
-  var warnings = List<Text>()
-  if not stretches.find(at => lever.is_too_tight(at)).is_empty() {
-    warnings.push("The roller can't follow the stretches marked !.")
-  }
-
   pairs = timing.pairs(shaft).filter(pair => pair.involves(index))
-  if pairs.any(pair => pair.has_conflict()) {
-    warnings.push("This lever's timing conflicts with another's.")
+  var troubles = List<Text>()
+  if not stretches.find(at => lever.is_too_tight(at)).is_empty() {
+    troubles.push("The roller can't follow the stretches marked !.")
   }
 
-  // This has a line of its own, since three warnings are wider than the page.
+  if pairs.any(pair => pair.has_conflict()) {
+    troubles.push("This lever's timing conflicts with another's.")
+  }
+
   doubt = if lever.is_in_doubt() {
     "This lever's lowest lift is {lever.profile.lowest_lift()} mm, so its timing is in doubt. Check its base radius."
   } else if pairs.any(pair => pair.is_in_doubt(shaft) and pair.rule(shaft) is not :independent) {
@@ -87,19 +103,26 @@ fn heading(shaft: Shaft, index: Size) -> Html {
     ""
   }
 
-  // The page has no height to spare, so a second line of settings moves the title up.
+  Warnings { troubles: troubles.join(" "), doubt }
+}
+
+// The page has no height to spare, so the warnings and the bar stay where they are, and a second
+// line of settings moves the title up.
+fn heading(lever: Lever, warnings: Warnings) -> Html {
   lines = settings_lines(lever)
-  top = 11 - 3 * lines.size
+  settings_y = warnings_y - line_height * lines.size
   var settings = List<Html>()
-  for row, line in lines { settings.push(heading_line(top + 3 * row, line)) }
+  for row, line in lines {
+    settings.push(heading_line(settings_y + line_height * row, line))
+  }
 
   """
-    <text y="{top - 5}" font-size="5" font-weight="bold">{lever.name}</text>
+    <text y="{settings_y - title_size}" font-size="{title_size}" font-weight="bold">{lever.name}</text>
     {settings}
-    <text y="11" fill="#c00" font-weight="bold">{warnings.join(" ")}</text>
-    <text y="14" fill="#c00" font-weight="bold">{doubt}</text>
-    <path d="M0 15v2h50v-2" fill="none" stroke="black" stroke-width="0.15"></path>
-    <text x="53" y="17">{bar_caption}</text>
+    <text y="{warnings_y}" fill="#c00" font-weight="bold">{warnings.troubles}</text>
+    <text y="{warnings_y + line_height}" fill="#c00" font-weight="bold">{warnings.doubt}</text>
+    <path d="M0 {bar_top}v{bar_depth}h{bar_length}v-{bar_depth}" fill="none" stroke="black" stroke-width="0.15"></path>
+    <text x="{bar_length + caption_gap}" y="{bar_top + bar_depth}">{bar_caption}</text>
     """
 }
 
