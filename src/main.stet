@@ -22,7 +22,6 @@ Options is cli.Cli { folder as "FOLDER" }
 
 // How long the program has to finish after a signal such as SIGTERM.
 const time_to_stop = 5s
-
 const save_interval = 250ms
 const check_interval = 1s
 

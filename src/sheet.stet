@@ -11,7 +11,6 @@ import ./units { brief, full_turn }
 
 // The page is in millimeters. For a cam up to 84 mm across, it fits on A4 or US Letter.
 const least_width = 210.0
-
 const least_drawing_height = 104.0
 const margin = 14.0
 const heading_height = 32.0
