@@ -585,3 +585,33 @@ test "a copy on a mounted cam is saved, and is printed as drawn and not as measu
     expect read_file("work/Cam 1.svg") is some(page) and page.count("0*<") == 2
   })
 }
+
+// README.md's examples
+
+test "README.md's first cam goes as it says" with scenarios {
+  scenarios.run(main, autostart: false, () => {
+    program = start()
+    press(program, "", "0°  radius 20.000  lift 0.000")
+    press(
+      program,
+      "m0 20 40 20 60 22 240 22 260 20\r\r",
+      "260°  radius 20.000  lift 0.000  ◆ measured",
+    )
+    press(program, "\tg150\r\r6\r", "150°  radius 26.000  lift 6.000  + lift point")
+    expect screen(program).contains("The roller follows the whole edge.")
+    press(program, "\x1b[A", "lift 6.100")
+    press(program, "p", "Wrote Cam 1.svg to print, and Cam 1.csv, in the shaft's folder.")
+    expect read_file("work/Cam 1.svg") is some(page) and page.contains(">26.100<")
+  })
+}
+
+test "README.md's shaft of three cams opens as it says" with scenarios {
+  scenarios.run(main, autostart: false, () => {
+    write_file("work/shaft.json", example)
+    program = start()
+    press(program, "", "The 8 mm roller can't follow 152°, 178°")
+    expect screen(program).contains("Carry and Lock conflict at 245–266°")
+    press(program, "t", "Carry and Lock are never up together")
+    press(program, " ", "Carry is up only while Lock is")
+  })
+}
