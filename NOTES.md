@@ -18,17 +18,16 @@ There are none.
 ## Other rules
 
 ### Points
-- A radius is from 1 to 500 mm, and a roller is from 0.1 to 500 mm across. The outline runs straight between whole degrees, and on a larger cam that would stray by more than 0.02 mm.
-- Points sit on whole degrees, and lengths are in thousandths of a millimeter. Anything finer is refused, since rounding it would move a measured point.
 - A degree holds one point. Drawing there replaces a point that isn't measured. A measurement may be entered again with the same radius, as at 0° and 360°.
 - A pasted table of measurements needs one angle and one radius on each row. To correct a measurement, take its mark off with `M`, or undo it. Undo goes back to the start of the session.
 - A cam's angles run clockwise from its 0° mark. Measurements and printed files use those angles, and the rest of the screen uses the shaft's. A printed row's lift is that with the shaft at the row's angle plus the mounting angle.
-- A copied stretch runs up from its first angle to its last and includes both, and 360° is 0°. The word `back` may be in any case. A refusal names the first measured point that disagrees, in the copy's order and by the shaft's angle. A copy that's made turns the shaft to its start, even if it changes no point and so leaves nothing to undo. Undoing a copy turns the shaft back.
+- A copied stretch runs up from its first angle to its last and includes both. The word `back` may be in any case. A refusal names the first measured point that disagrees, in the copy's order and by the shaft's angle. A copy that's made turns the shaft to its start, even if it changes no point. Undoing a copy turns the shaft back.
 
 ### The curve between points
+- The outline runs straight between whole degrees. That's why a radius stops at 500 mm: on a larger cam it would stray by more than 0.02 mm.
 - Between two points on the edge, the edge is a smooth curve that doesn't overshoot them. Next to a lift point, it's the motion that's the smooth curve, and the edge is cut to give it. Two equal points make a dwell, even if one is on the edge and the other is a lift.
 - Next to drawn motion, the surviving edge keeps the slope of its last two points. The motion carries on from it at the same speed, if it has far enough to go. If it stops or turns back there, or the edge is steeper than 60° or overhangs the roller's arc, the join is a corner.
-- Where motion turns back up from a falling edge, the valley is rounded to suit the roller. That dips below the edge's last point, by at most a third of the rise to the next point, and no further than the lever can ride.
+- Where motion turns back up from a falling edge, the valley is rounded to suit the roller. It dips by at most a third of the rise to the next point, and no further than the lever can ride.
 - Lift is measured from the base radius, and is negative inside it. Changing the base radius, the roller or the lever recuts the drawn motion. Points on the edge keep their place on the cam, and lift points keep theirs on the chart.
 
 ### Highlights
@@ -37,11 +36,11 @@ There are none.
 - A swinging roller also misses the corners that it jumps over, and a drawn lift that the edge keeps it from swinging in to. Only the places where it rests count.
 
 ### Levers
-- A lever slides along a straight line through the shaft's center, unless it has both a pivot's distance and an arm, each from 1 to 2,000 mm. Giving only one is refused. The pivot's side is right if it's left blank, and is kept while the lever slides.
+- A lever that slides does so along a straight line through the shaft's center. A pivot's distance without an arm is refused, and so is the reverse. The pivot's side is right if it's left blank, and is kept while the lever slides.
 - A new cam starts with the base radius, the roller and the lever of the cam on the screen. Only she changes a base radius.
 - The roller rests where it first meets the edge, as it comes in from outside. Swing is how far the arm has then turned from zero lift, negative inward.
 - A swinging roller may rest on one of the outline's straight sides, and not on a corner. So a dwell can read low, by 0.001 mm on a 26 mm radius and 0.019 mm on the largest.
-- A swinging lever can ride a radius if its roller could get 1 mm nearer to the shaft's center and 1 mm further from it, and its pivot is at least 1 mm further out than that radius. A lift point counts as the base radius plus its lift. A refusal gives the range that the lever would have had after the change.
+- A swinging lever can ride a radius if its roller could get 1 mm nearer to the shaft's center and 1 mm further from it, and its pivot is at least 1 mm further out than that radius. For a lift point, that radius is the base radius plus its lift. A refusal gives the range that the lever would have had after the change.
 - The edge between two points on the edge always stays, even where the swing carries drawn motion over it, and any miss is highlighted. If the swing carries a lift point to within a degree of that edge, or over its end, the motion starts or ends at that lift point. If it carries one past a whole stretch of edge or a lone point, both on the chart and on the cam, the motion runs from lift point to lift point.
 
 ### Timing
@@ -50,10 +49,9 @@ There are none.
 - In the list of rules and the warning of a conflict, names are cut short at their ends, as far as is needed to show the rule, or the count of pairs and the first stretch. If the selected row's names are cut, its rule is given whole below the list, which shrinks to make room.
 
 ### Printing
-- A cam's name is also that of its printed files. So it has no slashes, and has at most 200 bytes.
-- Printing replaces the files that were printed under that name before. They're known by their headings, so edits further down are lost. If some other file has either name, nothing is printed.
+- Printed files are known by their headings. If some other file has the name of the page or of the table, neither is printed.
 - A measured point's tick is on its angle, from 1 to 3 mm outside the cam's largest radius.
-- A cam with trouble can still be printed, and its page says so. The page fits A4 or US Letter if no radius is over 42 mm, and grows for a larger one.
+- A cam with trouble can still be printed, and its page says so.
 
 ### Saving
 - A shaft.json is refused and left alone if it lists two points at one angle or two rules for one pair, or has a lever that can't ride its cam.
