@@ -21,7 +21,7 @@ There are none.
 - A degree holds one point. Drawing there replaces a point that isn't measured. A measurement may be entered again with the same radius, as at 0° and 360°.
 - A pasted table of measurements needs one angle and one radius on each row. To correct a measurement, take its mark off with `M`, or undo it. Undo goes back to the start of the session.
 - A cam's angles run clockwise from its 0° mark. Measurements and printed files use those angles, and the rest of the screen uses the shaft's. A printed row's lift is that with the shaft at the row's angle plus the mounting angle.
-- A copied stretch runs up from its first angle to its last and includes both. The word `back` may be in any case. A refusal names the first measured point that disagrees, in the copy's order and by the shaft's angle. A copy that's made turns the shaft to its start, even if it changes no point. Undoing a copy turns the shaft back.
+- A copied stretch runs up from its first angle to its last and includes both. The word `back` may be in any case. A refusal names the first measured point that disagrees, in the copy's order and by the shaft's angle. A copy that's made turns the shaft to where its start goes, even if it changes no point. Undoing a copy turns the shaft back.
 
 ### The curve between points
 - The outline runs straight between whole degrees. That's why a radius stops at 500 mm: on a larger cam it would stray by more than 0.02 mm.
